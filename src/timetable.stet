@@ -1,0 +1,83 @@
+// When a ferry leaves one bank.
+import ./clock { Time, TimeOfDay, TimeOfWeek, Weekday, minute, week }
+
+pub type Timetable { pub readonly departures: List<TimeOfWeek> }
+  claim @departures.size > 0 and is_ascending(@departures)
+
+pub type Problem = no_departures | days_without_times(Text) | unreadable(Text)
+
+spec fn is_ascending(times: [TimeOfWeek]) -> Bool {
+  every later in 0..times.size {
+    every earlier in 0..later { times[earlier] <= times[later] }
+  }
+}
+
+pub fn Timetable.of(departures: [TimeOfWeek]) -> Timetable? {
+  if departures.is_empty() { return none }
+  Timetable { departures: departures.sorted() }
+}
+
+pub spec fn Timetable.sails_at(self, time: Int) -> Bool { @departures.has(time % week) }
+
+// Returns the first departure that a rider who reaches the bank at `ready` can catch.
+pub fn Timetable.next_departure(self, ready: Time) -> Time {
+  claim result >= ready and @sails_at(result)
+  claim every time in ready..result { not @sails_at(time) }
+
+  into_week = ready % week
+  monday = ready - into_week
+  missed = @departures.partition_point(departure => departure < into_week)
+  if missed < @departures.size {
+    monday + @departures[missed]
+  } else {
+    monday + week + @departures[0]
+  }
+}
+
+// Reads words such as `mon-fri 07:00-19:00/20 21:30 sat,sun 12:00`. Days apply to the times that
+// follow them, and times that come before any days apply to every day.
+pub fn parse(words: [Str]) -> Timetable {
+  var departures = Set<TimeOfWeek>(), days: List<Weekday> = copy Weekday.all[..]
+  for at, word in words {
+    if parse_days(word) is some(named) {
+      has_times = words.get(at + 1) is some(next) and parse_days(next) is none
+      if not has_times { fail Problem.days_without_times(word) }
+      days = named
+    } else {
+      times = parse_times(word) else fail Problem.unreadable(word)
+      for weekday in days {
+        for time in times { departures.add(clock.on(weekday, time)) }
+      }
+    }
+  }
+
+  Timetable.of(departures.keys()) else fail Problem.no_departures
+}
+
+fn parse_days(word: Str) -> List<Weekday>? {
+  var days = List<Weekday>()
+  for range in word.split(',') {
+    (first_name, last_name) = range.cut('-')
+    first = Int(try Weekday.from_name(first_name))
+    last = Int(try Weekday.from_name(last_name else first_name))
+    if last < first { return none }
+    days.extend(Weekday.all[first..last + 1])
+  }
+
+  days
+}
+
+// Reads one time, or FIRST-LAST/MINUTES.
+fn parse_times(word: Str) -> List<TimeOfDay>? {
+  if clock.parse(word) is some(time) { return [time] }
+  (range, some(interval_text)) = word.cut('/') else return none
+  (first_text, some(last_text)) = range.cut('-') else return none
+  first = try clock.parse(first_text)
+  last = try clock.parse(last_text)
+  interval = try interval_text.to_int()
+  if not 1 <= interval <= (last - first) / minute { return none }
+
+  var times = List<TimeOfDay>()
+  for time in first..=last by interval * minute { times.push(time) }
+  times
+}

@@ -1,0 +1,38 @@
+fn read(text: Str) -> Timetable { parse(text.words().list()) }
+
+fn at(weekday: Weekday, time: Str) -> Time {
+  clock.on(weekday, clock.parse(time) else panic("that isn't a time"))
+}
+
+test "a ferry is caught on the second, and missed a second later" {
+  ferry = read("07:00-08:00/20")
+  expect ferry.next_departure(at(:wed, "07:20")) == at(:wed, "07:20")
+  expect ferry.next_departure(at(:wed, "07:20") + 1) == at(:wed, "07:40")
+  expect ferry.next_departure(at(:wed, "08:01")) == at(:thu, "07:00")
+}
+
+test "days apply to the times that follow them" {
+  ferry = read("mon-thu,sat 18:00 09:00 sun 12:00")
+  expect ferry.next_departure(at(:thu, "10:00")) == at(:thu, "18:00")
+  expect ferry.next_departure(at(:fri, "08:00")) == at(:sat, "09:00")
+  expect ferry.next_departure(at(:sun, "08:00")) == at(:sun, "12:00")
+  expect ferry.next_departure(at(:sun, "12:01")) == week + at(:mon, "09:00")
+}
+
+test "a run of departures doesn't pass its last time" {
+  expect read("mon 07:00-07:50/30").departures == [at(:mon, "07:00"), at(:mon, "07:30")]
+}
+
+test "a timetable that may be a slip of the pen is refused" {
+  expect read("") fails :no_departures
+  expect read(each("07:00 sat", "sat sun 07:00")) fails :days_without_times("sat")
+
+  word = each("fri-mon", "monday", "19:00-07:00/20", "07:00-08:00", "07:00-08:00/0", "7:00-8:00/61")
+  expect read("{word} 12:00") fails :unreadable(_)
+}
+
+test "the wait is the shortest to any departure" (departures: List<TimeOfWeek>, ready: u32) {
+  ferry = Timetable.of(departures) else return
+  waits = departures.map(departure => (departure - ready).floor_mod(week))
+  expect waits.min() == ferry.next_departure(ready) - ready
+}
