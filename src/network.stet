@@ -1,0 +1,77 @@
+// Numbered junctions, and the paths and ferries that link them.
+import unicode
+import ./clock
+import ./timetable { Timetable }
+
+// Many junctions have the same number on their signs, so only an id stands for a junction. It's a
+// type of its own, and a number can't be used as one.
+pub type JunctionId = index of Network.junctions
+
+pub type Metres = Int where 1 <= it <= 40_000_000  // once around the earth
+pub type Minutes = Int where 1 <= it <= clock.day / clock.minute
+
+// Degrees clockwise from north.
+pub type Bearing = Int where 0 <= it < 360
+
+pub data Position { latitude: F64, longitude: F64 }
+pub data Ferry { crossing: Minutes, timetable: Timetable }
+
+// A link runs one way. It's a path, unless it has a ferry.
+pub data Link { to: JunctionId, metres: Metres, bearing: Bearing, ferry: Frozen<Ferry>? }
+
+pub data Junction { number: Size, name: Text, position: Position, exits: List<Link> = [] }
+pub data Network { junctions: List<Junction> = [] }
+
+// The number as it's painted on the signs.
+pub fn Junction.sign(self) -> Text { @number.zero_pad(2) }
+
+// A network's file is refused if two of its junctions have the same label.
+pub fn Junction.label(self) -> Text { "{@sign()} {@name}" }
+
+// Returns how far east and north `other` is, in degrees of latitude. Over the length of a ride, the
+// earth is flat enough for that.
+pub fn Position.offset_to(self, other: Position) -> (F64, F64) {
+  squeeze = ((@latitude + other.latitude) / 2.0).to_radians().cos()
+  ((other.longitude - @longitude) * squeeze, other.latitude - @latitude)
+}
+
+fn Position.bearing_to(self, other: Position) -> Bearing {
+  (east, north) = @offset_to(other)
+  degrees = east.atan2(north).to_degrees().round().to_int() else panic("positions are finite")
+  degrees.floor_mod(360)
+}
+
+pub fn Network.add_junction(edit self, take junction: Junction) -> JunctionId {
+  @junctions.push(junction)
+  JunctionId.at(@junctions, @junctions.size - 1)
+}
+
+pub fn Network.add_link(
+  edit self,
+  from: JunctionId,
+  to: JunctionId,
+  metres: Metres,
+  take ferry: Frozen<Ferry>? = none,
+) {
+  bearing = @junctions[from].position.bearing_to(@junctions[to].position)
+  @junctions[from].exits.push(Link { to, metres, bearing, ferry })
+}
+
+// Returns every junction that has this label, or else this number or name.
+pub fn Network.find(self, wanted: Str) -> List<JunctionId> {
+  key = unicode.name_key(wanted)
+  labeled = @ids_where(junction => unicode.name_key(junction.label()) == key)
+  if not labeled.is_empty() { return labeled }
+  @ids_where(
+    junction => wanted.to_int() == junction.number or unicode.name_key(junction.name) == key
+  )
+}
+
+fn Network.ids_where(self, is_wanted: fn(Junction) -> Bool) -> List<JunctionId> {
+  var ids = List<JunctionId>()
+  for id: JunctionId, junction in @junctions {
+    if is_wanted(junction) { ids.push(id) }
+  }
+
+  ids
+}

@@ -1,0 +1,114 @@
+// Reads a network from its text. README.md describes the format.
+import unicode
+import ./network { Ferry, Junction, JunctionId, Metres, Minutes, Network, Position }
+import ./timetable
+
+pub data Mistake { line: Int, message: Text }
+
+type BadLine { message: Text }
+
+type Reader {
+  network: Network = Network {},
+  ids: Map<Text, JunctionId> = Map(),
+  labels: Set<Text> = Set(),
+}
+
+pub fn parse(text: Str) -> Network {
+  var reader = Reader {}
+  for index, line in text.trim_prefix("\u{feff}").lines() {
+    (content, _) = line.cut('#')
+    reader.read_line(content.words().list()) catch e {
+      fail Mistake { line: index + 1, message: e.message }
+    }
+  }
+
+  if reader.ids.is_empty() {
+    fail Mistake { line: 1, message: "the network has no junctions" }
+  }
+
+  reader.network
+}
+
+fn Reader.read_line(edit self, words: [Str]) {
+  match words {
+    [] => {}
+    ["junction", id, number, latitude, longitude, ..] => {
+      position = Position {
+        latitude: read_degrees(latitude, 90.0),
+        longitude: read_degrees(longitude, 180.0),
+      }
+
+      name: Text = if words.size > 5 { words[5..].join(" ") } else { id }
+      @add_junction(id, Junction { number: read_number(number), name, position })
+    }
+    ["path", from, to, metres] => {
+      @add_link(from, to, metres)
+      @add_link(to, from, metres)
+    }
+    ["oneway", from, to, metres] => @add_link(from, to, metres)
+    ["ferry", from, to, metres, minutes, ..] =>
+      @add_link(from, to, metres, Frozen.of(read_ferry(minutes, words[5..])))
+    [keyword, ..] => fail BadLine { message: "expected {expected_form(keyword)}" }
+  }
+}
+
+table expected_form(keyword: Str) -> Str {
+  "junction" => "junction ID NUMBER LATITUDE LONGITUDE [NAME]"
+  "path"     => "path ID ID METRES"
+  "oneway"   => "oneway FROM TO METRES"
+  "ferry"    => "ferry FROM TO METRES MINUTES TIMETABLE"
+  else       => "a line that begins with junction, path, oneway or ferry"
+}
+
+fn Reader.add_junction(edit self, id: Str, take junction: Junction) {
+  if @ids.has(id) { fail BadLine { message: "another junction has the id {id}" } }
+  if junction.name.chars.any(char => char.is_unsafe_to_print()) {
+    fail BadLine { message: "the name has a character that can't be printed" }
+  }
+
+  if not @labels.add(unicode.name_key(junction.label())) {
+    fail BadLine { message: "two junctions are called {junction.label()}, so rename one" }
+  }
+
+  @ids[id] = @network.add_junction(junction)
+}
+
+fn Reader.add_link(edit self, from: Str, to: Str, length: Str, take ferry: Frozen<Ferry>? = none) {
+  if from == to {
+    fail BadLine { message: "a link has to join two different junctions" }
+  }
+
+  metres = Metres.of(read_number(length))
+    else fail BadLine { message: "a link can't be {length} metres long" }
+  @network.add_link(@look_up(from), @look_up(to), metres, ferry)
+}
+
+fn Reader.look_up(self, id: Str) -> JunctionId {
+  @ids.get(id) else fail BadLine { message: "no junction above this line has the id {id}" }
+}
+
+fn read_ferry(minutes: Str, times: [Str]) -> Ferry {
+  crossing = Minutes.of(read_number(minutes))
+    else fail BadLine { message: "a crossing can't take {minutes} minutes" }
+  departures = timetable.parse(times) catch problem {
+    fail BadLine {
+      message: match problem {
+        :no_departures => "the ferry has no departures"
+        :days_without_times(days) => "no times follow {days}"
+        :unreadable(word) => "expected something like mon-fri, 07:30 or 07:00-19:00/20, not {word}"
+      },
+    }
+  }
+
+  Ferry { crossing, timetable: departures }
+}
+
+fn read_number(word: Str) -> Size {
+  if word.parse_digits(10) is some(digits) and Size.of(digits) is some(number) { return number }
+  fail BadLine { message: "expected a whole number, not {word}" }
+}
+
+fn read_degrees(word: Str, limit: F64) -> F64 {
+  if word.to_float() is some(degrees) and degrees.abs() <= limit { return degrees }
+  fail BadLine { message: "expected degrees from -{limit} to {limit}, not {word}" }
+}

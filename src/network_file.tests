@@ -1,0 +1,65 @@
+const two_twelves = "junction mill 12 52.0 5.0 De Molen\njunction lock 12 52.0 5.1\n"
+
+test "links join the junctions that they name, whatever their numbers" {
+  loaded =
+    parse("{two_twelves}junction top 7 52.1 5.0\n\npath top mill 900 # flat\r\noneway mill lock 50")
+  exits = loaded.junctions.map(
+    each => each.exits.map(link => (Int(link.to), Int(link.metres), Int(link.bearing)))
+  )
+  expect loaded.junctions.map(each => each.label()) == ["12 De Molen", "12 lock", "07 top"]
+  expect exits == [[(2, 900, 0), (1, 50, 90)], [], [(0, 900, 180)]]
+}
+
+test "a bearing allows for the meridians being closer together than the parallels" {
+  loaded = parse("junction a 1 60.00 5.00\njunction b 2 60.01 5.02\npath a b 1600")
+  expect loaded.junctions.map(each => each.exits[0].bearing) == [45, 225]
+}
+
+test "a ferry's line is for one direction" {
+  loaded = parse("{two_twelves}ferry mill lock 200 4 mon 00:01")
+  ferry = loaded.junctions[0].exits[0].ferry else panic("it should be a ferry")
+  expect ferry.crossing == 4 and ferry.timetable.departures == [60]
+  expect loaded.junctions[1].exits.is_empty()
+}
+
+test "a number finds every junction that has it, and a name or a label finds one" {
+  loaded = parse(two_twelves)
+  expect loaded.find("12").map(id => Int(id)) == [0, 1]
+  expect loaded.find(each("de molen", "12 De Molen")).map(id => Int(id)) == [0]
+  expect loaded.find(each("1", "Molen", "")).is_empty()
+}
+
+test "a mistake is reported with its line" {
+  (line, message) = each(
+    ("junction other 012 51 4 de  MOLEN", "two junctions are called 12 de MOLEN, so rename one"),
+    ("junction mill 13 51 4", "another junction has the id mill"),
+    ("junction x -1 51 4", "expected a whole number, not -1"),
+    ("junction x 1 91 4", "expected degrees from -90 to 90, not 91"),
+    ("junction x 1 51 NaN", "expected degrees from -180 to 180, not NaN"),
+    ("junction x 1 51 4 \x1b[2J", "the name has a character that can't be printed"),
+    ("path mill 12 100", "no junction above this line has the id 12"),
+    ("path mill mill 100", "a link has to join two different junctions"),
+    ("path mill lock 0", "a link can't be 0 metres long"),
+    ("path mill lock 1.5", "expected a whole number, not 1.5"),
+    ("path mill lock", "expected path ID ID METRES"),
+    ("ferry mill lock 100 0 12:00", "a crossing can't take 0 minutes"),
+    ("ferry mill lock 100 5", "the ferry has no departures"),
+    ("bridge mill lock 100", "expected a line that begins with junction, path, oneway or ferry"),
+  )
+
+  expect mistake_in("{two_twelves}{line}") == Mistake { line: 3, message }
+}
+
+test "a network needs a junction" {
+  expect mistake_in("# nothing")?.message == "the network has no junctions"
+}
+
+fn mistake_in(text: Str) -> Mistake? {
+  _ = parse(text) catch mistake { return mistake }
+  none
+}
+
+test "no line makes the reader panic" (rest: Text) {
+  start = each("", "junction x ", "junction x 1 ", "path mill lock ", "ferry mill lock 1 1 ")
+  if mistake_in("{two_twelves}{start}{rest}") is some(mistake) { expect mistake.line >= 3 }
+}
