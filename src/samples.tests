@@ -1,7 +1,8 @@
 // Trips that several modules' tests share.
 import ./clock
-import ./network { JunctionId, Minutes, Network }
+import ./network { Ferry, Junction, JunctionId, Link, Minutes, Network, Position }
 import ./network_file
+import ./timetable { Timetable }
 import ./trip { Trip }
 import ./wind { Wind }
 
@@ -40,3 +41,59 @@ pub fn trip_across(take network: Network, limit: Minutes) -> Trip {
 }
 
 pub fn river_trip(limit: Minutes) -> Trip { trip_across(network_file.parse(river), limit) }
+
+// Generated networks are small and share two numbers, so that routes and numbers often collide.
+pub type Corner = Int where 0 <= it < 6
+pub type FewMinutes = Int where 1 <= it <= 60
+pub type ShortLength = Int where 1 <= it <= 4000
+
+// A link that has departures, in minutes after 17:00, is a ferry.
+pub data LinkSketch { from: Corner, to: Corner, metres: ShortLength, departures: List<FewMinutes>? }
+pub data Sketch { links: List<LinkSketch>, limit: FewMinutes, wind: Wind }
+
+pub fn Sketch.trip(self) -> Trip {
+  var network = Network {}
+  ids = List.filled_by(6, corner => network.add_junction(Junction {
+    number: corner % 2,
+    name: "corner {corner}",
+    position: Position { latitude: F64(corner / 3) / 100.0, longitude: F64(corner % 3) / 100.0 },
+  }))
+
+  for link in @links {
+    if link.from == link.to { continue }
+    var times = List<clock.TimeOfWeek>()
+    for minutes in link.departures else [] { times.push(17 * clock.hour + minutes * clock.minute) }
+    ferry = Timetable.of(times).map(timetable => Frozen.of(Ferry { crossing: 2, timetable }))
+    network.add_link(ids[link.from], ids[link.to], link.metres, ferry)
+  }
+
+  Trip { ..trip_across(network, @limit), wind: @wind }
+}
+
+// A plain model of the search, which lets the clock tick and notes everywhere that she could be.
+pub fn soonest_home(trip: Trip, from: JunctionId, ready: Int) -> Int? {
+  var reached = List.filled(trip.network.junctions.size, Int.max_value())
+  reached[Int(from)] = ready
+  for now in ready..=trip.leaves + trip.limit * 60 {
+    if reached[Int(trip.home)] <= now { return now }
+    for at, junction in trip.network.junctions {
+      if reached[at] != now { continue }
+      for link in junction.exits {
+        reached[Int(link.to)] = min(reached[Int(link.to)], soonest_across(trip, link, now))
+      }
+    }
+  }
+
+  none
+}
+
+pub fn soonest_across(trip: Trip, link: Link, ready: Int) -> Int {
+  if link.ferry is some(ferry) {
+    waits = ferry.timetable.departures.map(time => (time - ready).floor_mod(clock.week))
+    return ready + (waits.min() else panic("a ferry has departures")) + ferry.crossing * 60
+  }
+
+  var seconds = 0
+  while seconds * trip.speed_on(link) * 1000 < link.metres * 3600 { seconds += 1 }
+  ready + seconds
+}

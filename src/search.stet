@@ -1,0 +1,141 @@
+// Finds the quickest way home, by Dijkstra's algorithm on arrival times. That works with ferries
+// too, because reaching the bank sooner never gets a rider across later.
+import ./clock { Time }
+import ./network { JunctionId }
+import ./trip { Leg, Stop, Trip, stop_after }
+
+// Returns none if there's no way to be home by the deadline.
+pub fn quickest_way_home(trip: Trip, from: Stop) -> List<Leg>? {
+  claim if result is some(way) { trip.is_way_home(from, way) }
+  claim every other: List<Leg> {
+    if trip.is_way_home(from, other) {
+      result is some(way)
+        and stop_after(from, way, way.size).time <= stop_after(from, other, other.size).time
+    }
+  }
+
+  if from.time > trip.deadline() {
+    prove every other: List<Leg> { not trip.is_way_home(from, other) } by {
+      time_passes(trip, from, other, other.size)
+    }
+
+    return none
+  }
+
+  arrivals = explore(trip, from)
+  prove every other: List<Leg> {
+    if trip.is_way_home(from, other) {
+      arrivals.time_at(trip.home) <= stop_after(from, other, other.size).time
+    }
+  } by {
+    nothing_is_quicker(trip, arrivals, other, other.size)
+  }
+
+  if arrivals.time_at(trip.home) > trip.deadline() { return none }
+  arrivals.way_home(trip)
+}
+
+// The quickest way that's been found into each junction.
+type Arrivals { origin: Stop, last_legs: Map<JunctionId, Leg>, too_late: Time }
+
+fn Arrivals.time_at(self, junction: JunctionId) -> Time {
+  if junction == @origin.junction { return @origin.time }
+  @last_legs.get(junction)?.arrives else @too_late
+}
+
+// Each junction's leg can be ridden, from a junction that's reached in time for it.
+spec fn Arrivals.are_possible(self, trip: Trip) -> Bool {
+  @too_late == trip.deadline() + 1
+    and @origin.time < @too_late
+    and every junction, leg in @last_legs {
+      trip.is_possible(leg)
+        and leg.link.to == junction
+        and @time_at(leg.from) <= leg.departs
+        and @origin.time < leg.arrives < @too_late
+    }
+}
+
+// No leg would improve on the arrivals, unless it's from a stop that's still waiting its turn.
+spec fn Arrivals.are_best(self, trip: Trip, waiting: [Stop]) -> Bool {
+  every leg: Leg {
+    ready = Stop { junction: leg.from, time: @time_at(leg.from) }
+    if trip.is_possible(leg) and leg.follows(ready) and not waiting.has(ready) {
+      not @is_improved_by(leg, trip.home)
+    }
+  }
+}
+
+// A leg that ends after she could be home is of no use.
+fn Arrivals.is_improved_by(self, leg: Leg, home: JunctionId) -> Bool {
+  leg.arrives < @time_at(leg.link.to) and leg.arrives < @time_at(home)
+}
+
+fn is_sooner(a: Stop, b: Stop) -> Bool { a.time < b.time }
+
+fn explore(trip: Trip, origin: Stop) -> Arrivals {
+  require origin.time <= trip.deadline()
+  claim result.origin == origin and result.are_possible(trip) and result.are_best(trip, [])
+
+  var arrivals = Arrivals { origin, last_legs: Map(), too_late: trip.deadline() + 1 }
+  var waiting = Heap<Stop>()
+  waiting.push(origin, is_sooner)
+  loop {
+    invariant arrivals.origin == origin and arrivals.are_possible(trip)
+    invariant arrivals.are_best(trip, waiting.items())
+
+    stop = waiting.pop(is_sooner) else return arrivals
+    if stop.time != arrivals.time_at(stop.junction) { continue }
+
+    exits = trip.junction(stop.junction).exits
+    for at, link in exits {
+      invariant arrivals.origin == origin and arrivals.are_possible(trip)
+      invariant arrivals.are_best(trip, waiting.items() + [stop])
+      invariant stop.time == arrivals.time_at(stop.junction)
+      invariant every other: Leg {
+        if trip.is_possible(other) and other.follows(stop) and exits[..at].has(other.link) {
+          not arrivals.is_improved_by(other, trip.home)
+        }
+      }
+
+      leg = trip.leg(stop, link)
+      if arrivals.is_improved_by(leg, trip.home) {
+        waiting.push(leg.end(), is_sooner)
+        arrivals.last_legs[link.to] = leg
+      }
+    }
+  }
+}
+
+fn Arrivals.way_home(self, trip: Trip) -> List<Leg> {
+  proved require @are_possible(trip) and @time_at(trip.home) < @too_late
+  claim trip.is_way_home(@origin, result)
+  claim stop_after(@origin, result, result.size).time == @time_at(trip.home)
+
+  var legs = List<Leg>(), junction = trip.home
+  while junction != @origin.junction {
+    invariant trip.is_way_home(Stop { junction, time: @time_at(junction) }, legs.reversed())
+    invariant if legs.size > 0 { legs[0].arrives == @time_at(trip.home) }
+
+    leg = @last_legs.get(junction) else panic("each leg starts at a junction that was reached")
+    junction = leg.from
+    legs.push(leg)
+  }
+
+  legs.reversed()
+}
+
+proof fn time_passes(trip: Trip, from: Stop, legs: [Leg], count: Int) {
+  require 0 <= count <= legs.size
+  claim if trip.can_ride(from, legs) { stop_after(from, legs, count).time >= from.time }
+
+  if count > 0 { time_passes(trip, from, legs, count - 1) }
+}
+
+proof fn nothing_is_quicker(trip: Trip, arrivals: Arrivals, legs: [Leg], count: Int) {
+  require arrivals.are_best(trip, []), trip.can_ride(arrivals.origin, legs), 0 <= count <= legs.size
+
+  spec end = stop_after(arrivals.origin, legs, count)
+  claim arrivals.time_at(end.junction) <= end.time or arrivals.time_at(trip.home) <= end.time
+
+  if count > 0 { nothing_is_quicker(trip, arrivals, legs, count - 1) }
+}
