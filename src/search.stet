@@ -2,7 +2,7 @@
 // too, because reaching the bank sooner never gets a rider across later.
 import ./clock { Time }
 import ./network { JunctionId }
-import ./trip { Leg, Stop, Trip, stop_after }
+import ./trip { Leg, Stop, Trip, stop_after, time_passes }
 
 // Returns none if there's no way to be home by the deadline.
 pub fn quickest_way_home(trip: Trip, from: Stop) -> List<Leg>? {
@@ -122,13 +122,6 @@ fn Arrivals.way_home(self, trip: Trip) -> List<Leg> {
   }
 
   legs.reversed()
-}
-
-proof fn time_passes(trip: Trip, from: Stop, legs: [Leg], count: Int) {
-  require 0 <= count <= legs.size
-  claim if trip.can_ride(from, legs) { stop_after(from, legs, count).time >= from.time }
-
-  if count > 0 { time_passes(trip, from, legs, count - 1) }
 }
 
 proof fn nothing_is_quicker(trip: Trip, arrivals: Arrivals, legs: [Leg], count: Int) {

@@ -93,3 +93,11 @@ pub fn Trip.leg(self, from: Stop, link: Link) -> Leg {
 
   Leg { from: from.junction, link, departs, arrives: departs + seconds }
 }
+
+// Each leg takes at least a second, which also limits how many legs a way home can have.
+pub proof fn time_passes(trip: Trip, from: Stop, legs: [Leg], count: Int) {
+  require 0 <= count <= legs.size
+  claim if trip.can_ride(from, legs) { stop_after(from, legs, count).time >= from.time + count }
+
+  if count > 0 { time_passes(trip, from, legs, count - 1) }
+}

@@ -1,0 +1,131 @@
+// A ride that's being built one junction at a time.
+import ./clock { Time }
+import ./search { quickest_way_home }
+import ./trip { Leg, Stop, Trip, stop_after, time_passes }
+
+// A next junction, with the quickest way home from there and the time when that ends.
+pub data Turn { leg: Leg, way_home: List<Leg>, home_by: Time }
+
+pub type Ride {
+  pub readonly trip: Trip,
+  pub readonly legs: List<Leg>,
+  pub readonly turns: List<Turn>,
+}
+  claim @trip.can_ride(@trip.first_stop(), @legs)
+
+  // The choices depend on nothing but where she is and when, so going back restores them.
+  claim @turns == turns_from(@trip, last_stop(@trip, @legs))
+
+  // She's never stranded.
+  claim last_stop(@trip, @legs).time <= @trip.deadline()
+  claim last_stop(@trip, @legs).junction == @trip.home or @turns.size > 0
+
+fn last_stop(trip: Trip, legs: [Leg]) -> Stop {
+  if legs.last() is some(leg) { leg.end() } else { trip.first_stop() }
+}
+
+pub spec fn Turn.gets_home(self, trip: Trip, from: Stop) -> Bool {
+  trip.is_possible(@leg)
+    and @leg.follows(from)
+    and trip.is_way_home(@leg.end(), @way_home)
+    and @home_by == stop_after(@leg.end(), @way_home, @way_home.size).time
+}
+
+// The turn that gets home soonest comes first.
+fn turns_from(trip: Trip, from: Stop) -> List<Turn> {
+  claim every turn in result { turn.gets_home(trip, from) }
+
+  // However she could get home in time, its first link is offered, and with no less time to spare.
+  claim every way: List<Leg> {
+    if way.size > 0 and trip.is_way_home(from, way) { is_offered(result, way) }
+  }
+
+  var turns = List<Turn>()
+  exits = trip.junction(from.junction).exits
+  for at, link in exits {
+    invariant every turn in turns { turn.gets_home(trip, from) }
+    invariant every way: List<Leg> {
+      if way.size > 0 and trip.is_way_home(from, way) and exits[..at].has(way[0].link) {
+        is_offered(turns, way)
+      }
+    }
+
+    leg = trip.leg(from, link)
+    prove every way: List<Leg> {
+      if way.size > 0 and trip.is_way_home(from, way) and way[0].link == link {
+        leg.arrives <= way[0].arrives and trip.is_way_home(leg.end(), way[1..])
+      }
+    }
+
+    way_home = quickest_way_home(trip, leg.end()) else continue
+    home_by = way_home.last()?.arrives else leg.arrives
+    turns.push(Turn { leg, way_home, home_by })
+  }
+
+  turns.sorted_by(turn => turn.home_by)
+}
+
+spec fn is_offered(turns: [Turn], way: [Leg]) -> Bool {
+  way.size > 0 and any turn in turns {
+    turn.leg.link == way[0].link and turn.home_by <= way[way.size - 1].arrives
+  }
+}
+
+pub fn Ride.start(take trip: Trip) -> Ride? {
+  claim if result is some(ride) { identical(ride.trip, trip) and ride.legs.is_empty() }
+  claim if result is none {
+    every way: List<Leg> { not trip.is_way_home(trip.first_stop(), way) }
+  }
+
+  turns = turns_from(trip, trip.first_stop())
+  if turns.is_empty() and trip.start != trip.home { return none }
+  Ride { trip, legs: [], turns }
+}
+
+pub fn Ride.here(self) -> Stop { last_stop(@trip, @legs) }
+
+pub fn Ride.is_home(self) -> Bool { @here().junction == @trip.home }
+
+pub fn Ride.take_turn(edit self, choice: Size) {
+  require choice < @turns.size
+  claim @legs == old @legs + [(old @turns)[choice].leg] and identical(@trip, old @trip)
+
+  @legs.push(@turns[choice].leg)
+  @turns = turns_from(@trip, last_stop(@trip, @legs))
+}
+
+// Takes this turn, and then the quickest way home.
+pub fn Ride.head_home(edit self, choice: Size) {
+  require choice < @turns.size
+  claim @here() == Stop { junction: @trip.home, time: (old @turns)[choice].home_by }
+  claim (old @legs).is_prefix_of(@legs) and identical(@trip, old @trip)
+
+  turn = @turns[choice]
+  @legs.push(turn.leg)
+  @legs.extend(turn.way_home)
+  @turns = turns_from(@trip, last_stop(@trip, @legs))
+}
+
+// Returns the leg that was undone, or none at the start.
+pub fn Ride.go_back(edit self) -> Leg? {
+  claim result == (old @legs).last() and identical(@trip, old @trip)
+  claim @legs == (old @legs)[..max(old @legs.size - 1, 0)]
+  claim if result is some(leg) {
+    any turn in @turns { turn.leg.link == leg.link }
+  }
+
+  // She has a way home now, and the undone leg makes it one from the junction before.
+  spec way_home = if @is_home() { [] } else { [@turns[0].leg] + @turns[0].way_home }
+  prove @trip.is_way_home(@here(), way_home)
+  undone = try @legs.pop()
+  prove @trip.is_way_home(last_stop(@trip, @legs), [undone] + way_home)
+  @turns = turns_from(@trip, last_stop(@trip, @legs))
+  proof time_passes(@trip, last_stop(@trip, @legs), [undone] + way_home, way_home.size + 1)
+  prove is_offered(@turns, [undone] + way_home)
+  undone
+}
+
+pub proof fn same_legs_give_same_choices(earlier: Ride, later: Ride) {
+  require identical(earlier.trip, later.trip), earlier.legs == later.legs
+  claim earlier.turns == later.turns
+}

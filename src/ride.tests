@@ -1,0 +1,72 @@
+import ./network { Minutes }
+import ./samples { Sketch, river_trip, soonest_across, soonest_home }
+
+fn started(take trip: Trip) -> Ride { Ride.start(trip) else panic("there should be a way home") }
+
+fn Ride.offers(self) -> List<Text> {
+  @turns.map(
+    turn => "{@trip.junction(turn.leg.link.to).name} +{(@trip.deadline() - turn.home_by) / 60}"
+  )
+}
+
+test "a turn is offered only while it leaves time to get home" {
+  expect Ride.start(river_trip(18)) is none
+  expect started(river_trip(34)).offers() == ["North Bank +15"]
+  expect started(river_trip(35)).offers() == ["North Bank +16", "Bridge +0"]
+}
+
+// She rides to the ferry and back to the office, and so misses the 17:10.
+fn offers_after_detour(limit: Minutes) -> List<Text> {
+  var ride = started(river_trip(limit))
+  ride.take_turn(0)
+  ride.take_turn(1)
+  ride.offers()
+}
+
+test "once a ferry is missed, the way to it is offered only if the next one will do" {
+  expect offers_after_detour(48) == ["Bridge +3"]
+  expect offers_after_detour(49) == ["Bridge +4", "North Bank +0"]
+}
+
+test "a junction with home's number isn't home" {
+  trip = river_trip(60)
+  var ride = started(Trip { ..trip, home: trip.network.find("South Bank")[0] })
+  ride.take_turn(0)
+  expect trip.junction(ride.here().junction).number == 12 and not ride.is_home()
+  ride.take_turn(0)
+  expect ride.is_home()
+}
+
+test "she can ride on past home, or make a round trip from it" {
+  trip = river_trip(10)
+  var ride = started(Trip { ..trip, start: trip.home })
+  expect ride.offers() == ["South Bank +0"]
+  ride.head_home(0)
+  expect ride.is_home() and ride.legs.size == 2 and ride.turns.is_empty()
+}
+
+test "all along a ride, the turns are a plain model's, and going back restores them" (
+  sketch: Sketch,
+  choices: List<u8>,
+) {
+  // A round trip can always start, so few generated networks are wasted.
+  across = sketch.trip()
+  trip = Trip { ..across, home: each(across.home, across.start) }
+  var ride = Ride.start(trip) else return
+  var earlier = List<List<Turn>>()
+  for choice in choices {
+    here = ride.here()
+    expected = trip.junction(here.junction).exits.filter_map(
+      link => soonest_home(trip, link.to, soonest_across(trip, link, here.time))
+        .map(time => (time, Int(link.to)))
+    )
+    expect ride.turns.map(turn => (Int(turn.home_by), Int(turn.leg.link.to))).sorted()
+      == expected.sorted()
+    if ride.turns.is_empty() { break }
+    earlier.push(ride.turns)
+    ride.take_turn(choice % ride.turns.size)
+  }
+
+  for turns in reverse earlier { expect ride.go_back() is not none and ride.turns == turns }
+  expect ride.go_back() is none
+}
