@@ -86,6 +86,8 @@ pub fn Ride.here(self) -> Stop { last_stop(@trip, @legs) }
 
 pub fn Ride.is_home(self) -> Bool { @here().junction == @trip.home }
 
+pub fn Ride.metres(self) -> Int { @legs.sum(leg => leg.link.metres) }
+
 pub fn Ride.take_turn(edit self, choice: Size) {
   require choice < @turns.size
   claim @legs == old @legs + [(old @turns)[choice].leg] and identical(@trip, old @trip)

@@ -1,0 +1,109 @@
+// A ride in writing: as a string of numbers, and as a strip for the handlebars.
+import unicode
+import ./clock
+import ./network { JunctionId }
+import ./ride { Ride }
+import ./trip { Leg, Trip }
+import ./wind { Compass }
+
+// Distances are printed to the metre, so that the legs add up to the total on paper too.
+type Kilometres = Decimal(3)
+
+pub fn kilometres(metres: Int) -> Text {
+  claim Kilometres.read(result) == some(Kilometres.units(metres))
+
+  Kilometres.units(metres).text()
+}
+
+// Returns the other junctions whose signs, where this leg starts, show the number that it's going
+// to.
+pub fn lookalikes(trip: Trip, leg: Leg) -> List<JunctionId> {
+  number = trip.junction(leg.link.to).number
+  var others = List<JunctionId>()
+  for exit in trip.junction(leg.from).exits {
+    if exit.to != leg.link.to and trip.junction(exit.to).number == number {
+      others.push_unique(exit.to)
+    }
+  }
+
+  others
+}
+
+// Returns the ride as in `01 - 12 ~ 09`, where ~ is a ferry. A number gets its name if it could be
+// taken for another junction, at that fork or elsewhere on the ride.
+pub fn numbers(ride: Ride) -> Text {
+  trip = ride.trip
+  var uses_of_number = Map<Size, Int>()
+  for id in Set.of([trip.start] + ride.legs.map(leg => leg.link.to)) {
+    uses_of_number.increment(trip.junction(id).number)
+  }
+
+  start = trip.junction(trip.start)
+  var text = if uses_of_number[start.number] == 1 { start.sign() } else { start.label() }
+  for leg in ride.legs {
+    junction = trip.junction(leg.link.to)
+    is_clear = uses_of_number[junction.number] == 1 and lookalikes(trip, leg).is_empty()
+    text.add(if leg.link.ferry is none { " - " } else { " ~ " })
+    text.add(if is_clear { junction.sign() } else { junction.label() })
+  }
+
+  text
+}
+
+// The frame is there to cut along. It's as wide as the longest name, since a name that was cut
+// short could be another junction's.
+pub fn text(ride: Ride) -> Text {
+  sections = [heading(ride.trip), directions(ride), summary(ride)]
+  var width = 0
+  for section in sections {
+    for line in section { width = max(width, unicode.display_width(line)) }
+  }
+
+  rule = "─".repeat(width + 2)
+  framed =
+    sections.map(section => section.map(line => "│ {unicode.pad_end(line, width)} │\n").join(""))
+  body = framed.join("├{rule}┤\n")
+  "┌{rule}┐\n{body}└{rule}┘\n"
+}
+
+fn heading(trip: Trip) -> List<Text> {
+  [
+    "{clock.weekday_of(trip.leaves).title} {clock.text(trip.leaves)}",
+    "{trip.calm_speed} km/h, wind {trip.wind}",
+  ]
+}
+
+fn directions(ride: Ride) -> List<Text> {
+  trip = ride.trip
+  var lines: List<Text> = [trip.junction(trip.start).label()]
+  for leg in ride.legs {
+    for other in lookalikes(trip, leg) { lines.push(" ! not {trip.junction(other).label()}") }
+    lines.push(leg_line(leg))
+    lines.push(trip.junction(leg.link.to).label())
+  }
+
+  lines
+}
+
+// Directions are compass points, since on the handlebars an arrow would read as left or right.
+fn leg_line(leg: Leg) -> Text {
+  distance = "{kilometres(leg.link.metres).pad_start(7)} km"
+  if leg.link.ferry is none {
+    " | {distance}  {Compass.nearest(leg.link.bearing).letters}"
+  } else {
+    " ~ {distance}  ferry {clock.text(leg.departs)}"
+  }
+}
+
+fn summary(ride: Ride) -> List<Text> {
+  claim result.first() == some(total_line(ride.legs.sum(leg => leg.link.metres)))
+
+  arrives = ride.here().time
+  [
+    total_line(ride.metres()),
+    "home at {clock.text(arrives)}",
+    "{clock.span_text(ride.trip.deadline() - arrives)} to spare",
+  ]
+}
+
+fn total_line(metres: Int) -> Text { " = {kilometres(metres).pad_start(7)} km" }
