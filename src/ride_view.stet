@@ -1,0 +1,163 @@
+// The screen that lists the next junctions, and its keys.
+import unicode
+import extra/term_ui as ui
+import extra/tui { Style }
+import ./clock
+import ./planner { Planner }
+import ./ride { Ride, Turn }
+import ./strip { kilometres }
+import ./trip { Trip }
+import ./wind { Compass }
+
+// These are letters because a digit would be taken for a junction's number. The arrow keys reach
+// any turns beyond them.
+const turn_keys: List<Char> = "abcdefg".char_list()
+
+table Column | title: Str      | width: ui.Length | align: ui.Align {
+  key        | ""              | :fixed(1)        | :left
+  junction   | "Next junction" | :fill            | :left
+  heading    | ""              | :fixed(4)        | :left
+  distance   | "km"            | :fit             | :right
+  pace       | "by"            | :fixed(11)       | :right
+  arrives    | "there"         | :fixed(6)        | :right
+  home_by    | "home"          | :fixed(6)        | :right
+  spare      | "to spare"      | :fixed(9)        | :right
+}
+
+pub fn show(edit planner: Planner) {
+  ui.column(padding: (1, 0), () => {
+    header(planner.ride)
+    ui.spacer()
+    ride_so_far(planner.ride)
+    ui.separator()
+    turn_list(edit planner)
+    ui.column(height: :fixed(2), () => {
+      if planner.selected_turn() is some(turn) { ui.text(outlook(planner.ride.trip, turn)) }
+    })
+
+    handle_keys(edit planner)
+  })
+}
+
+fn handle_keys(edit planner: Planner) {
+  for choice, key in turn_keys {
+    if choice < planner.ride.turns.size and ui.is_pressed(:char(key)) { planner.take_turn(choice) }
+  }
+
+  if planner.selected_turn() is not none and ui.is_pressed(:enter, help: "go") {
+    planner.take_turn(planner.selected)
+  }
+
+  if planner.selected_turn() is not none and ui.is_pressed(:char('h'), help: "go, then home") {
+    planner.head_home()
+  }
+
+  if ui.is_pressed(:left, help: "back") or ui.is_pressed(:backspace) { planner.go_back() }
+  if is_finished(planner.ride) and ui.is_pressed(:char('p'), help: "print") {
+    planner.wants_strip = true
+    ui.quit()
+  }
+
+  if ui.is_pressed(:char('q'), help: "quit") { ui.quit() }
+  ui.key_help()
+}
+
+fn is_finished(ride: Ride) -> Bool { ride.is_home() and not ride.legs.is_empty() }
+
+fn header(ride: Ride) {
+  trip = ride.trip
+  here = ride.here()
+  ui.row(gap: 2, () => {
+    goal = "To {trip.junction(trip.home).label()} by {clock.text(trip.deadline())}"
+    ui.label(goal, style: Style { bold: true }, width: :fill)
+    ui.label("wind {trip.wind} {Compass.nearest(trip.wind.downwind()).arrow}")
+  })
+
+  progress = "at {clock.text(here.time)}, after {kilometres(ride.metres())} km"
+  if is_finished(ride) {
+    ui.label("Home {progress}. Press p to print the strip.", style: Style {
+      color: :green,
+      bold: true,
+    })
+  } else {
+    ui.label("At {trip.junction(here.junction).label()} {progress}")
+  }
+}
+
+fn ride_so_far(ride: Ride) {
+  ui.with_size(height: :fixed(1), (columns, _) => {
+    ui.label(unicode.truncate_start(strip.numbers(ride), columns), style: Style { color: :green })
+  })
+}
+
+fn turn_list(edit planner: Planner) {
+  height: ui.Length = :fixed(6)
+  if planner.ride.turns.is_empty() {
+    return ui.column(height: height, () => ui.label("There's no time for another loop."))
+  }
+
+  columns = Column.all.map(column => ui.TableColumn {
+    title: column.title,
+    width: column.width,
+    align: column.align,
+  })
+
+  planner.selected = ui.table_list(
+    "turns",
+    columns,
+    planner.ride.turns.size,
+    planner.selected,
+    height: height,
+    (row, at) => {
+      column = Column.all[at]
+      ui.label(cell(planner.ride, row, column), align: column.align)
+    },
+  )
+}
+
+fn cell(ride: Ride, row: Size, column: Column) -> Text {
+  turn = ride.turns[row]
+  link = turn.leg.link
+  match column {
+    :key => if turn_keys.get(row) is some(key) { "{key}" } else { "" }
+    :junction => "{ride.trip.junction(link.to).label()}{remark(ride, turn)}"
+    :heading => {
+      point = Compass.nearest(link.bearing)
+      "{point.arrow} {point.letters}"
+    }
+    :distance => kilometres(link.metres)
+    :pace if link.ferry is none => "{ride.trip.speed_on(link)} km/h"
+    :pace => "ferry {clock.text(turn.leg.departs)}"
+    :arrives => clock.text(turn.leg.arrives)
+    :home_by => clock.text(turn.home_by)
+    :spare => clock.span_text(ride.trip.deadline() - turn.home_by)
+  }
+}
+
+fn remark(ride: Ride, turn: Turn) -> Str {
+  next = turn.leg.link.to
+  if next == ride.trip.home { return " (home)" }
+  if ride.legs.any(leg => leg.from == next) { " (again)" } else { "" }
+}
+
+// This names the ferries, since the time to spare depends on catching them.
+fn outlook(trip: Trip, turn: Turn) -> Text {
+  next = trip.junction(turn.leg.link.to)
+  var text = ""
+  if not strip.lookalikes(trip, turn.leg).is_empty() {
+    text.add("Another {next.sign()} is signposted here. ")
+  }
+
+  if turn.way_home.is_empty() { return "{text}{next.label()} is home." }
+
+  text.add(
+    "From {next.label()} it's {kilometres(turn.way_home.sum(leg => leg.link.metres))} km home"
+  )
+  for leg in turn.way_home {
+    if leg.link.ferry is not none {
+      text.add(", by the {clock.text(leg.departs)} ferry from {trip.junction(leg.from).label()}")
+    }
+  }
+
+  "{text}."
+}

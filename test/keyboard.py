@@ -1,0 +1,38 @@
+"""Types into the built program, $PROGRAM, on a pseudo-terminal."""
+import fcntl
+import os
+import pty
+import struct
+import subprocess
+import tempfile
+import termios
+
+
+def printed_strip(arguments, keys):
+    """Returns what the program prints when its output is sent to a file."""
+    keyboard, terminal = pty.openpty()
+    fcntl.ioctl(terminal, termios.TIOCSWINSZ, struct.pack("4H", 30, 100, 0, 0))
+    with tempfile.TemporaryFile() as output:
+        program = subprocess.Popen(
+            [os.environ["PROGRAM"], *arguments],
+            stdin=terminal,
+            stdout=output,
+            start_new_session=True,
+            preexec_fn=lambda: fcntl.ioctl(0, termios.TIOCSCTTY, 0),
+        )
+        os.close(terminal)
+
+        screen = b""
+        while b"quit" not in screen:
+            screen += os.read(keyboard, 4096)
+
+        os.write(keyboard, keys)
+        try:
+            while os.read(keyboard, 4096):
+                pass
+        except OSError:
+            pass  # The program has closed the terminal.
+
+        assert program.wait() == 0
+        output.seek(0)
+        return output.read().decode()
