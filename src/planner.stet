@@ -1,7 +1,13 @@
 // A ride, with the turn that the cursor is on.
+import ./map { Zoom }
 import ./ride { Ride, Turn }
 
-pub data Planner { ride: Ride, selected: Size = 0, wants_strip: Bool = false }
+pub data Planner {
+  ride: Ride,
+  selected: Size = 0,
+  zoom: Zoom = :whole_ride,
+  wants_strip: Bool = false,
+}
 
 // There's none when she's home with no time for another loop.
 pub fn Planner.selected_turn(self) -> read Turn? { @ride.turns.get(@selected) }
@@ -21,4 +27,11 @@ pub fn Planner.go_back(edit self) {
   undone = @ride.go_back() else return
   @selected = @ride.turns.find_where(turn => turn.leg.link == undone.link)
     else panic("a leg that's undone is offered again")
+}
+
+pub fn Planner.toggle_zoom(edit self) {
+  @zoom = match @zoom {
+    :whole_ride => :next_turns
+    :next_turns => :whole_ride
+  }
 }

@@ -3,6 +3,7 @@ import unicode
 import extra/term_ui as ui
 import extra/tui { Style }
 import ./clock
+import ./map
 import ./planner { Planner }
 import ./ride { Ride, Turn }
 import ./strip { kilometres }
@@ -27,12 +28,16 @@ table Column | title: Str      | width: ui.Length | align: ui.Align {
 pub fn show(edit planner: Planner) {
   ui.column(padding: (1, 0), () => {
     header(planner.ride)
-    ui.spacer()
+    ui.canvas(
+      (edit frame) => map.draw(edit frame, planner.ride, planner.selected_turn(), planner.zoom)
+    )
     ride_so_far(planner.ride)
     ui.separator()
     turn_list(edit planner)
     ui.column(height: :fixed(2), () => {
-      if planner.selected_turn() is some(turn) { ui.text(outlook(planner.ride.trip, turn)) }
+      if planner.selected_turn() is some(turn) {
+        ui.text(outlook(planner.ride.trip, turn), style: map.way_home_style)
+      }
     })
 
     handle_keys(edit planner)
@@ -58,6 +63,7 @@ fn handle_keys(edit planner: Planner) {
     ui.quit()
   }
 
+  if ui.is_pressed(:char('z'), help: "zoom") { planner.toggle_zoom() }
   if ui.is_pressed(:char('q'), help: "quit") { ui.quit() }
   ui.key_help()
 }
@@ -86,7 +92,7 @@ fn header(ride: Ride) {
 
 fn ride_so_far(ride: Ride) {
   ui.with_size(height: :fixed(1), (columns, _) => {
-    ui.label(unicode.truncate_start(strip.numbers(ride), columns), style: Style { color: :green })
+    ui.label(unicode.truncate_start(strip.numbers(ride), columns), style: map.ridden_style)
   })
 }
 

@@ -14,7 +14,11 @@ fn press(edit planner: Planner, keys: Str, size: (Int, Int) = (80, 24)) -> (Text
   var session = ui.Session.new(size)
   session.send_keys(keys)
   frame = session.render((edit provider) => with ui.View = edit provider { show(edit planner) })
-  (frame.text().words().list().join(" "), ui.highlighted_text(frame).words().list().join(" "))
+
+  // The highlights above the list are signs on the map.
+  highlights = ui.highlighted_text(frame)
+  selected = highlights.lines().last() else ""
+  (frame.text().words().list().join(" "), selected.words().list().join(" "))
 }
 
 fn after(keys: Str, limit: Minutes = 60) -> (Text, Text) {
@@ -61,3 +65,5 @@ test "no keys strand her, on a screen of any size" (choices: List<u8>, columns: 
   )
   expect planner.ride.is_home() or planner.selected_turn() is not none
 }
+
+test "z zooms in and out again" { expect after("z") != after("") and after("zz") == after("") }

@@ -1,0 +1,36 @@
+import ./network_file
+import ./samples { river_trip, trip_across }
+
+fn drawn(take trip: Trip, zoom: Zoom, size: (Int, Int) = (60, 12)) -> Text {
+  ride = Ride.start(trip) else panic("there should be a way home")
+  var frame = Frame.new(size)
+  draw(edit frame, ride, ride.turns.first(), zoom)
+  frame.text()
+}
+
+// Returns the numbers on a map, in reading order.
+fn signs_on(map: Str) -> List<Text> {
+  spaced = map.char_list().map(char => if char.is_digit() { "{char}" } else { " " }).join("")
+  spaced.words().map(word => "{word}")
+}
+
+test "north is up and east is right" {
+  expect signs_on(drawn(river_trip(60), :whole_ride, (90, 12)))
+    == ["01", "12", "30", "44", "12", "09"]
+}
+
+test "zooming in leaves out what's far from the next turns" {
+  expect signs_on(drawn(river_trip(60), :next_turns)) == ["01", "12", "30"]
+}
+
+test "at any size, a map shows only whole numbers" (columns: u8, rows: u8, zoom: Zoom) {
+  for sign in signs_on(drawn(river_trip(60), zoom, (Int(columns), Int(rows)))) {
+    expect sign is "01" | "09" | "12" | "30" | "44"
+  }
+}
+
+test "junctions may be in one place, or at the ends of the earth" {
+  other = each("52 5", "-90 -180", "90 180")
+  network = network_file.parse("junction a 1 52 5\njunction b 2 {other}\npath a b 1")
+  expect signs_on(drawn(trip_across(network, 60), :whole_ride)).has("01")
+}
