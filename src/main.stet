@@ -6,14 +6,13 @@ import system
 import terminal
 import zone
 import extra/term_ui as ui
+import ./app { App }
 import ./clock { TimeOfWeek, Weekday }
+import ./form { Form }
 import ./network { JunctionId, Minutes, Network }
 import ./network_file
-import ./planner { Planner }
-import ./ride { Ride }
-import ./ride_view
 import ./strip
-import ./trip { Trip }
+import ./view
 import ./wind { CalmSpeed, Wind }
 
 // Builds a bicycle ride one junction at a time, offering only the turns that get you home in time.
@@ -21,8 +20,8 @@ data Options {
   network: cli.File,
   from: Text,             // where you start, by its number, its name or both
   home: Text,             // where you're going
-  minutes: Minutes,       // how long you can spend
-  wind: Wind,             // where it blows from, and its Beaufort force, as in SW4
+  minutes: Minutes?,      // how long you can spend
+  wind: Wind?,            // where it blows from, and its Beaufort force, as in SW4
   speed: CalmSpeed = 18,  // your km/h in still air
   day: Weekday?,          // today, if it's left out
   leave: Text?,           // now, if it's left out
@@ -39,6 +38,8 @@ Options is cli.Cli {
 
 // How long the program has to finish after a signal such as SIGTERM.
 const time_to_stop = 5s
+
+const suggested_limit = 60
 
 type Failure { message: LogLine, exit_code: u8 = 1 }
 
@@ -76,11 +77,11 @@ fn leaving_time(options: Options) -> TimeOfWeek {
 }
 
 // The screen goes to the terminal even if the strip is going to a file or a printer.
-fn run_on_screen(edit planner: Planner) -> ui.Ending {
+fn run_on_screen(edit app: App) -> ui.Ending {
   (ending, received) = terminal.take_over_output(() => {
     terminal.full_screen(time_to_stop, screen => with ScreenIo = screen.io() {
-      ui.run(edit planner, (edit draft, edit provider) => with ui.View = edit provider {
-        ride_view.show(edit draft)
+      ui.run(edit app, (edit draft, edit provider) => with ui.View = edit provider {
+        view.show(edit draft)
       })
     })
   }) catch e {
@@ -94,20 +95,20 @@ fn run_on_screen(edit planner: Planner) -> ui.Ending {
 
 fn run(options: Options) -> u8 {
   network = load(options.network.path())
-  trip = Trip {
+  form = Form {
     start: only_match(network, options.from),
     home: only_match(network, options.home),
     network: Frozen.of(network),
     leaves: leaving_time(options),
-    limit: options.minutes,
+    limit: options.minutes else suggested_limit,
     calm_speed: options.speed,
-    wind: options.wind,
+    wind: options.wind else Wind {},
   }
 
-  ride = Ride.start(trip) else fail Failure { message: "there's no way home in that time" }
-  var planner = Planner { ride }
-  if run_on_screen(edit planner) is :interrupted { return 130 }  // as a shell reports Ctrl-C
-  if planner.wants_strip {
+  var app = App { form }
+  if options.minutes is not none and options.wind is not none { app.start_riding() }
+  if run_on_screen(edit app) is :interrupted { return 130 }  // as a shell reports Ctrl-C
+  if app.screen is :riding(planner) and planner.wants_strip {
     io.write_stdout(strip.text(planner.ride)) catch e {
       fail Failure { message: "can't print the strip: {e}" }
     }

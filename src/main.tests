@@ -29,6 +29,11 @@ test "the strip is printed after the terminal is put back" {
   expect Stdout.out.contains("=  10.500 km") and Stdout.out.ends_with("┘\n")
 }
 
+test "without a wind, it starts at the settings" {
+  expect run_main(commute.replace("--wind N0", ""), "+\rhp") == 0
+  expect Stdout.out.contains("Bft") and Stdout.out.contains("56 min to spare")
+}
+
 test "q and Ctrl-C print no strip" {
   (key, exit_code) = each(("q", 0), ("\x03", 130))
   expect run_main(commute, "h{key}") == exit_code and not Stdout.out.contains("home at")

@@ -8,7 +8,9 @@ import ./timetable { Timetable }
 pub type JunctionId = index of Network.junctions
 
 pub type Metres = Int where 1 <= it <= 40_000_000  // once around the earth
-pub type Minutes = Int where 1 <= it <= clock.day / clock.minute
+
+pub const max_minutes = clock.day / clock.minute
+pub type Minutes = Int where 1 <= it <= max_minutes
 
 // Degrees clockwise from north.
 pub type Bearing = Int where 0 <= it < 360

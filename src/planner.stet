@@ -25,8 +25,7 @@ pub fn Planner.head_home(edit self) {
 // The selection goes back to the turn that she took.
 pub fn Planner.go_back(edit self) {
   undone = @ride.go_back() else return
-  @selected = @ride.turns.find_where(turn => turn.leg.link == undone.link)
-    else panic("a leg that's undone is offered again")
+  @selected = @ride.find_turn(undone.link) else panic("a leg that's undone is offered again")
 }
 
 pub fn Planner.toggle_zoom(edit self) {

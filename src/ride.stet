@@ -1,5 +1,6 @@
 // A ride that's being built one junction at a time.
 import ./clock { Time }
+import ./network { Link }
 import ./search { quickest_way_home }
 import ./trip { Leg, Stop, Trip, stop_after, time_passes }
 
@@ -87,6 +88,10 @@ pub fn Ride.here(self) -> Stop { last_stop(@trip, @legs) }
 pub fn Ride.is_home(self) -> Bool { @here().junction == @trip.home }
 
 pub fn Ride.metres(self) -> Int { @legs.sum(leg => leg.link.metres) }
+
+pub fn Ride.find_turn(self, link: Link) -> Size? {
+  @turns.find_where(turn => turn.leg.link == link)
+}
 
 pub fn Ride.take_turn(edit self, choice: Size) {
   require choice < @turns.size

@@ -26,22 +26,20 @@ table Column | title: Str      | width: ui.Length | align: ui.Align {
 }
 
 pub fn show(edit planner: Planner) {
-  ui.column(padding: (1, 0), () => {
-    header(planner.ride)
-    ui.canvas(
-      (edit frame) => map.draw(edit frame, planner.ride, planner.selected_turn(), planner.zoom)
-    )
-    ride_so_far(planner.ride)
-    ui.separator()
-    turn_list(edit planner)
-    ui.column(height: :fixed(2), () => {
-      if planner.selected_turn() is some(turn) {
-        ui.text(outlook(planner.ride.trip, turn), style: map.way_home_style)
-      }
-    })
-
-    handle_keys(edit planner)
+  header(planner.ride)
+  ui.canvas(
+    (edit frame) => map.draw(edit frame, planner.ride, planner.selected_turn(), planner.zoom)
+  )
+  ride_so_far(planner.ride)
+  ui.separator()
+  turn_list(edit planner)
+  ui.column(height: :fixed(2), () => {
+    if planner.selected_turn() is some(turn) {
+      ui.text(outlook(planner.ride.trip, turn), style: map.way_home_style)
+    }
   })
+
+  handle_keys(edit planner)
 }
 
 fn handle_keys(edit planner: Planner) {
@@ -64,8 +62,6 @@ fn handle_keys(edit planner: Planner) {
   }
 
   if ui.is_pressed(:char('z'), help: "zoom") { planner.toggle_zoom() }
-  if ui.is_pressed(:char('q'), help: "quit") { ui.quit() }
-  ui.key_help()
 }
 
 fn is_finished(ride: Ride) -> Bool { ride.is_home() and not ride.legs.is_empty() }

@@ -1,0 +1,49 @@
+// Which screen is showing, and how the rider gets from one to another.
+import ./clock
+import ./form { Field, Form }
+import ./network { max_minutes }
+import ./planner { Planner }
+import ./ride { Ride }
+import ./search { quickest_way_home }
+import ./trip { Leg, Trip }
+
+pub type Screen = settings | riding(Planner)
+
+pub data App {
+  form: Form,
+  screen: Screen = :settings,
+  field: Field = :limit,
+  // The ride that she had built when she opened the settings.
+  legs_to_keep: List<Leg> = [],
+  // This is shown until the next key.
+  notice: Text = "",
+}
+
+pub fn App.open_settings(edit self) {
+  if @screen is :riding(planner) { @legs_to_keep = planner.ride.legs }
+  @screen = :settings
+}
+
+// The old ride's turns are taken again under the new settings, for as long as they're offered.
+pub fn App.start_riding(edit self) {
+  trip = @form.trip() else return @notice.add("Choose where you start and where home is.")
+  var ride = Ride.start(trip) else return @notice.add(why_there_is_no_ride(trip))
+  for leg in @legs_to_keep {
+    choice = ride.find_turn(leg.link) else {
+      @notice = "The rest of your ride no longer gets you home in time."
+      break
+    }
+
+    ride.take_turn(choice)
+  }
+
+  @screen = :riding(Planner { ride })
+}
+
+fn why_there_is_no_ride(trip: Trip) -> Text {
+  all_day = Trip { ..trip, limit: max_minutes }
+  way = quickest_way_home(all_day, trip.first_stop())
+    else return "There's no way home within a day."
+  needed = (way[way.size - 1].arrives - trip.leaves).round_up(clock.minute)
+  "That isn't enough time. The quickest way home takes {clock.span_text(needed)}."
+}
