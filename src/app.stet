@@ -2,21 +2,41 @@
 import ./clock
 import ./form { Field, Form }
 import ./network { max_minutes }
+import ./picker { End, Picker }
 import ./planner { Planner }
 import ./ride { Ride }
 import ./search { quickest_way_home }
 import ./trip { Leg, Trip }
 
-pub type Screen = settings | riding(Planner)
+pub type Screen = settings | picking(Picker) | riding(Planner)
 
 pub data App {
   form: Form,
   screen: Screen = :settings,
-  field: Field = :limit,
+  field: Field,
   // The ride that she had built when she opened the settings.
   legs_to_keep: List<Leg> = [],
   // This is shown until the next key.
   notice: Text = "",
+}
+
+pub fn App.new(take form: Form) -> App { App { field: form.next_field(), form } }
+
+pub fn App.open_picker(edit self, end: End) { @screen = :picking(Picker.new(@form.network, end)) }
+
+pub fn App.accept_pick(edit self) {
+  :picking(picker) = @screen else return
+  id = picker.matches.get(picker.selected) else return
+  match picker.end {
+    :start => {
+      if @form.start != id { @legs_to_keep.clear() }
+      @form.start = id
+    }
+    :home => @form.home = id
+  }
+
+  @field = @form.next_field()
+  @screen = :settings
 }
 
 pub fn App.open_settings(edit self) {

@@ -38,6 +38,11 @@ pub fn Form.trip(self) -> Trip? {
   }
 }
 
+// Returns the field that she should look at next.
+pub fn Form.next_field(self) -> Field {
+  if @start is none { :start } else if @home is none { :home } else { :limit }
+}
+
 // The clock and the compass go round, and the other fields stop at the ends of their ranges.
 pub fn Form.adjust(edit self, field: Field, steps: Int) {
   match field {

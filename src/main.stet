@@ -18,8 +18,8 @@ import ./wind { CalmSpeed, Wind }
 // Builds a bicycle ride one junction at a time, offering only the turns that get you home in time.
 data Options {
   network: cli.File,
-  from: Text,             // where you start, by its number, its name or both
-  home: Text,             // where you're going
+  from: Text?,            // where you start, by its number, its name or both
+  home: Text?,            // where you're going
   minutes: Minutes?,      // how long you can spend
   wind: Wind?,            // where it blows from, and its Beaufort force, as in SW4
   speed: CalmSpeed = 18,  // your km/h in still air
@@ -96,8 +96,8 @@ fn run_on_screen(edit app: App) -> ui.Ending {
 fn run(options: Options) -> u8 {
   network = load(options.network.path())
   form = Form {
-    start: only_match(network, options.from),
-    home: only_match(network, options.home),
+    start: options.from.map(wanted => only_match(network, wanted)),
+    home: options.home.map(wanted => only_match(network, wanted)),
     network: Frozen.of(network),
     leaves: leaving_time(options),
     limit: options.minutes else suggested_limit,
@@ -105,7 +105,7 @@ fn run(options: Options) -> u8 {
     wind: options.wind else Wind {},
   }
 
-  var app = App { form }
+  var app = App.new(form)
   if options.minutes is not none and options.wind is not none { app.start_riding() }
   if run_on_screen(edit app) is :interrupted { return 130 }  // as a shell reports Ctrl-C
   if app.screen is :riding(planner) and planner.wants_strip {

@@ -69,7 +69,7 @@ pub fn Network.find(self, wanted: Str) -> List<JunctionId> {
   )
 }
 
-fn Network.ids_where(self, is_wanted: fn(Junction) -> Bool) -> List<JunctionId> {
+pub fn Network.ids_where(self, is_wanted: fn(Junction) -> Bool) -> List<JunctionId> {
   var ids = List<JunctionId>()
   for id: JunctionId, junction in @junctions {
     if is_wanted(junction) { ids.push(id) }

@@ -1,10 +1,12 @@
-// Shows the current screen. The settings are drawn here, and the ride in ride_view.stet.
+// Shows the current screen. The settings and the picker are drawn here, and the ride in
+// ride_view.stet.
 import extra/term_ui as ui
 import extra/tui { Style }
 import ./app { App }
 import ./clock
 import ./form { Field, Form }
-import ./network { JunctionId }
+import ./network { JunctionId, Network }
+import ./picker { Picker }
 import ./ride_view
 import ./wind { Compass }
 
@@ -17,6 +19,7 @@ pub fn show(edit app: App) {
   ui.column(padding: (1, 0), () => {
     match edit app.screen {
       :settings => settings(edit app)
+      :picking(picker) => if junction_list(edit picker, app.form.network) { app.accept_pick() }
       :riding(planner) => ride_view.show(edit planner)
     }
 
@@ -24,7 +27,12 @@ pub fn show(edit app: App) {
       app.open_settings()
     }
 
-    if ui.is_pressed(:char('q'), help: "quit") { ui.quit() }
+    if app.screen is :picking(_) {
+      if ui.is_pressed(:escape, help: "cancel") { app.open_settings() }
+    } else if ui.is_pressed(:char('q'), help: "quit") {
+      ui.quit()
+    }
+
     if not app.notice.is_empty() {
       ui.text(app.notice, style: Style { color: :red, bold: true })
     }
@@ -43,6 +51,14 @@ fn settings(edit app: App) {
 
   app.field = Field.all[selected]
 
+  match app.field {
+    :start => if ui.is_pressed(:enter, help: "choose") { app.open_picker(:start) }
+    :home => if ui.is_pressed(:enter, help: "choose") { app.open_picker(:home) }
+    else => adjusting_keys(edit app)
+  }
+}
+
+fn adjusting_keys(edit app: App) {
   field = app.field
   if ui.is_pressed(:enter, help: "ride") { app.start_riding() }
   if ui.is_pressed(:left, help: "less") { app.form.adjust(field, -1) }
@@ -72,4 +88,35 @@ fn field_text(form: Form, field: Field) -> Text {
 
 fn junction_text(form: Form, chosen: JunctionId?) -> Text {
   if chosen is some(id) { form.network.junctions[id].label() } else { "not chosen yet" }
+}
+
+// Returns true when she presses Enter.
+fn junction_list(edit picker: Picker, network: Network) -> Bool {
+  question = match picker.end {
+    :start => "Where do you start?"
+    :home => "Where is home?"
+  }
+
+  ui.label(question, style: Style { bold: true })
+  is_entered = ui.text_input("query", edit picker.query, placeholder: "Type a number or a name")
+  if ui.has_changed("search", picker.query) { picker.search(network) }
+  ui.separator()
+
+  if picker.matches.is_empty() { ui.label("No junction matches.") }
+  picker.selected = ui.list(
+    "matches",
+    picker.matches.size,
+    picker.selected,
+    takes_focus: false,
+    row => {
+      junction = network.junctions[picker.matches[row]]
+      signs = junction.exits.map(link => network.junctions[link.to].sign())
+      ui.row(gap: 1, () => {
+        ui.label(junction.label(), width: :fill)
+        ui.label("leads to {signs.join(" ")}", width: :percent(35))
+      })
+    },
+  )
+
+  is_entered
 }

@@ -1,6 +1,7 @@
 import ./network { Minutes }
 import ./samples { river_trip }
 
+const up = "\x1b[A"
 const down = "\x1b[B"
 const right = "\x1b[C"
 const left = "\x1b[D"
@@ -20,7 +21,7 @@ fn river_form(limit: Minutes) -> Form {
 
 // Returns the screen, with single spaces between its words.
 fn after(keys: Str, take form: Form, size: (Int, Int) = (80, 24)) -> Text {
-  var app = App { form }, session = ui.Session.new(size)
+  var app = App.new(form), session = ui.Session.new(size)
   session.send_keys(keys)
   frame = session.render((edit provider) => with ui.View = edit provider { show(edit app) })
   frame.text().words().list().join(" ")
@@ -53,8 +54,31 @@ test "new settings keep as much of the ride as still gets home in time" {
   expect shortened.contains("At 12 North Bank at 17:05") and shortened.contains("no longer")
 }
 
+fn blank_form() -> Form { Form { ..river_form(60), start: none, home: none } }
+
+test "a number lists every junction that has it, with its name and its neighbors" {
+  screen = after("\r12", blank_form())
+  expect screen.contains("─ 12 North Bank leads to 01 12 12 South Bank leads to 09 12 esc")
+}
+
+test "both ends can be chosen on the screen" {
+  screen = after("\r12{down}\r\rOFF\r\r", blank_form())
+  expect screen.contains("To 01 Office") and screen.contains("At 12 South Bank")
+}
+
+test "there's no ride until both ends are chosen" {
+  expect after("\rq\r", blank_form()).contains("No junction matches.")
+  expect after("\r12\x1b", blank_form()) == after("", blank_form())
+  expect after("\r\r{down}\r", blank_form()).contains("Choose where you start")
+}
+
+test "a new start begins a new ride" {
+  screen = after("\ras{up}{up}\rbridge\r\r", river_form(60))
+  expect screen.contains("At 30 Bridge at 17:00") and not screen.contains("no longer")
+}
+
 test "no keys make it panic, on a screen of any size" (choices: List<u8>, columns: u8, rows: u8) {
-  keys = ["a", "b", "h", "s", "+", "-", "\r", "\r", "\x1b[A", down, left, right]
+  keys = ["a", "b", "h", "s", "+", "-", "\r", "\r", up, down, left, right]
   _ = after(
     choices.map(choice => keys[choice % keys.size]).join(""),
     river_form(60),

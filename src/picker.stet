@@ -1,0 +1,26 @@
+// Searching for the junction where the ride starts or ends.
+import unicode
+import ./network { JunctionId, Network }
+
+pub type End = start | home
+
+pub data Picker { end: End, query: Text = "", matches: List<JunctionId> = [], selected: Size = 0 }
+
+pub fn Picker.new(network: Network, end: End) -> Picker {
+  var picker = Picker { end }
+  picker.search(network)
+  picker
+}
+
+// Each word of the query has to be the junction's number, or a part of its name. Junctions that
+// share a number end up side by side.
+pub fn Picker.search(edit self, network: Network) {
+  key = unicode.name_key(@query)
+  @matches = network.ids_where(
+    junction => key.words().all(
+      word => word.to_int() == junction.number or unicode.name_key(junction.name).contains(word)
+    )
+  )
+  @matches.sort_by_int(id => network.junctions[id].number)
+  @selected = 0
+}
