@@ -1,0 +1,72 @@
+#!/usr/bin/env python3
+"""Crosses a network of 22,500 junctions in a wind, with the longest limit that's allowed.
+
+The strip is checked against the network, and its arrival against a search of this script's own.
+"""
+import heapq
+import math
+import random
+import re
+
+from keyboard import printed_strip
+
+SIDE = 150
+LEAVES = 17 * 3600
+FERRY_INTERVAL, CROSSING = 20 * 60, 2 * 60
+
+# In km/h, for each step east and north, at 18 km/h in a west wind of force 4.
+SPEEDS = {(1, 0): 24, (-1, 0): 12, (0, 1): 18, (0, -1): 18}
+
+rng = random.Random(1)
+exits = {(x, y): {} for x in range(SIDE) for y in range(SIDE)}
+with open("large.txt", "w") as file:
+    for x, y in exits:
+        print(f"junction x{x}y{y} {rng.randint(1, 99)} {51 + y / 100} {4 + x / 60}", file=file)
+    for x, y in exits:
+        for to in filter(exits.__contains__, [(x + 1, y), (x, y + 1)]):
+            metres, is_ferry = rng.randint(1100, 1700), rng.random() < 0.02
+            exits[x, y][to] = exits[to][x, y] = (metres, is_ferry)
+            a, b = f"x{x}y{y}", f"x{to[0]}y{to[1]}"
+            if is_ferry:
+                print(f"ferry {a} {b} {metres} 2 00:00-23:40/20", file=file)
+                print(f"ferry {b} {a} {metres} 2 00:00-23:40/20", file=file)
+            else:
+                print(f"path {a} {b} {metres}", file=file)
+
+
+def arrival(at, to, time):
+    metres, is_ferry = exits[at][to]
+    if is_ferry:
+        return time + -time % FERRY_INTERVAL + CROSSING
+    return time + math.ceil(metres * 3600 / (SPEEDS[to[0] - at[0], to[1] - at[1]] * 1000))
+
+
+def soonest(start, home):
+    waiting, seen = [(LEAVES, start)], set()
+    while True:
+        time, at = heapq.heappop(waiting)
+        if at == home:
+            return time
+        if at not in seen:
+            seen.add(at)
+            for to in exits[at]:
+                heapq.heappush(waiting, (arrival(at, to, time), to))
+
+
+def checked_arrival(keys):
+    options = "--from x0y0 --home x149y149 --minutes 1440 --wind W4 --day sun --leave 17:00"
+    strip = printed_strip(["large.txt", *options.split()], keys)
+    stops = [(int(x), int(y)) for x, y in re.findall(r"│ \d+ x(\d+)y(\d+)", strip)]
+    assert stops[0] == (0, 0) and stops[-1] == (149, 149), strip
+
+    time, metres = LEAVES, 0
+    for at, to in zip(stops, stops[1:]):
+        time, metres = arrival(at, to, time), metres + exits[at][to][0]
+    hours, minutes = divmod(math.ceil(time / 60), 60)
+    assert f"= {metres // 1000}.{metres % 1000:03} km" in strip, strip
+    assert f"home at {hours % 24:02}:{minutes:02}" in strip, strip
+    return time
+
+
+assert checked_arrival(b"hp") == soonest((0, 0), (149, 149))
+assert checked_arrival(bytes(rng.choices(b"abcd", k=200)) + b"hp") <= LEAVES + 24 * 3600
