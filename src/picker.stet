@@ -13,7 +13,7 @@ pub fn Picker.new(network: Network, end: End) -> Picker {
 }
 
 // Each word of the query has to be the junction's number, or a part of its name. Junctions that
-// share a number end up side by side.
+// share a number end up side by side, and first if it's the number that she typed.
 pub fn Picker.search(edit self, network: Network) {
   key = unicode.name_key(@query)
   @matches = network.ids_where(
@@ -21,6 +21,11 @@ pub fn Picker.search(edit self, network: Network) {
       word => word.to_int() == junction.number or unicode.name_key(junction.name).contains(word)
     )
   )
-  @matches.sort_by_int(id => network.junctions[id].number)
+  typed_number = key.words().first()?.to_int()
+  @matches.sort_by(id => {
+    number = network.junctions[id].number
+    (typed_number != number, number)
+  })
+
   @selected = 0
 }
