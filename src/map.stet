@@ -13,6 +13,9 @@ const turn_style = Style { color: :yellow, bold: true }
 const faint_style = Style { dim: true }
 const ferry_style = Style { color: :blue }
 
+// With less room than this, the network would be a wall of numbers, so just the ride is drawn.
+const cells_per_junction = 12
+
 // The bit of a Braille character that's the dot in each row and column.
 const dot_bits: [[u8; 2]; 4] = [[0x01, 0x08], [0x02, 0x10], [0x04, 0x20], [0x40, 0x80]]
 
@@ -27,7 +30,10 @@ type Layer { cells: Map<(Int, Int), u8> = Map() }
 pub fn draw(edit frame: Frame, ride: Ride, selected: read Turn?, zoom: Zoom) {
   trip = ride.trip
   viewport = Viewport.around(must_show(ride, zoom).map(id => trip.junction(id).position), frame)
-  draw_links(edit frame, viewport, trip.network)
+  in_sight =
+    trip.network.junctions.count(each => viewport.dot(viewport.point(each.position)) is not none)
+  shows_network = in_sight * cells_per_junction <= frame.columns * frame.rows
+  if shows_network { draw_links(edit frame, viewport, trip.network) }
   if selected is some(turn) {
     draw_legs(edit frame, viewport, trip, turn.way_home, way_home_style)
   }
@@ -53,8 +59,10 @@ pub fn draw(edit frame: Frame, ride: Ride, selected: read Turn?, zoom: Zoom) {
     signs.put(edit frame, trip.junction(turn.leg.link.to), turn_style)
   }
 
-  for leg in ride.legs { signs.put(edit frame, trip.junction(leg.from), ridden_style) }
-  for junction in trip.network.junctions { signs.put(edit frame, junction, faint_style) }
+  if shows_network {
+    for leg in ride.legs { signs.put(edit frame, trip.junction(leg.from), ridden_style) }
+    for junction in trip.network.junctions { signs.put(edit frame, junction, faint_style) }
+  }
 }
 
 // This doesn't depend on the selection, so the map stays still while the cursor moves.

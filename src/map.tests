@@ -34,3 +34,9 @@ test "junctions may be in one place, or at the ends of the earth" {
   network = network_file.parse("junction a 1 52 5\njunction b 2 {other}\npath a b 1")
   expect signs_on(drawn(trip_across(network, 60), :whole_ride)).has("01")
 }
+
+test "a crowded map keeps to the junctions that she's choosing between" {
+  crowd = List.filled_by(100, n => "junction crowd{n} 50 52.005 5.{n.zero_pad(4)}\n").join("")
+  network = network_file.parse("junction a 1 52.01 5\n{crowd}junction b 2 52 5\npath a b 1100")
+  expect signs_on(drawn(trip_across(network, 60), :whole_ride)) == ["01", "02"]
+}
