@@ -14,6 +14,9 @@ import ./wind { Compass }
 // any turns beyond them.
 const turn_keys: List<Char> = "abcdefg".char_list()
 
+// A list that's narrower than this drops its details, to leave room for the junctions' names.
+const full_width = 72
+
 table Column | title: Str      | width: ui.Length | align: ui.Align {
   key        | ""              | :fixed(1)        | :left
   junction   | "Next junction" | :fill            | :left
@@ -32,7 +35,7 @@ pub fn show(edit planner: Planner) {
   )
   ride_so_far(planner.ride)
   ui.separator()
-  turn_list(edit planner)
+  ui.with_size(height: :fixed(6), (width, _) => turn_list(edit planner, width))
   ui.column(height: :fixed(2), () => {
     if planner.selected_turn() is some(turn) {
       ui.text(outlook(planner.ride.trip, turn), style: map.way_home_style)
@@ -92,13 +95,11 @@ fn ride_so_far(ride: Ride) {
   })
 }
 
-fn turn_list(edit planner: Planner) {
-  height: ui.Length = :fixed(6)
-  if planner.ride.turns.is_empty() {
-    return ui.column(height: height, () => ui.label("There's no time for another loop."))
-  }
+fn turn_list(edit planner: Planner, width: Size) {
+  if planner.ride.turns.is_empty() { return ui.label("There's no time for another loop.") }
 
-  columns = Column.all.map(column => ui.TableColumn {
+  columns = Column.all.filter(column => width >= full_width or column is :key | :junction | :spare)
+  headings = columns.map(column => ui.TableColumn {
     title: column.title,
     width: column.width,
     align: column.align,
@@ -106,14 +107,10 @@ fn turn_list(edit planner: Planner) {
 
   planner.selected = ui.table_list(
     "turns",
-    columns,
+    headings,
     planner.ride.turns.size,
     planner.selected,
-    height: height,
-    (row, at) => {
-      column = Column.all[at]
-      ui.label(cell(planner.ride, row, column), align: column.align)
-    },
+    (row, at) => ui.label(cell(planner.ride, row, columns[at]), align: columns[at].align),
   )
 }
 

@@ -67,3 +67,8 @@ test "no keys strand her, on a screen of any size" (choices: List<u8>, columns: 
 }
 
 test "z zooms in and out again" { expect after("z") != after("") and after("zz") == after("") }
+
+test "a narrow screen keeps the names and the time to spare" {
+  var planner = planner_for(60)
+  expect press(edit planner, "", (40, 24)).1 == "a 12 North Bank 41 min"
+}
