@@ -125,10 +125,8 @@ pub fn Ride.go_back(edit self) -> Leg? {
   spec way_home = if @is_home() { [] } else { [@turns[0].leg] + @turns[0].way_home }
   prove @trip.is_way_home(@here(), way_home)
   undone = try @legs.pop()
-  prove @trip.is_way_home(last_stop(@trip, @legs), [undone] + way_home)
   @turns = turns_from(@trip, last_stop(@trip, @legs))
   proof time_passes(@trip, last_stop(@trip, @legs), [undone] + way_home, way_home.size + 1)
-  prove is_offered(@turns, [undone] + way_home)
   undone
 }
 

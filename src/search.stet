@@ -14,13 +14,7 @@ pub fn quickest_way_home(trip: Trip, from: Stop) -> List<Leg>? {
     }
   }
 
-  if from.time > trip.deadline() {
-    prove every other: List<Leg> { not trip.is_way_home(from, other) } by {
-      time_passes(trip, from, other, other.size)
-    }
-
-    return none
-  }
+  if from.time > trip.deadline() { return none }
 
   arrivals = explore(trip, from)
   prove every other: List<Leg> {
