@@ -7,7 +7,7 @@ import terminal
 import zone
 import extra/term_ui as ui
 import ./app { App }
-import ./clock { TimeOfWeek, Weekday }
+import ./clock { TimeOfDay, TimeOfWeek, Weekday }
 import ./form { Form }
 import ./network { JunctionId, Minutes, Network }
 import ./network_file
@@ -62,18 +62,25 @@ fn only_match(network: Network, wanted: Str) -> JunctionId {
   fail bad_option("{wanted} could be {labels.join(" or ")}, so give the number and the name")
 }
 
+// The minute that has begun is too late for a ferry that left at its start.
+fn next_minute(local: zone.Zone, now: Moment) -> (Weekday, TimeOfDay) {
+  wall = local.to_local(now + 59_999ms)
+  (
+    Weekday.all[wall.date.weekday() - 1],
+    wall.time.hour * clock.hour + wall.time.minute * clock.minute,
+  )
+}
+
 fn leaving_time(options: Options) -> TimeOfWeek {
-  local = zone.local(system.time_zone()) catch e { fail Failure { message: "{e}" } }
-
-  // The minute that has begun is too late for a ferry that left at its start.
-  next_minute = local.to_local(Clock.now() + 59_999ms)
-  time = if options.leave is some(text) {
+  given_time = options.leave.map(text => {
     clock.parse(text) else fail bad_option("--leave must be a time such as 17:30")
-  } else {
-    next_minute.time.hour * clock.hour + next_minute.time.minute * clock.minute
-  }
+  })
 
-  clock.on(options.day else Weekday.all[next_minute.date.weekday() - 1], time)
+  if options.day is some(day) and given_time is some(time) { return clock.on(day, time) }
+
+  local = zone.local(system.time_zone()) catch e { fail Failure { message: "{e}" } }
+  (today, now) = next_minute(local, Clock.now())
+  clock.on(options.day else today, given_time else now)
 }
 
 // The screen goes to the terminal even if the strip is going to a file or a printer.

@@ -1,6 +1,7 @@
 // These tests run the real main on a fake terminal. Time is simulated, so waiting takes no time.
 import sockets { FakeSignals }
 import system { FakeDisk, FakeEnv, FakeLog, FakeStdin, FakeStdout }
+import time
 import unix { FakeTerminal }
 import ./samples
 
@@ -64,4 +65,11 @@ test "it says what's wrong with the network" {
 test "it says so if there's no terminal" {
   Terminal.attached = false
   expect run_main(commute) == 1 and has_logged("can't use the terminal")
+}
+
+test "now is the next whole minute on the local clock" {
+  amsterdam = zone.parse_posix("CET-1CEST,M3.5.0,M10.5.0/3") else panic("that's a zone")
+  sunday = time.parse("2027-01-10T22:59:00Z") else panic("that's a time")
+  expect next_minute(amsterdam, sunday) == (:sun, clock.day - clock.minute)
+  expect next_minute(amsterdam, sunday + 1s) == (:mon, 0)
 }
