@@ -3,6 +3,7 @@
 ## Open questions
 - **What is "time to spare"?** Here it's how long before her limit the rider gets home, if she takes the turn and then the quickest way. It isn't how long she may stop at that junction, which is less if the way home depends on a ferry.
 - **What are "the stated speeds"?** SPEC.md gives none. The rider states her speed in still air, and the program works out a speed for each link from the wind, and shows it.
+- **Which network format is meant?** SPEC.md names none, so README.md defines one. Its timetables are weekly, and know nothing of seasons, holidays or the night when the clocks change.
 
 ## Rules that must always hold
 1. **I'm never stranded.** Every junction that I'm offered leaves a way home within my limit, at the stated speeds and counting the waits for ferries.
@@ -11,3 +12,17 @@
 4. **Going back restores my choices,** exactly as they were.
 5. **Junctions that share a number are never confused,** by the program or on my strip.
 6. **The printed distance is exactly the sum of the links that I chose.**
+
+## Other rules
+- A ferry is caught by reaching the bank at its departure time or before, and getting home exactly on the limit is in time. No time is allowed for boarding or traffic lights.
+- A ferry's crossing counts toward the distance.
+- A link's heading, for the wind, is the straight line between its junctions. Its time is rounded up to the second.
+- Arrivals are shown rounded up to the minute, and time to spare rounded down.
+- Turns are listed with the most time to spare first.
+- A ride may turn round, repeat junctions, go on past home, or start there.
+- The limit is from 1 minute to 24 hours, so that a time on the strip has one meaning. The speed in still air is from 4 to 60 km/h.
+- "Now" is the next whole minute when the program starts, and doesn't move while she plans. `--leave` without `--day` is today, even if that time has passed.
+- `--from` or `--home` is refused if it matches several junctions, and the message lists them.
+- The strip names every junction, and warns where two signs at one fork show the same number. A junction without a name goes by its id.
+- If no turn fits the limit, the settings say how long the quickest way home takes.
+- The exit code is 1 for a bad network or no terminal, 2 for a bad option, and 130 after Ctrl-C.
