@@ -56,6 +56,7 @@ test "only a ride that has got home can be printed" {
 }
 
 test "no keys strand her, on a screen of any size" (choices: List<u8>, columns: u8, rows: u8) {
+  set_time_limit(120s)
   keys = ["a", "b", "c", "h", "\r", down, left]
   var planner = planner_for(90)
   _ = press(

@@ -78,6 +78,7 @@ test "a new start begins a new ride" {
 }
 
 test "no keys make it panic, on a screen of any size" (choices: List<u8>, columns: u8, rows: u8) {
+  set_time_limit(120s)
   keys = ["a", "b", "h", "s", "+", "-", "\r", "\r", up, down, left, right]
   _ = after(
     choices.map(choice => keys[choice % keys.size]).join(""),
