@@ -83,9 +83,20 @@ pub fn Ride.start(take trip: Trip) -> Ride? {
   Ride { trip, legs: [], turns }
 }
 
-pub fn Ride.here(self) -> Stop { last_stop(@trip, @legs) }
+pub fn Ride.here(self) -> Stop {
+  claim result == stop_after(Stop { junction: @trip.start, time: @trip.leaves }, @legs, @legs.size)
+
+  last_stop(@trip, @legs)
+}
 
 pub fn Ride.is_home(self) -> Bool { @here().junction == @trip.home }
+
+// Only a finished ride may be printed.
+pub fn Ride.is_finished(self) -> Bool {
+  claim result == (@legs.last() is some(leg) and leg.link.to == @trip.home)
+
+  @is_home() and not @legs.is_empty()
+}
 
 pub fn Ride.metres(self) -> Int { @legs.sum(leg => leg.link.metres) }
 

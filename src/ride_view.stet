@@ -59,15 +59,13 @@ fn handle_keys(edit planner: Planner) {
   }
 
   if ui.is_pressed(:left, help: "back") or ui.is_pressed(:backspace) { planner.go_back() }
-  if is_finished(planner.ride) and ui.is_pressed(:char('p'), help: "print") {
+  if planner.ride.is_finished() and ui.is_pressed(:char('p'), help: "print") {
     planner.wants_strip = true
     ui.quit()
   }
 
   if ui.is_pressed(:char('z'), help: "zoom") { planner.toggle_zoom() }
 }
-
-fn is_finished(ride: Ride) -> Bool { ride.is_home() and not ride.legs.is_empty() }
 
 fn header(ride: Ride) {
   trip = ride.trip
@@ -79,7 +77,7 @@ fn header(ride: Ride) {
   })
 
   progress = "at {clock.text(here.time)}, after {kilometres(ride.metres())} km"
-  if is_finished(ride) {
+  if ride.is_finished() {
     ui.label("Home {progress}. Press p to print the strip.", style: Style {
       color: :green,
       bold: true,
@@ -134,6 +132,11 @@ fn cell(ride: Ride, row: Size, column: Column) -> Text {
 }
 
 fn remark(ride: Ride, turn: Turn) -> Str {
+  claim (result == " (home)") == (turn.leg.link.to == ride.trip.home)
+  claim if result == " (again)" {
+    turn.leg.link.to == ride.trip.start or any leg in ride.legs { leg.link.to == turn.leg.link.to }
+  }
+
   next = turn.leg.link.to
   if next == ride.trip.home { return " (home)" }
   if ride.legs.any(leg => leg.from == next) { " (again)" } else { "" }

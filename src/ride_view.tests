@@ -1,13 +1,15 @@
 import ./network { Minutes }
-import ./samples { river_trip }
+import ./samples { river_trip, twelves_trip }
 
 const down = "\x1b[B"
 const left = "\x1b[D"
 const backspace = "\x7f"
 
-fn planner_for(limit: Minutes) -> Planner {
-  Planner { ride: Ride.start(river_trip(limit)) else panic("there should be a way home") }
+fn planner_on(take trip: Trip) -> Planner {
+  Planner { ride: Ride.start(trip) else panic("there should be a way home") }
 }
+
+fn planner_for(limit: Minutes) -> Planner { planner_on(river_trip(limit)) }
 
 // Returns the screen and its selected row, with single spaces between their words.
 fn press(edit planner: Planner, keys: Str, size: (Int, Int) = (80, 24)) -> (Text, Text) {
@@ -53,6 +55,31 @@ test "only a ride that has got home can be printed" {
   expect press(edit planner, "hh\r").0.contains("Home at 17:19, after 3.201 km")
   _ = press(edit planner, "p")
   expect planner.wants_strip
+}
+
+test "a junction with home's number isn't called home, and no strip prints there" {
+  var planner = planner_on(twelves_trip())
+  (at_fork, _) = press(edit planner, "")
+  expect at_fork.contains("a 12 Mill ↓") and at_fork.contains("b 12 Lock ↓")
+  expect at_fork.contains("Another 12 is signposted here. From 12 Mill it's 1.500 km home.")
+
+  (at_mill, _) = press(edit planner, "ap")
+  expect at_mill.contains("At 12 Mill at 17:05") and not planner.wants_strip
+  expect at_mill.contains("a 12 Home (home)") and at_mill.contains("12 Home is home.")
+
+  expect press(edit planner, "ap").0.contains("Home at 17:10") and planner.wants_strip
+}
+
+test "of two junctions with one number, only the one that she's been to is marked" {
+  var planner = planner_on(twelves_trip())
+  (screen, _) = press(edit planner, "ab")
+  expect screen.contains("a 12 Mill (again) ↓") and screen.contains("b 12 Lock ↓")
+}
+
+test "a round trip can't be printed before it has begun" {
+  trip = twelves_trip()
+  var planner = planner_on(Trip { ..trip, start: trip.home })
+  expect press(edit planner, "p").0.contains("At 12 Home at 17:00") and not planner.wants_strip
 }
 
 test "no keys strand her, on a screen of any size" (choices: List<u8>, columns: u8, rows: u8) {

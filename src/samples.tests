@@ -42,6 +42,24 @@ pub fn trip_across(take network: Network, limit: Minutes) -> Trip {
 
 pub fn river_trip(limit: Minutes) -> Trip { trip_across(network_file.parse(river), limit) }
 
+// Every junction but the office has the number 12, including home. The two ways differ only in
+// where they lead, and going by the Mill is quicker.
+//
+//     Office -5- Mill --5- Home
+//        \---5-- Lock -10--/
+pub const twelves = """
+  junction office 1 52.02 5.00 Office
+  junction mill 12 52.01 5.00 Mill
+  junction lock 12 52.00 5.00 Lock
+  junction home 12 52.00 5.02 Home
+  path office mill 1500
+  path office lock 1500
+  path mill home 1500
+  path lock home 3000
+  """
+
+pub fn twelves_trip() -> Trip { trip_across(network_file.parse(twelves), 60) }
+
 // Generated networks are small and share two numbers, so that routes and numbers often collide.
 pub type Corner = Int where 0 <= it < 6
 pub type FewMinutes = Int where 1 <= it <= 60
