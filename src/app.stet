@@ -46,6 +46,16 @@ pub fn App.open_settings(edit self) {
 
 // The old ride's turns are taken again under the new settings, for as long as they're offered.
 pub fn App.start_riding(edit self) {
+  claim identical(@form, old @form)
+  claim if old @screen is :settings and @screen is :riding(planner) {
+    identical(some(planner.ride.trip), @form.trip()) and retraces(planner.ride, old @legs_to_keep)
+  }
+
+  // She's only kept off the road if nothing would get her home in time.
+  claim if @screen is not :riding(_) and @form.trip() is some(asked) {
+    every way: List<Leg> { not asked.is_way_home(asked.first_stop(), way) }
+  }
+
   trip = @form.trip() else return @notice.add("Choose where you start and where home is.")
   var ride = Ride.start(trip) else return @notice.add(why_there_is_no_ride(trip))
   for leg in @legs_to_keep {
@@ -58,6 +68,14 @@ pub fn App.start_riding(edit self) {
   }
 
   @screen = :riding(Planner { ride })
+}
+
+// The ride has the kept legs' very links, and stops short only at one that's no longer offered.
+spec fn retraces(ride: Ride, kept: [Leg]) -> Bool {
+  taken = ride.legs.size
+  taken <= kept.size
+    and (every i in 0..taken { ride.legs[i].link == kept[i].link })
+    and (taken == kept.size or every turn in ride.turns { turn.leg.link != kept[taken].link })
 }
 
 fn why_there_is_no_ride(trip: Trip) -> Text {

@@ -101,6 +101,11 @@ pub fn Ride.is_finished(self) -> Bool {
 pub fn Ride.metres(self) -> Int { @legs.sum(leg => leg.link.metres) }
 
 pub fn Ride.find_turn(self, link: Link) -> Size? {
+  claim if result is some(choice) { choice < @turns.size and @turns[choice].leg.link == link }
+  claim if result is none {
+    every turn in @turns { turn.leg.link != link }
+  }
+
   @turns.find_where(turn => turn.leg.link == link)
 }
 

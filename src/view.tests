@@ -1,30 +1,38 @@
 import ./network { Minutes }
-import ./samples { river_trip }
+import ./network_file
+import ./samples { river_trip, trip_across, twelves, twelves_trip }
+import ./trip { Leg, Trip }
 
 const up = "\x1b[A"
 const down = "\x1b[B"
 const right = "\x1b[C"
 const left = "\x1b[D"
 
-fn river_form(limit: Minutes) -> Form {
-  trip = river_trip(limit)
+fn form_for(trip: Trip) -> Form {
   Form {
     network: trip.network,
     start: trip.start,
     home: trip.home,
     leaves: trip.leaves,
-    limit,
+    limit: trip.limit,
     calm_speed: trip.calm_speed,
     wind: trip.wind,
   }
 }
 
+fn river_form(limit: Minutes) -> Form { form_for(river_trip(limit)) }
+
 // Returns the screen, with single spaces between its words.
-fn after(keys: Str, take form: Form, size: (Int, Int) = (80, 24)) -> Text {
-  var app = App.new(form), session = ui.Session.new(size)
+fn press(edit app: App, keys: Str, size: (Int, Int) = (80, 24)) -> Text {
+  var session = ui.Session.new(size)
   session.send_keys(keys)
   frame = session.render((edit provider) => with ui.View = edit provider { show(edit app) })
   frame.text().words().list().join(" ")
+}
+
+fn after(keys: Str, take form: Form, size: (Int, Int) = (80, 24)) -> Text {
+  var app = App.new(form)
+  press(edit app, keys, size)
 }
 
 test "each setting can be changed, and the speeds are stated" {
@@ -54,6 +62,16 @@ test "new settings keep as much of the ride as still gets home in time" {
   expect shortened.contains("At 12 North Bank at 17:05") and shortened.contains("no longer")
 }
 
+test "a kept ride takes the same junction at a fork where two share a number" {
+  (key, name) = each(("a", "Mill"), ("b", "Lock"))
+  expect after("\r{key}s\r", form_for(twelves_trip())).contains("At 12 {name} at 17:05")
+}
+
+test "a kept turn that no longer fits isn't swapped for another with its number" {
+  screen = after("\rbs{left}\r", form_for(Trip { ..twelves_trip(), limit: 15 }))
+  expect screen.contains("At 01 Office at 17:00") and screen.contains("no longer")
+}
+
 fn blank_form() -> Form { Form { ..river_form(60), start: none, home: none } }
 
 test "a number lists every junction that has it, with its name and its neighbors" {
@@ -75,6 +93,44 @@ test "there's no ride until both ends are chosen" {
 test "a new start begins a new ride" {
   screen = after("\ras{up}{up}\rbridge\r\r", river_form(60))
   expect screen.contains("At 30 Bridge at 17:00") and not screen.contains("no longer")
+}
+
+test "a start with the old one's number begins a new ride too" {
+  trip = twelves_trip()
+  from_mill = form_for(Trip { ..trip, start: trip.network.find("Mill")[0] })
+  screen = after("\ras{up}{up}\rlock\r\r", from_mill)
+  expect screen.contains("At 12 Lock at 17:00") and not screen.contains("no longer")
+}
+
+test "going back from a junction puts the cursor on it, and not on another with its number" {
+  form = form_for(twelves_trip())
+  expect after("\rb{left}\r", form).contains("At 12 Lock at 17:05")
+}
+
+type Action = first | second | head_home | back | print | revisit_settings | cut_limit
+type Actions = List<Action> where it.size <= 12
+
+table keys_for(action: Action) -> Str {
+  :first            => "a"
+  :second           => "b"
+  :head_home        => "h"
+  :back             => left
+  :print            => "p"
+  :revisit_settings => "s\r"
+  :cut_limit        => "s-\r"
+}
+
+// Returns all that the keys have decided, which includes no junction's number.
+fn outcome(network: Str, actions: [Action]) -> (List<Leg>, Size, Bool, Text)? {
+  var app = App.new(form_for(trip_across(network_file.parse(network), 60)))
+  _ = press(edit app, "\r" + actions.map(action => keys_for(action)).join(""))
+  :riding(planner) = app.screen else return none
+  (planner.ride.legs, planner.selected, planner.wants_strip, app.notice)
+}
+
+test "keys do the same whether or not junctions share a number" (actions: Actions) {
+  renumbered = twelves.replace("mill 12", "mill 13").replace("lock 12", "lock 14")
+  expect outcome(twelves, actions) == outcome(renumbered, actions)
 }
 
 test "no keys make it panic, on a screen of any size" (choices: List<u8>, columns: u8, rows: u8) {
