@@ -20,7 +20,11 @@ pub table Weekday | title: Str {
   sun             | "Sunday"
 }
 
-pub fn on(weekday: Weekday, time: TimeOfDay) -> TimeOfWeek { Int(weekday) * day + time }
+pub fn on(weekday: Weekday, time: TimeOfDay) -> TimeOfWeek {
+  claim weekday_of(result) == weekday and result % day == time
+
+  Int(weekday) * day + time
+}
 
 pub fn weekday_of(time: Time) -> Weekday { Weekday.all[time % week / day] }
 

@@ -27,6 +27,17 @@ pub table Field | title: Str      | stride: Int {
 }
 
 pub fn Form.trip(self) -> Trip? {
+  claim (result is none) == (@start is none or @home is none)
+  claim if result is some(trip) {
+    identical(trip.network, @network)
+      and trip.start == @start
+      and trip.home == @home
+      and trip.leaves == @leaves
+      and trip.limit == @limit
+      and trip.calm_speed == @calm_speed
+      and trip.wind == @wind
+  }
+
   Trip {
     network: @network,
     start: try @start,

@@ -55,6 +55,9 @@ fn load(path: Path) -> Network {
 }
 
 fn only_match(network: Network, wanted: Str) -> JunctionId {
+  claim succeeds == (network.find(wanted).size == 1)
+  claim if succeeds { network.find(wanted) == [result] }
+
   matches = network.find(wanted)
   if matches is [id] { return id }
   if matches.is_empty() { fail bad_option("the network has no junction {wanted}") }
@@ -71,7 +74,14 @@ fn next_minute(local: zone.Zone, now: Moment) -> (Weekday, TimeOfDay) {
   )
 }
 
+spec fn leaves_as_asked(options: Options, leaves: TimeOfWeek) -> Bool {
+  (if options.day is some(day) { clock.weekday_of(leaves) == day })
+    and (if options.leave is some(text) { clock.parse(text) == leaves % clock.day })
+}
+
 fn leaving_time(options: Options) -> TimeOfWeek {
+  claim if succeeds { leaves_as_asked(options, result) }
+
   given_time = options.leave.map(text => {
     clock.parse(text) else fail bad_option("--leave must be a time such as 17:30")
   })
@@ -100,7 +110,32 @@ fn run_on_screen(edit app: App) -> ui.Ending {
   ending
 }
 
+spec fn is_junction_asked_for(network: Network, wanted: Text?, chosen: JunctionId?) -> Bool {
+  if wanted is some(text) {
+    chosen is some(id) and network.find(text) == [id]
+  } else {
+    chosen is none
+  }
+}
+
+spec fn is_as_asked(options: Options, form: Form) -> Bool {
+  is_junction_asked_for(form.network, options.from, form.start)
+    and is_junction_asked_for(form.network, options.home, form.home)
+    and leaves_as_asked(options, form.leaves)
+    and form.calm_speed == options.speed
+    and (if options.minutes is some(minutes) { form.limit == minutes })
+    and (if options.wind is some(wind) { form.wind == wind })
+}
+
 fn run(options: Options) -> u8 {
+  // The first screen has all that she stated, and so does any ride that's on it.
+  claim before run_on_screen(shown) {
+    is_as_asked(options, shown.form)
+      and if shown.screen is :riding(planner) {
+        identical(some(planner.ride.trip), shown.form.trip())
+      }
+  }
+
   network = load(options.network.path())
   form = Form {
     start: options.from.map(wanted => only_match(network, wanted)),

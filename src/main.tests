@@ -25,6 +25,19 @@ fn run_main(arguments: Str, keys: Str = "q") -> u8 {
 
 fn has_logged(message: Str) -> Bool { Log.lines.any(line => line.contains(message)) }
 
+fn has_printed(text: Str) -> Bool { Stdout.out.contains(text) }
+
+// Prints the strip for a ferry that sails a minute later on each day of the week.
+fn cross(options: Str) -> u8 {
+  network = """
+    junction a 1 52 5
+    junction b 2 52.01 5
+    ferry a b 200 5 mon 17:01 tue 17:02 wed 17:03 thu 17:04 fri 17:05 sat 17:06 sun 17:07
+    """
+  Fs.files["ferry.txt"] = copy network.bytes
+  run_main("ferry.txt --from 1 --home 2 --minutes 1440 --wind N0 {options}", "hp")
+}
+
 test "the strip is printed after the terminal is put back" {
   expect run_main(commute, "bap") == 0 and Terminal.mode is :normal
   expect Stdout.out.contains("=  10.500 km") and Stdout.out.ends_with("┘\n")
@@ -33,6 +46,59 @@ test "the strip is printed after the terminal is put back" {
 test "without a wind, it starts at the settings" {
   expect run_main(commute.replace("--wind N0", ""), "+\rhp") == 0
   expect Stdout.out.contains("Bft") and Stdout.out.contains("56 min to spare")
+}
+
+test "without a limit, it starts at the settings and suggests an hour" {
+  expect run_main(commute.replace("--minutes 60", ""), "\rhp") == 0
+  expect has_printed("Bft") and has_printed("41 min to spare")
+}
+
+// Below 9 km/h she misses the 17:10 ferry, and at 60 the bridge is quicker than waiting for it.
+test "the ride is timed at the speed that she states" {
+  (speed, home_at) = each((4, "18:07"), (5, "18:02"), (9, "17:24"), (30, "17:17"), (60, "17:11"))
+  expect run_main("{commute.replace("60", "90")} --speed {speed}", "hp") == 0
+  expect has_printed("│ {speed} km/h, wind N0") and has_printed("home at {home_at}")
+}
+
+test "the ride is timed in the wind that she states" {
+  (wind, home_at) = each(("N4", "17:18"), ("S4", "17:22"))
+  expect run_main(commute.replace("N0", wind), "hp") == 0
+  expect has_printed("│ 18 km/h, wind {wind}") and has_printed("home at {home_at}")
+}
+
+test "each day has its own ferries" {
+  (day, title, ferry) = each(
+    ("mon", "Monday", "17:01"),
+    ("tue", "Tuesday", "17:02"),
+    ("wed", "Wednesday", "17:03"),
+    ("thu", "Thursday", "17:04"),
+    ("fri", "Friday", "17:05"),
+    ("sat", "Saturday", "17:06"),
+    ("sun", "Sunday", "17:07"),
+  )
+
+  expect cross("--day {day} --leave 17:00") == 0
+  expect has_printed("│ {title} 17:00") and has_printed("ferry {ferry}")
+}
+
+// The tests' clock starts just after 09:00 UTC on a Monday, when it's still Sunday in Honolulu.
+test "a day or a time that's left out comes from the local clock, and the other is kept" {
+  (zone_rule, options, leaves) = each(
+    ("CET-1", "", "Monday 10:01"),
+    ("CET-1", "--day sat", "Saturday 10:01"),
+    ("CET-1", "--leave 16:45", "Monday 16:45"),
+    ("CET-1", "--leave 6:00", "Monday 06:00"),
+    ("HST10", "", "Sunday 23:01"),
+    ("HST10", "--leave 16:45", "Sunday 16:45"),
+  )
+
+  Env.vars["TZ"] = zone_rule
+  expect cross(options) == 0 and has_printed("│ {leaves}")
+}
+
+test "an unknown time zone isn't taken for UTC" {
+  Env.vars["TZ"] = "Europe/Atlantis"
+  expect cross("--leave 17:00") == 1 and has_logged("Atlantis")
 }
 
 test "q and Ctrl-C print no strip" {
@@ -47,12 +113,22 @@ test "the terminal is put back after SIGTERM" {
 }
 
 test "a number that two junctions share isn't guessed at" {
-  expect run_main(commute.replace("office", "12")) == 2
+  expect run_main(commute.replace(each("office", "9"), "12")) == 2
   expect has_logged("12 could be 12 North Bank or 12 South Bank")
 }
 
 test "a bad option is refused" {
-  (good, bad) = each(("office", "77"), ("17:00", "25:00"), ("N0", "N13"), ("60", "0"))
+  (good, bad) = each(
+    ("office", "77"),
+    ("17:00", "25:00"),
+    ("N0", "N13"),
+    ("60", "0"),
+    ("60", "1441"),
+    ("mon", "someday"),
+    ("N0", "N0 --speed 3"),
+    ("N0", "N0 --speed 61"),
+  )
+
   expect run_main(commute.replace(good, bad)) == 2
 }
 

@@ -47,11 +47,28 @@ test "each setting can be changed, and the speeds are stated" {
 test "a setting stops at the end of its range" {
   expect after("-", river_form(5)).contains("Time to spend 1 min")
   expect after("+", river_form(1439)).contains("Time to spend 24 h 00")
+  expect after("{down}{down}-", river_form(60)).contains("Wind force 0 Bft")
+  expect after("{down}{down}{"+".repeat(13)}", river_form(60)).contains("Wind force 12 Bft")
+
+  (key, speed) = each(("-", 4), ("+", 60))
+  expect after("{down.repeat(3)}{key.repeat(43)}", river_form(60)).contains("speed {speed} km/h")
 }
 
 test "with too little time, it says how much she needs" {
   expect after("\r", river_form(18)).contains("The quickest way home takes 19 min.")
   expect after("\r{right}\r", river_form(18)) == after("\r", river_form(19))
+}
+
+test "the ride is timed by the speed and the time that are set on the screen" {
+  screen = after("{down.repeat(3)}{"-".repeat(9)}{down}{down}{right}\r", river_form(90))
+  expect screen.contains("a 12 North Bank ↓ S 1.500 9 km/h 17:11 17:54 37 min")
+}
+
+test "on a day when no ferry sails, it says that there's no way home" {
+  network = network_file.parse("junction a 1 52 5\njunction b 2 52.01 5\nferry a b 200 5 sun 17:30")
+  form = form_for(trip_across(network, 60))
+  expect after("\r", form).contains("There's no way home within a day.")
+  expect after("{down.repeat(4)}{left}\r", form).contains("ferry 17:30")
 }
 
 test "new settings keep as much of the ride as still gets home in time" {
