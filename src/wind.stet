@@ -40,10 +40,15 @@ const walking_speed = 4
 pub type Speed = Int where walking_speed <= it <= 100
 pub type CalmSpeed = Int where walking_speed <= it <= 60
 
-// The middle of each force's range, in km/h.
+// The middle of each force's range, in km/h. README.md lists them for the rider.
 const air_speeds: [F64; 13] = [
   0.0, 3.0, 9.0, 15.0, 24.0, 33.0, 44.0, 55.0, 68.0, 81.0, 95.0, 110.0, 120.0,
 ]
+
+pub proof fn a_stronger_wind_blows_faster(weaker: Force, stronger: Force) {
+  require weaker < stronger
+  claim air_speeds[weaker] < air_speeds[stronger]
+}
 
 // The share of a headwind's speed that a rider loses, and of a tailwind's that she gains.
 const wind_share = 0.25
