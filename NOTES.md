@@ -24,5 +24,6 @@
 - "Now" is the next whole minute when the program starts, and doesn't move while she plans. `--leave` without `--day` is today, even if that time has passed.
 - `--from` or `--home` is refused if it matches several junctions, and the message lists them.
 - The strip names every junction, and warns where two signs at one fork show the same number. A junction without a name goes by its id.
+- A long name wraps in the list of turns, the picker, the settings and the heading, and the list of turns takes rows from the map for it. The ride so far and the two lines under that list show a … where they run out of room.
 - If no turn fits the limit, the settings say how long the quickest way home takes.
 - The exit code is 1 for a bad network or no terminal, 2 for a bad option, and 130 after Ctrl-C.

@@ -17,6 +17,10 @@ const turn_keys: List<Char> = "abcdefg".char_list()
 // A list that's narrower than this drops its details, to leave room for the junctions' names.
 const full_width = 72
 
+// The list's rows, with its heading. It takes more of them from the map when names wrap.
+const min_list_height = 6
+const max_list_height = 11
+
 table Column | title: Str      | width: ui.Length | align: ui.Align {
   key        | ""              | :fixed(1)        | :left
   junction   | "Next junction" | :fill            | :left
@@ -35,7 +39,12 @@ pub fn show(edit planner: Planner) {
   )
   ride_so_far(planner.ride)
   ui.separator()
-  ui.with_size(height: :fixed(6), (width, _) => turn_list(edit planner, width))
+  ui.row(() => {
+    // This props the row open, so that the map keeps its size from one fork to the next.
+    ui.column(width: :fixed(0), height: :fixed(min_list_height), () => {})
+    ui.with_size(height: :fit, (width, _) => turn_list(edit planner, width))
+  })
+
   ui.column(height: :fixed(2), () => {
     if planner.selected_turn() is some(turn) {
       ui.text(outlook(planner.ride.trip, turn), style: map.way_home_style)
@@ -72,7 +81,7 @@ fn header(ride: Ride) {
   here = ride.here()
   ui.row(gap: 2, () => {
     goal = "To {trip.junction(trip.home).label()} by {clock.text(trip.deadline())}"
-    ui.label(goal, style: Style { bold: true }, width: :fill)
+    ui.text(goal, style: Style { bold: true }, width: :fill)
     ui.label("wind {trip.wind} {Compass.nearest(trip.wind.downwind()).arrow}")
   })
 
@@ -83,7 +92,7 @@ fn header(ride: Ride) {
       bold: true,
     })
   } else {
-    ui.label("At {trip.junction(here.junction).label()} {progress}")
+    ui.text("At {trip.junction(here.junction).label()} {progress}")
   }
 }
 
@@ -103,12 +112,14 @@ fn turn_list(edit planner: Planner, width: Size) {
     align: column.align,
   })
 
+  // Cells wrap, since a name that was cut short could be another junction's.
   planner.selected = ui.table_list(
     "turns",
     headings,
     planner.ride.turns.size,
     planner.selected,
-    (row, at) => ui.label(cell(planner.ride, row, columns[at]), align: columns[at].align),
+    height: :at_most(max_list_height),
+    (row, at) => ui.text(cell(planner.ride, row, columns[at]), align: columns[at].align),
   )
 }
 

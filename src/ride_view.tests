@@ -1,5 +1,6 @@
 import ./network { Minutes }
-import ./samples { river_trip, twelves_trip }
+import ./network_file
+import ./samples { river_trip, trip_across, twelves_trip }
 
 const down = "\x1b[B"
 const left = "\x1b[D"
@@ -99,4 +100,50 @@ test "z zooms in and out again" { expect after("z") != after("") and after("zz")
 test "a narrow screen keeps the names and the time to spare" {
   var planner = planner_for(60)
   expect press(edit planner, "", (40, 24)).1 == "a 12 North Bank 41 min"
+}
+
+// Returns a fork whose turns all lead to a 12, with these names. The first is the quickest.
+fn fork_of(names: [Text]) -> Planner {
+  var text = "junction start 1 52 5\n", paths = ""
+  for at, name in names {
+    text.add("junction j{at} 12 52.01 5 {name}\n")
+    paths.add("path start j{at} {1000 + 100 * at}\npath j{at} home 1000\n")
+  }
+
+  planner_on(trip_across(network_file.parse("{text}junction home 2 52.02 5\n{paths}"), 60))
+}
+
+// Returns the selected turn's rows, run together.
+fn selected_rows(edit planner: Planner, keys: Str, size: (Int, Int)) -> Text {
+  var session = ui.Session.new(size)
+  session.send_keys(keys)
+  frame = session.render((edit provider) => with ui.View = edit provider { show(edit planner) })
+  ui.highlighted_text(frame).words().list().join("")
+}
+
+test "at any width, a turn shows every letter of its name" {
+  // No other column has these letters.
+  names: List<Text> = [
+    "{"JJJJ ".repeat(9)}Q",
+    "{"JJJJ ".repeat(9)}Z",
+    "{"JJJJ ".repeat(4)}Q {"JJJJ ".repeat(5)}Z",
+    "{"J".repeat(40)}Q",
+    "{"渡".repeat(20)}Z",
+  ]
+  for columns in 30..=100 {
+    var planner = fork_of(names)
+    for at, name in names {
+      shown = selected_rows(edit planner, if at == 0 { "" } else { down }, (columns, 24))
+      expect shown.char_list().filter(char => char is 'J' | 'Q' | 'Z' | '渡')
+        == name.replace(" ", "").char_list()
+    }
+  }
+}
+
+test "the arrows reach every turn of a long list, even on a short screen" {
+  rows = each(10, 12, 24)
+  var planner = fork_of(List.filled_by(14, at => "Spoke{at}"))
+  for at in 1..14 {
+    expect selected_rows(edit planner, down, (80, rows)).contains("12Spoke{at}↑")
+  }
 }

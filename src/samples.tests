@@ -60,6 +60,14 @@ pub const twelves = """
 
 pub fn twelves_trip() -> Trip { trip_across(network_file.parse(twelves), 60) }
 
+// The same, but the two junctions at the fork have long names that differ only at the end.
+pub fn long_names_trip() -> Trip {
+  text = twelves
+    .replace("Mill", "Veerstoep Beusichem aan de Lek, west")
+    .replace("Lock", "Veerstoep Beusichem aan de Lek, oost")
+  trip_across(network_file.parse(text), 60)
+}
+
 // Generated networks are small and share two numbers, so that routes and numbers often collide.
 pub type Corner = Int where 0 <= it < 6
 pub type FewMinutes = Int where 1 <= it <= 60

@@ -46,7 +46,7 @@ fn settings(edit app: App) {
   ui.separator()
   selected = ui.list("fields", Field.all.size, Int(app.field), row => ui.row(() => {
     ui.label(Field.all[row].title, width: :fixed(16))
-    ui.label(field_text(app.form, Field.all[row]))
+    ui.text(field_text(app.form, Field.all[row]), width: :fill)
   }))
 
   app.field = Field.all[selected]
@@ -112,7 +112,7 @@ fn junction_list(edit picker: Picker, network: Network) -> Bool {
       junction = network.junctions[picker.matches[row]]
       signs = junction.exits.map(link => network.junctions[link.to].sign())
       ui.row(gap: 1, () => {
-        ui.label(junction.label(), width: :fill)
+        ui.text(junction.label(), width: :fill)
         ui.label("leads to {signs.join(" ")}", width: :percent(35))
       })
     },

@@ -1,6 +1,6 @@
 import ./network { Minutes }
 import ./network_file
-import ./samples { river_trip, trip_across, twelves, twelves_trip }
+import ./samples { long_names_trip, river_trip, trip_across, twelves, twelves_trip }
 import ./trip { Leg, Trip }
 
 const up = "\x1b[A"
@@ -94,6 +94,28 @@ fn blank_form() -> Form { Form { ..river_form(60), start: none, home: none } }
 test "a number lists every junction that has it, with its name and its neighbors" {
   screen = after("\r12", blank_form())
   expect screen.contains("─ 12 North Bank leads to 01 12 12 South Bank leads to 09 12 esc")
+}
+
+test "two long names at one fork are both listed in full" {
+  screen = after("\r", form_for(long_names_trip()))
+  expect screen.contains(
+    "a 12 Veerstoep Beusichem aan ↓ S 1.500 18 km/h 17:05 17:10 50 min de Lek, west"
+  )
+  expect screen.contains(
+    "b 12 Veerstoep Beusichem aan ↓ S 1.500 18 km/h 17:05 17:15 45 min de Lek, oost"
+  )
+}
+
+test "a narrow screen names the junctions in full wherever she chooses or checks one" {
+  form = form_for(long_names_trip())
+  narrow = (40, 24)
+  picker = after("{up}\r", form, narrow)
+  expect picker.contains("aan de Lek, west") and picker.contains("aan de Lek, oost")
+
+  oost = "12 Veerstoep Beusichem aan de Lek, oost"
+  expect after("{up}\roost\r", form, narrow).contains("Home {oost} Time to spend")
+  expect after("{up}\roost\r\r", form, narrow).contains("aan de Lek, oost by 18:00")
+  expect after("\rb", form, narrow).contains("At {oost} at 17:05")
 }
 
 test "both ends can be chosen on the screen" {
