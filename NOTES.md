@@ -23,6 +23,7 @@
 - The limit is from 1 minute to 24 hours, so that a time on the strip has one meaning. The speed in still air is from 4 to 60 km/h.
 - "Now" is the next whole minute when the program starts, and doesn't move while she plans. `--leave` without `--day` is today, even if that time has passed.
 - `--from` or `--home` is refused if it matches several junctions, and the message lists them.
+- Two junctions with one number are refused if their names differ only in case, in their spaces' kind or length, or by invisible characters.
 - The strip names every junction, and warns where two signs at one fork show the same number. A junction without a name goes by its id.
 - A long name wraps in the list of turns, the picker, the settings and the heading, and the list of turns takes rows from the map for it. The ride so far and the two lines under that list show a … where they run out of room.
 - If no turn fits the limit, the settings say how long the quickest way home takes.

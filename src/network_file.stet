@@ -12,8 +12,30 @@ type Reader {
   ids: Map<Text, JunctionId> = Map(),
   labels: Set<Text> = Set(),
 }
+  claim every junction in @network.junctions { @labels.has(appearance(junction.label())) }
+  claim has_distinct_labels(@network)
+
+// Labels with the same appearance would be taken for each other on the screen or the strip.
+fn appearance(label: Str) -> Text {
+  var visible = ""
+  for char in label.chars {
+    if not unicode.is_default_ignorable(char) { visible.push_char(char) }
+  }
+
+  unicode.name_key(unicode.words(visible).join(" "))
+}
+
+spec fn has_distinct_labels(network: Network) -> Bool {
+  every later in 0..network.junctions.size {
+    every earlier in 0..later {
+      network.junctions[earlier].label() != network.junctions[later].label()
+    }
+  }
+}
 
 pub fn parse(text: Str) -> Network {
+  claim if succeeds { has_distinct_labels(result) }
+
   var reader = Reader {}
   for index, line in text.trim_prefix("\u{feff}").lines() {
     (content, _) = line.cut('#')
@@ -66,7 +88,7 @@ fn Reader.add_junction(edit self, id: Str, take junction: Junction) {
     fail BadLine { message: "the name has a character that can't be printed" }
   }
 
-  if not @labels.add(unicode.name_key(junction.label())) {
+  if not @labels.add(appearance(junction.label())) {
     fail BadLine { message: "two junctions are called {junction.label()}, so rename one" }
   }
 

@@ -50,6 +50,17 @@ test "a mistake is reported with its line" {
   expect mistake_in("{two_twelves}{line}") == Mistake { line: 3, message }
 }
 
+test "two labels that differ only in what can't be seen are refused" {
+  name = each("De\u{a0}Molen", "De Molen\u{200b}", "De Mo\u{ad}len", "\u{2003}De \u{200b} Molen")
+  expect mistake_in("{two_twelves}junction other 12 51 4 {name}")
+      is some(Mistake { line: 3, message })
+    and message.starts_with("two junctions are called")
+}
+
+test "junctions may share a name if their numbers differ" {
+  expect mistake_in("{two_twelves}junction other 13 51 4 De Molen") is none
+}
+
 test "a network needs a junction" {
   expect mistake_in("# nothing")?.message == "the network has no junctions"
 }
