@@ -12,7 +12,7 @@ pub type Ride {
   pub readonly legs: List<Leg>,
   pub readonly turns: List<Turn>,
 }
-  claim @trip.can_ride(@trip.first_stop(), @legs)
+  claim @trip.can_ride(@trip.first_stop(), @legs) and @trip.never_lingers(@trip.first_stop(), @legs)
 
   // The choices depend on nothing but where she is and when, so going back restores them.
   claim @turns == turns_from(@trip, last_stop(@trip, @legs))
@@ -32,9 +32,17 @@ pub spec fn Turn.gets_home(self, trip: Trip, from: Stop) -> Bool {
     and @home_by == stop_after(@leg.end(), @way_home, @way_home.size).time
 }
 
-// The turn that gets home soonest comes first.
+spec fn Turn.never_lingers(self, trip: Trip, from: Stop) -> Bool {
+  trip.is_prompt(from, @leg) and trip.never_lingers(@leg.end(), @way_home)
+}
+
 fn turns_from(trip: Trip, from: Stop) -> List<Turn> {
-  claim every turn in result { turn.gets_home(trip, from) }
+  claim every turn in result {
+    turn.gets_home(trip, from) and turn.never_lingers(trip, from)
+  }
+
+  // The turn that gets home soonest comes first.
+  claim every i in 1..result.size { result[i - 1].home_by <= result[i].home_by }
 
   // However she could get home in time, its first link is offered, and with no less time to spare.
   claim every way: List<Leg> {
@@ -44,7 +52,10 @@ fn turns_from(trip: Trip, from: Stop) -> List<Turn> {
   var turns = List<Turn>()
   exits = trip.junction(from.junction).exits
   for at, link in exits {
-    invariant every turn in turns { turn.gets_home(trip, from) }
+    invariant every turn in turns {
+      turn.gets_home(trip, from) and turn.never_lingers(trip, from)
+    }
+
     invariant every way: List<Leg> {
       if way.size > 0 and trip.is_way_home(from, way) and exits[..at].has(way[0].link) {
         is_offered(turns, way)

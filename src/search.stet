@@ -6,7 +6,10 @@ import ./trip { Leg, Stop, Trip, stop_after, time_passes }
 
 // Returns none if there's no way to be home by the deadline.
 pub fn quickest_way_home(trip: Trip, from: Stop) -> List<Leg>? {
-  claim if result is some(way) { trip.is_way_home(from, way) }
+  claim if result is some(way) {
+    trip.is_way_home(from, way) and trip.never_lingers(from, way)
+  }
+
   claim every other: List<Leg> {
     if trip.is_way_home(from, other) {
       result is some(way)
@@ -102,15 +105,19 @@ fn explore(trip: Trip, origin: Stop) -> Arrivals {
 
 fn Arrivals.way_home(self, trip: Trip) -> List<Leg> {
   proved require @are_possible(trip) and @time_at(trip.home) < @too_late
-  claim trip.is_way_home(@origin, result)
+  proved require @are_best(trip, [])
+  claim trip.is_way_home(@origin, result) and trip.never_lingers(@origin, result)
   claim stop_after(@origin, result, result.size).time == @time_at(trip.home)
 
   var legs = List<Leg>(), junction = trip.home
   while junction != @origin.junction {
     invariant trip.is_way_home(Stop { junction, time: @time_at(junction) }, legs.reversed())
+    invariant trip.never_lingers(Stop { junction, time: @time_at(junction) }, legs.reversed())
+    invariant @time_at(junction) <= @time_at(trip.home)
     invariant if legs.size > 0 { legs[0].arrives == @time_at(trip.home) }
 
     leg = @last_legs.get(junction) else panic("each leg starts at a junction that was reached")
+    proof is_prompt_when_best(trip, self, leg)
     junction = leg.from
     legs.push(leg)
   }
@@ -125,4 +132,20 @@ proof fn nothing_is_quicker(trip: Trip, arrivals: Arrivals, legs: [Leg], count: 
   claim arrivals.time_at(end.junction) <= end.time or arrivals.time_at(trip.home) <= end.time
 
   if count > 0 { nothing_is_quicker(trip, arrivals, legs, count - 1) }
+}
+
+// A sooner crossing of the same link would have improved on the arrivals.
+proof fn is_prompt_when_best(trip: Trip, arrivals: Arrivals, leg: Leg) {
+  require arrivals.are_best(trip, []), trip.is_possible(leg)
+  require leg.arrives == arrivals.time_at(leg.link.to), leg.arrives <= arrivals.time_at(trip.home)
+
+  spec ready = Stop { junction: leg.from, time: arrivals.time_at(leg.from) }
+  claim trip.is_prompt(ready, leg)
+
+  prove every other: Leg {
+    if other.follows(ready) and trip.can_cross(leg.link, other.departs, other.arrives) {
+      trip.is_possible(Leg { ..other, link: leg.link })
+        and not arrivals.is_improved_by(Leg { ..other, link: leg.link }, trip.home)
+    }
+  }
 }

@@ -13,6 +13,9 @@ spec fn is_ascending(times: [TimeOfWeek]) -> Bool {
 }
 
 pub fn Timetable.of(departures: [TimeOfWeek]) -> Timetable? {
+  claim (result is none) == departures.is_empty()
+  claim if result is some(timetable) { is_permutation(timetable.departures, departures) }
+
   if departures.is_empty() { return none }
   Timetable { departures: departures.sorted() }
 }

@@ -22,7 +22,11 @@ pub data Leg { from: JunctionId, link: Link, departs: Time, arrives: Time }
 
 pub fn Leg.end(self) -> Stop { Stop { junction: @link.to, time: @arrives } }
 
-pub fn Trip.first_stop(self) -> Stop { Stop { junction: @start, time: @leaves } }
+pub fn Trip.first_stop(self) -> Stop {
+  claim result.junction == @start and result.time == @leaves
+
+  Stop { junction: @start, time: @leaves }
+}
 
 pub fn Trip.deadline(self) -> Time {
   claim result == @leaves + 60 * @limit
@@ -75,15 +79,24 @@ pub spec fn Trip.is_way_home(self, from: Stop, legs: [Leg]) -> Bool {
   @can_ride(from, legs) and end.junction == @home and end.time <= @deadline()
 }
 
+// She couldn't have got across this link any sooner. So a ferry is the first that she can catch.
+pub spec fn Trip.is_prompt(self, from: Stop, leg: Leg) -> Bool {
+  every other: Leg {
+    if other.follows(from) and @can_cross(leg.link, other.departs, other.arrives) {
+      leg.arrives <= other.arrives
+    }
+  }
+}
+
+pub spec fn Trip.never_lingers(self, from: Stop, legs: [Leg]) -> Bool {
+  every i in 0..legs.size { @is_prompt(stop_after(from, legs, i), legs[i]) }
+}
+
 // Returns the quickest way to ride this link.
 pub fn Trip.leg(self, from: Stop, link: Link) -> Leg {
   claim result.follows(from) and result.link == link and result.departs < result.arrives
   claim @can_cross(link, result.departs, result.arrives)
-  claim every other: Leg {
-    if other.follows(from) and @can_cross(link, other.departs, other.arrives) {
-      result.arrives <= other.arrives
-    }
-  }
+  claim @is_prompt(from, result)
 
   (departs, seconds) = if link.ferry is some(ferry) {
     (ferry.timetable.next_departure(from.time), ferry.crossing * minute)
