@@ -101,6 +101,10 @@ test "an unknown time zone isn't taken for UTC" {
   expect cross("--leave 17:00") == 1 and has_logged("Atlantis")
 }
 
+test "a key that's typed after p doesn't change the strip" {
+  expect run_main(commute, "hp\x7f") == 0 and has_printed("=   3.201 km")
+}
+
 test "q and Ctrl-C print no strip" {
   (key, exit_code) = each(("q", 0), ("\x03", 130))
   expect run_main(commute, "h{key}") == exit_code and not Stdout.out.contains("home at")

@@ -15,9 +15,17 @@ pub fn kilometres(metres: Int) -> Text {
   Kilometres.units(metres).text()
 }
 
+spec fn is_lookalike(trip: Trip, leg: Leg, other: JunctionId) -> Bool {
+  other != leg.link.to
+    and (any exit in trip.junction(leg.from).exits { exit.to == other })
+    and trip.junction(other).number == trip.junction(leg.link.to).number
+}
+
 // Returns the other junctions whose signs, where this leg starts, show the number that it's going
 // to.
 pub fn lookalikes(trip: Trip, leg: Leg) -> List<JunctionId> {
+  claim every other: JunctionId { result.has(other) == is_lookalike(trip, leg, other) }
+
   number = trip.junction(leg.link.to).number
   var others = List<JunctionId>()
   for exit in trip.junction(leg.from).exits {
@@ -50,20 +58,65 @@ pub fn numbers(ride: Ride) -> Text {
   text
 }
 
+pub fn text(ride: Ride) -> Text {
+  claim result.contains("│  = {kilometres(ride.legs.sum(leg => leg.link.metres)).pad_start(7)} km")
+  claim every line in directions(ride) { has_row(result.bytes, line.bytes) }
+
+  framed([heading(ride.trip), directions(ride), summary(ride)])
+}
+
+spec fn has_row(strip: [u8], line: [u8]) -> Bool { strip.contains("│ ".bytes + line) }
+
 // The frame is there to cut along. It's as wide as the longest name, since a name that was cut
 // short could be another junction's.
-pub fn text(ride: Ride) -> Text {
-  sections = [heading(ride.trip), directions(ride), summary(ride)]
+fn framed(sections: [List<Text>]) -> Text {
+  claim every section in sections {
+    every line in section { has_row(result.bytes, line.bytes) }
+  }
+
   var width = 0
   for section in sections {
     for line in section { width = max(width, unicode.display_width(line)) }
   }
 
   rule = "─".repeat(width + 2)
-  framed =
-    sections.map(section => section.map(line => "│ {unicode.pad_end(line, width)} │\n").join(""))
-  body = framed.join("├{rule}┤\n")
-  "┌{rule}┐\n{body}└{rule}┘\n"
+  var strip = "┌{rule}┐\n"
+  for at, section in sections {
+    invariant every done in sections[..at] {
+      every line in done { has_row(strip.bytes, line.bytes) }
+    }
+
+    if at > 0 { add_line(edit strip, "├{rule}┤") }
+    for row, line in section {
+      invariant every done in sections[..at] {
+        every each in done { has_row(strip.bytes, each.bytes) }
+      }
+
+      invariant every each in section[..row] { has_row(strip.bytes, each.bytes) }
+
+      padded = "│ {unicode.pad_end(line, width)} │"
+      prove padded.bytes.starts_with("│ ".bytes + line.bytes)
+      add_line(edit strip, padded)
+      prove has_row(strip.bytes, line.bytes)
+    }
+  }
+
+  add_line(edit strip, "└{rule}┘")
+  strip
+}
+
+fn add_line(edit strip: Text, line: Str) {
+  claim every part: List<u8> {
+    if (old strip).bytes.contains(part) or line.bytes.starts_with(part) {
+      strip.bytes.contains(part)
+    }
+  }
+
+  spec start = strip.size
+  strip.add("{line}\n")
+  prove every part: List<u8> {
+    if line.bytes.starts_with(part) { appears_at(strip.bytes, part, start) }
+  }
 }
 
 fn heading(trip: Trip) -> List<Text> {
@@ -74,6 +127,13 @@ fn heading(trip: Trip) -> List<Text> {
 }
 
 fn directions(ride: Ride) -> List<Text> {
+  claim every leg in ride.legs { result.has(ride.trip.junction(leg.link.to).label()) }
+  claim every leg in ride.legs {
+    every other in lookalikes(ride.trip, leg) {
+      result.has(" ! not {ride.trip.junction(other).label()}")
+    }
+  }
+
   trip = ride.trip
   var lines: List<Text> = [trip.junction(trip.start).label()]
   for leg in ride.legs {

@@ -1,5 +1,5 @@
 import ./network_file
-import ./samples { Sketch, river_trip, trip_across }
+import ./samples { Sketch, long_names_trip, river_trip, trip_across, twelves_trip }
 
 fn ridden(take trip: Trip, choice: Size) -> Ride {
   var ride = Ride.start(trip) else panic("there should be a way home")
@@ -32,6 +32,26 @@ test "the strip has every junction, link and ferry" {
 test "a number is named only if it stands for two junctions of the ride" {
   expect numbers(ridden(river_trip(60), 0)) == "01 - 12 North Bank ~ 12 South Bank - 09"
   expect numbers(ridden(river_trip(60), 1)) == "01 - 30 - 09"
+}
+
+test "the start is named if a later junction has its number" {
+  trip = twelves_trip()
+  expect numbers(ridden(Trip { ..trip, start: trip.network.find("Mill")[0] }, 0))
+    == "12 Mill - 12 Home"
+}
+
+test "the frame widens to fit the longest name" {
+  strip = text(ridden(long_names_trip(), 1))
+  expect strip.contains("│  ! not 12 Veerstoep Beusichem aan de Lek, west │")
+  expect strip.contains("│ 12 Veerstoep Beusichem aan de Lek, oost        │")
+  expect strip.lines().all(line => unicode.display_width(line) == 50)
+}
+
+test "a ride through Sunday midnight has Monday's times" {
+  night = network_file.parse("junction a 1 52 5\njunction b 2 52.01 5\nferry a b 200 5 mon 00:10")
+  strip = text(ridden(Trip { ..trip_across(night, 30), leaves: clock.week - 600 }, 0))
+  expect strip.contains("Sunday 23:50") and strip.contains("ferry 00:10")
+  expect strip.contains("home at 00:15") and strip.contains("│ 5 min to spare")
 }
 
 test "a fork with the same number on two signs gets a warning" {
