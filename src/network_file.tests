@@ -1,3 +1,6 @@
+import ./clock
+import ./samples { Sketch }
+
 const two_twelves = "junction mill 12 52.0 5.0 De Molen\njunction lock 12 52.0 5.1\n"
 
 test "links join the junctions that they name, whatever their numbers" {
@@ -20,6 +23,34 @@ test "a ferry's line is for one direction" {
   ferry = loaded.junctions[0].exits[0].ferry else panic("it should be a ferry")
   expect ferry.crossing == 4 and ferry.timetable.departures == [60]
   expect loaded.junctions[1].exits.is_empty()
+}
+
+fn written(network: Network) -> Text {
+  var text = ""
+  for id, junction in network.junctions {
+    place = "{junction.position.latitude} {junction.position.longitude}"
+    text.add("junction j{id} {junction.number} {place} {junction.name}\n")
+  }
+
+  for id, junction in network.junctions {
+    for link in junction.exits {
+      ends = "j{id} j{Int(link.to)} {link.metres}"
+      if link.ferry is some(ferry) {
+        times = Set.of(ferry.timetable.departures)
+          .map(time => "{clock.weekday_of(time).name} {clock.text(time)}")
+        text.add("ferry {ends} {ferry.crossing} {times.join(" ")}\n")
+      } else {
+        text.add("oneway {ends}\n")
+      }
+    }
+  }
+
+  text
+}
+
+test "a network reads back as it's written" (sketch: Sketch) {
+  text = written(sketch.trip().network)
+  expect written(parse(text)) == text
 }
 
 test "a number finds every junction that has it, and a name or a label finds one" {

@@ -23,6 +23,39 @@ test "a run of departures doesn't pass its last time" {
   expect read("mon 07:00-07:50/30").departures == [at(:mon, "07:00"), at(:mon, "07:30")]
 }
 
+test "a range of days has its ends and those between them, and no others" {
+  names = ["mon", "tue", "wed", "thu", "fri", "sat", "sun"]
+  for first in 0..7 {
+    for last in first..7 {
+      expect read("{names[first]}-{names[last]} 00:01").departures.map(time => Int(time))
+        == List.filled_by(last - first + 1, n => (first + n) * 86_400 + 60)
+    }
+  }
+}
+
+type MinuteOfDay = Int where 0 <= it < 1440
+
+test "a run has a departure at each interval, and at no other time" (
+  a: MinuteOfDay,
+  b: MinuteOfDay,
+  interval: MinuteOfDay,
+) {
+  (first, last) = (min(a, b), max(a, b))
+  run = "{clock.text(first * 60)}-{clock.text(last * 60)}/{interval}"
+  if not 1 <= interval <= last - first {
+    expect read(run) fails :unreadable(_)
+    return
+  }
+
+  var expected = List<Int>()
+  for minutes in 0..7 * 1440 {
+    of_day = minutes % 1440
+    if first <= of_day <= last and (of_day - first) % interval == 0 { expected.push(minutes * 60) }
+  }
+
+  expect read(run).departures.map(time => Int(time)) == expected
+}
+
 test "a timetable that may be a slip of the pen is refused" {
   expect read("") fails :no_departures
   expect read(each("07:00 sat", "sat sun 07:00")) fails :days_without_times("sat")
