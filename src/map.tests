@@ -1,5 +1,5 @@
 import ./network_file
-import ./samples { river_trip, trip_across }
+import ./samples { river_trip, trip_across, twelves }
 
 fn drawn(take trip: Trip, zoom: Zoom, size: (Int, Int) = (60, 12)) -> Text {
   ride = Ride.start(trip) else panic("there should be a way home")
@@ -17,6 +17,19 @@ fn signs_on(map: Str) -> List<Text> {
 test "north is up and east is right" {
   expect signs_on(drawn(river_trip(60), :whole_ride, (90, 12)))
     == ["01", "12", "30", "44", "12", "09"]
+}
+
+fn colored(network: Str, choice: Size) -> List<(Text, Style)> {
+  ride = Ride.start(trip_across(network_file.parse(network), 60)) else panic("there's a way home")
+  var frame = Frame.new((60, 12))
+  draw(edit frame, ride, ride.turns[choice], :whole_ride)
+  frame.runs().join([]).map(run => (run.text.replace("13", "12").replace("14", "12"), run.style))
+}
+
+test "home and the selected turn are marked in the same places when they share a number" {
+  renumbered = twelves.replace("mill 12", "mill 13").replace("lock 12", "lock 14")
+  choice = each(0, 1)
+  expect colored(twelves, choice) == colored(renumbered, choice)
 }
 
 test "zooming in leaves out what's far from the next turns" {

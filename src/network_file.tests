@@ -25,6 +25,11 @@ test "a ferry's line is for one direction" {
   expect loaded.junctions[1].exits.is_empty()
 }
 
+test "the longest link and the longest crossing are read as they are" {
+  link = parse("{two_twelves}ferry mill lock 40000000 1440 12:00").junctions[0].exits[0]
+  expect link.metres == 40_000_000 and link.ferry?.crossing == 1440
+}
+
 fn written(network: Network) -> Text {
   var text = ""
   for id, junction in network.junctions {

@@ -1,5 +1,6 @@
 import ./network { Minutes }
 import ./network_file
+import ./wind { Wind }
 import ./samples { river_trip, trip_across, twelves_trip }
 
 const down = "\x1b[B"
@@ -35,6 +36,33 @@ test "each turn is listed with its speed and the time to spare" {
   expect screen.contains("b 30 Bridge → E 4.500 18 km/h 17:15 17:35 25 min")
   expect screen.contains("1.701 km home, by the 17:10 ferry from 12 North Bank.")
   expect after("a").1 == "a 12 South Bank ↓ S 0.201 ferry 17:10 17:14 17:19 41 min"
+}
+
+// By the ferry she's at the bank at 17:06:26, and home at 17:20:26.
+test "in a wind, a turn has its own speed, and its times never flatter" {
+  var planner = planner_on(Trip { ..river_trip(60), wind: Wind { from: :south, force: 3 } })
+  (screen, _) = press(edit planner, "")
+  expect screen.contains("a 12 North Bank ↓ S 1.500 14 km/h 17:07 17:21 39 min")
+  expect screen.contains("b 30 Bridge → E 4.500 17 km/h 17:16 17:39 21 min")
+}
+
+test "every ferry on the way home is named" {
+  islands = network_file.parse("""
+    junction a 1 52.00 5 Quay
+    junction b 2 52.01 5 Isle
+    junction c 3 52.02 5 Holm
+    junction d 4 52.03 5 Home
+    path a b 300
+    ferry b c 200 5 17:10
+    ferry c d 200 5 17:30
+    """)
+  var planner = planner_on(trip_across(islands, 60))
+  expect press(edit planner, "").0
+    .contains("by the 17:10 ferry from 02 Isle, by the 17:30 ferry from 03 Holm.")
+}
+
+test "h goes home by the selected turn" {
+  expect after("{down}h").0.contains("Home at 17:35, after 10.500 km")
 }
 
 test "a turn that would make her late isn't listed, and its key does nothing" {

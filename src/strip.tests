@@ -1,4 +1,5 @@
 import ./network_file
+import ./wind { Wind }
 import ./samples { Sketch, long_names_trip, river_trip, trip_across, twelves_trip }
 
 fn ridden(take trip: Trip, choice: Size) -> Ride {
@@ -45,6 +46,11 @@ test "the frame widens to fit the longest name" {
   expect strip.contains("│  ! not 12 Veerstoep Beusichem aan de Lek, west │")
   expect strip.contains("│ 12 Veerstoep Beusichem aan de Lek, oost        │")
   expect strip.lines().all(line => unicode.display_width(line) == 50)
+}
+
+test "the strip rounds her arrival up, and her time to spare down" {
+  strip = text(ridden(Trip { ..river_trip(60), wind: Wind { from: :south, force: 3 } }, 0))
+  expect strip.contains("home at 17:21") and strip.contains("39 min to spare")
 }
 
 test "a ride through Sunday midnight has Monday's times" {

@@ -10,6 +10,13 @@ test "a path takes its length at her speed, rounded up to the second" {
   expect windy.leg(windy.first_stop(), south).arrives == calm.leaves + 386
 }
 
+test "a link's speed goes by its exact heading" {
+  trip = Trip { ..river_trip(60), wind: Wind { from: :north, force: 6 } }
+  link = trip.junction(trip.start).exits[0]
+  expect [0, 30, 80, 100, 320].map(bearing => trip.speed_on(Link { ..link, bearing }))
+    == [7, 8, 16, 20, 10]
+}
+
 test "a ferry is waited for, and takes as long in any wind" (wind: Wind) {
   trip = Trip { ..river_trip(60), wind }
   bank = trip.network.find("North Bank")[0]

@@ -59,6 +59,12 @@ test "with too little time, it says how much she needs" {
   expect after("\r{right}\r", river_form(18)) == after("\r", river_form(19))
 }
 
+test "the time that it says she needs is enough, when the ride isn't a whole number of minutes" {
+  slow = Form { ..river_form(22), calm_speed: 11 }
+  expect after("\r", slow).contains("The quickest way home takes 23 min.")
+  expect after("\r{right}\r", slow).contains("a 12 North Bank")
+}
+
 test "the ride is timed by the speed and the time that are set on the screen" {
   screen = after("{down.repeat(3)}{"-".repeat(9)}{down}{down}{right}\r", river_form(90))
   expect screen.contains("a 12 North Bank ↓ S 1.500 9 km/h 17:11 17:54 37 min")
