@@ -36,11 +36,7 @@ pub fn Trip.deadline(self) -> Time {
 
 pub fn Trip.junction(self, id: JunctionId) -> read Junction { @network.junctions[id] }
 
-pub fn Trip.speed_on(self, link: Link) -> Speed {
-  claim result == @wind.speed(@calm_speed, link.bearing)
-
-  @wind.speed(@calm_speed, link.bearing)
-}
+pub fn Trip.speed_on(self, link: Link) -> Speed { @wind.speed(@calm_speed, link.bearing) }
 
 // A ferry has to sail at that time, and on a path her speed has to cover the distance.
 pub spec fn Trip.can_cross(self, link: Link, departs: Int, arrives: Int) -> Bool {
