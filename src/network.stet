@@ -61,16 +61,14 @@ pub fn Network.add_link(
 
 // Returns every junction that has this label, or else this number or name.
 pub fn Network.find(self, wanted: Str) -> List<JunctionId> {
-  // A number that's nobody's label finds all the junctions that have it, and never picks one.
-  claim if @junctions.all(each => unicode.name_key(each.label()) != unicode.name_key(wanted)) {
-    every id: JunctionId {
-      if Int(id) < @junctions.size and wanted.to_int() == @junctions[id].number { result.has(id) }
-    }
+  // A bare number finds all the junctions that have it, and never picks one.
+  claim every id: JunctionId {
+    if Int(id) < @junctions.size and wanted.to_int() == @junctions[id].number { result.has(id) }
   }
 
   key = unicode.name_key(wanted)
   labeled = @ids_where(junction => unicode.name_key(junction.label()) == key)
-  if not labeled.is_empty() { return labeled }
+  if wanted.to_int() is none and not labeled.is_empty() { return labeled }
   @ids_where(
     junction => wanted.to_int() == junction.number or unicode.name_key(junction.name) == key
   )

@@ -65,6 +65,10 @@ test "a number finds every junction that has it, and a name or a label finds one
   expect loaded.find(each("1", "Molen", "")).is_empty()
 }
 
+test "a bare number isn't taken for the label of a junction whose name is blank" {
+  expect parse("{two_twelves}junction blank 12 52 5 \u{a0}").find("12").size == 3
+}
+
 test "a mistake is reported with its line" {
   (line, message) = each(
     ("junction other 012 51 4 de  MOLEN", "two junctions are called 12 de MOLEN, so rename one"),
