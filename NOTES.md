@@ -2,7 +2,7 @@
 
 ## Open questions
 - **What is "time to spare"?** Here it's how long before her limit the rider gets home, if she takes the turn and then the quickest way. It isn't how long she may stop at that junction, which is less if the way home depends on a ferry.
-- **What are "the stated speeds"?** SPEC.md gives none. The rider states her speed in still air, and the program works out a speed for each link from the wind, and shows it.
+- **What are "the stated speeds"?** SPEC.md gives none. The rider states her speed in still air, and the program works out a speed for each link from the wind, and shows it. README.md gives the rule and each force's speed, which are the program's own and aren't measured.
 - **Which network format is meant?** SPEC.md names none, so README.md defines one. Its timetables are weekly, and know nothing of seasons, holidays or the night when the clocks change.
 
 ## Rules that must always hold
@@ -10,7 +10,7 @@
 2. **No turn is kept from me.** Every turn that could get me home in time is offered, and its time to spare is that of the quickest way home.
 3. **Ferries keep to their timetables.** I only cross when one sails, and I take the first that I can catch.
 4. **Going back restores my choices,** exactly as they were.
-5. **Junctions that share a number are never confused,** by the program or on my strip.
+5. **Junctions that share a number are never confused,** by the program, on the screen or on my strip.
 6. **The printed distance is exactly the sum of the links that I chose.**
 
 ## Other rules
@@ -21,7 +21,7 @@
 - Turns are listed with the most time to spare first.
 - A ride may turn round, repeat junctions, go on past home, or start there.
 - The limit is from 1 minute to 24 hours, so that a time on the strip has one meaning. The speed in still air is from 4 to 60 km/h.
-- "Now" is the next whole minute when the program starts, and doesn't move while she plans. `--leave` without `--day` is today, even if that time has passed.
+- "Now" is the next whole minute when the program starts, and doesn't move while she plans. `--leave` without `--day` is on that minute's day, even if the time has passed.
 - `--from` or `--home` is refused if it matches several junctions, and the message lists them.
 - Two junctions with one number are refused if their names differ only in case, in their spaces' kind or length, or by invisible characters.
 - The strip names every junction, and warns where two signs at one fork show the same number. A junction without a name goes by its id.
