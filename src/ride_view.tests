@@ -1,7 +1,7 @@
 import ./network { Minutes }
 import ./network_file
 import ./wind { Wind }
-import ./samples { river_trip, trip_across, twelves_trip }
+import ./samples { island_trip, river_trip, trip_across, twelves_trip }
 
 const down = "\x1b[B"
 const left = "\x1b[D"
@@ -174,4 +174,20 @@ test "the arrows reach every turn of a long list, even on a short screen" {
   for at in 1..14 {
     expect selected_rows(edit planner, down, (80, rows)).contains("12Spoke{at}↑")
   }
+}
+
+test "a long ride so far doesn't begin with half of a number" {
+  var planner = planner_for(300)
+  (screen, _) = press(edit planner, "ab".repeat(4), (each(30..40), 24))
+  expect screen.contains("…") and not screen.contains("…2 ") and not screen.contains("…1 ")
+}
+
+test "the last ferry is named too, when the ferries have long names" {
+  var planner = planner_on(island_trip())
+  expect press(edit planner, "").0.contains("by the 17:50 ferry from 104 Veerstoep Amerongen.")
+}
+
+test "a narrow screen has the whole distance when she's home" {
+  var planner = planner_for(60)
+  expect press(edit planner, "h", (26, 24)).0.contains("after 3.201 km")
 }

@@ -68,6 +68,22 @@ pub fn long_names_trip() -> Trip {
   trip_across(network_file.parse(text), 60)
 }
 
+// The way home is by three ferries, and the first two banks share a number.
+pub fn island_trip() -> Trip {
+  text = """
+    junction office 1 52.00 5 Office
+    junction quay 112 52.01 5 Veerstoep Beusichem aan de Lek, west
+    junction isle 112 52.02 5 Veerstoep Wijk bij Duurstede
+    junction holm 104 52.03 5 Veerstoep Amerongen
+    junction home 12 52.04 5 Home
+    path office quay 300
+    ferry quay isle 200 5 17:10-23:10/20
+    ferry isle holm 200 5 17:30-23:30/20
+    ferry holm home 200 5 17:50-23:50/20
+    """
+  trip_across(network_file.parse(text), 180)
+}
+
 // Generated networks are small and share two numbers, so that routes and numbers often collide.
 pub type Corner = Int where 0 <= it < 6
 pub type FewMinutes = Int where 1 <= it <= 60

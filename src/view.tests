@@ -102,6 +102,11 @@ test "a number lists every junction that has it, with its name and its neighbors
   expect screen.contains("─ 12 North Bank leads to 01 12 12 South Bank leads to 09 12 esc")
 }
 
+test "a narrow picker shows the neighbors' numbers whole" {
+  screen = after("\rbridge", blank_form(), (46, 24))
+  expect ["01", "44", "09"].all(sign => screen.words().has(sign))
+}
+
 test "two long names at one fork are both listed in full" {
   screen = after("\r", form_for(long_names_trip()))
   expect screen.contains(
