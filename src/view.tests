@@ -1,6 +1,7 @@
 import ./network { Minutes }
 import ./network_file
-import ./samples { long_names_trip, river_trip, trip_across, twelves, twelves_trip }
+import ./samples { island_trip, long_names_trip, river_trip, trip_across, twelves, twelves_trip }
+import ./strip
 import ./trip { Leg, Trip }
 
 const up = "\x1b[A"
@@ -24,10 +25,13 @@ fn river_form(limit: Minutes) -> Form { form_for(river_trip(limit)) }
 
 // Returns the screen, with single spaces between its words.
 fn press(edit app: App, keys: Str, size: (Int, Int) = (80, 24)) -> Text {
+  drawn(edit app, keys, size).words().list().join(" ")
+}
+
+fn drawn(edit app: App, keys: Str, size: (Int, Int)) -> Text {
   var session = ui.Session.new(size)
   session.send_keys(keys)
-  frame = session.render((edit provider) => with ui.View = edit provider { show(edit app) })
-  frame.text().words().list().join(" ")
+  session.render((edit provider) => with ui.View = edit provider { show(edit app) }).text()
 }
 
 fn after(keys: Str, take form: Form, size: (Int, Int) = (80, 24)) -> Text {
@@ -181,6 +185,30 @@ fn outcome(network: Str, actions: [Action]) -> (List<Leg>, Size, Bool, Text)? {
 test "keys do the same whether or not junctions share a number" (actions: Actions) {
   renumbered = twelves.replace("mill 12", "mill 13").replace("lock 12", "lock 14")
   expect outcome(twelves, actions) == outcome(renumbered, actions)
+}
+
+type Width = Int where 30 <= it <= 100
+
+// The widgets put a … wherever they cut something short.
+fn expect_nothing_cut(edit app: App, keys: Str, columns: Width) {
+  for line in drawn(edit app, keys, (columns, 40)).lines() {
+    if not line.contains("…") { continue }
+    expect app.screen is :riding(planner)
+      and line.trim().strip_prefix("…") is some(tail)
+      and (tail.is_empty() or tail.starts_with(" - ") or tail.starts_with(" ~ "))
+      and strip.numbers(planner.ride).ends_with(tail)
+  }
+}
+
+test "no screen leaves anything out, except whole junctions early in the ride so far" (
+  actions: Actions,
+  columns: Width,
+  has_islands: Bool,
+) {
+  set_time_limit(120s)
+  var app = App.new(form_for(if has_islands { island_trip() } else { river_trip(19) }))
+  expect_nothing_cut(edit app, "\r" + actions.map(action => keys_for(action)).join(""), columns)
+  for keys in ["h", "s", "{up}\r"] { expect_nothing_cut(edit app, keys, columns) }
 }
 
 test "no keys make it panic, on a screen of any size" (choices: List<u8>, columns: u8, rows: u8) {
