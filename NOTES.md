@@ -25,6 +25,7 @@
 - `--from` or `--home` is refused if it matches several junctions, and the message lists them.
 - Two junctions with one number are refused if their names differ only in case, in their spaces' kind or length, or by invisible characters.
 - The strip names every junction, and warns where two signs at one fork show the same number. A junction without a name goes by its id.
-- A long name wraps in the list of turns, the picker, the settings and the heading, and the list of turns takes rows from the map for it. The ride so far and the two lines under that list show a … where they run out of room.
+- Long text wraps, and takes rows from the map. The ride so far keeps to one row, and leaves out its earliest junctions, each one whole. Anything else is cut short, with a …, only in a window that's under 30 columns wide or has too few rows for it.
+- The lines under the list of turns name the first three ferries of the way home, and count the rest.
 - If no turn fits the limit, the settings say how long the quickest way home takes.
 - The exit code is 1 for a bad network or no terminal, 2 for a bad option, and 130 after Ctrl-C.

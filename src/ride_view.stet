@@ -21,6 +21,11 @@ const full_width = 72
 const min_list_height = 6
 const max_list_height = 11
 
+// The outlook under the list also takes more rows when it needs them. Later ferries are only
+// counted, so that it can't push the keys off the screen.
+const min_outlook_height = 2
+const max_ferries_named = 3
+
 table Column | title: Str      | width: ui.Length | align: ui.Align {
   key        | ""              | :fixed(1)        | :left
   junction   | "Next junction" | :fill            | :left
@@ -39,19 +44,20 @@ pub fn show(edit planner: Planner) {
   )
   ride_so_far(planner.ride)
   ui.separator()
-  ui.row(() => {
-    // This props the row open, so that the map keeps its size from one fork to the next.
-    ui.column(width: :fixed(0), height: :fixed(min_list_height), () => {})
-    ui.with_size(height: :fit, (width, _) => turn_list(edit planner, width))
-  })
-
-  ui.column(height: :fixed(2), () => {
-    if planner.selected_turn() is some(turn) {
-      ui.text(outlook(planner.ride.trip, turn), style: map.way_home_style)
-    }
-  })
-
+  propped_open(
+    min_list_height,
+    () => ui.with_size(height: :fit, (width, _) => turn_list(edit planner, width)),
+  )
+  ui.with_size(height: :fit, (width, _) => selected_outlook(planner, width))
   handle_keys(edit planner)
+}
+
+// Takes at least this many rows, so that the map keeps its size when the content is shorter.
+fn propped_open(rows: Size, content: fn()) {
+  ui.row(() => {
+    ui.column(width: :fixed(0), height: :fixed(rows), () => {})
+    content()
+  })
 }
 
 fn handle_keys(edit planner: Planner) {
@@ -87,7 +93,7 @@ fn header(ride: Ride) {
 
   progress = "at {clock.text(here.time)}, after {kilometres(ride.metres())} km"
   if ride.is_finished() {
-    ui.label("Home {progress}. Press p to print the strip.", style: Style {
+    ui.text("Home {progress}. Press p to print the strip.", style: Style {
       color: :green,
       bold: true,
     })
@@ -98,12 +104,25 @@ fn header(ride: Ride) {
 
 fn ride_so_far(ride: Ride) {
   ui.with_size(height: :fixed(1), (columns, _) => {
-    ui.label(unicode.truncate_start(strip.numbers(ride), columns), style: map.ridden_style)
+    ui.label(latest_that_fit(strip.numbers(ride), columns), style: map.ridden_style)
   })
 }
 
+// Stops are left out whole, since a part of a number or a name could be another junction's.
+fn latest_that_fit(stops: [Text], columns: Size) -> Text {
+  if stops.sum(stop => unicode.display_width(stop)) <= columns { return stops.join("") }
+
+  var shown = ""
+  for stop in reverse stops {
+    if unicode.display_width("…{stop}{shown}") > columns { break }
+    shown.insert(0, stop)
+  }
+
+  "…{shown}"
+}
+
 fn turn_list(edit planner: Planner, width: Size) {
-  if planner.ride.turns.is_empty() { return ui.label("There's no time for another loop.") }
+  if planner.ride.turns.is_empty() { return ui.text("There's no time for another loop.") }
 
   columns = Column.all.filter(column => width >= full_width or column is :key | :junction | :spare)
   headings = columns.map(column => ui.TableColumn {
@@ -153,6 +172,19 @@ fn remark(ride: Ride, turn: Turn) -> Str {
   if ride.legs.any(leg => leg.from == next) { " (again)" } else { "" }
 }
 
+// There's room for any turn's outlook, so the map stays still while the cursor moves.
+fn selected_outlook(planner: Planner, width: Size) {
+  trip = planner.ride.trip
+  var rows: Size = min_outlook_height
+  for turn in planner.ride.turns {
+    rows = max(rows, tui.wrap([tui.Run { text: outlook(trip, turn) }], width).size)
+  }
+
+  propped_open(rows, () => if planner.selected_turn() is some(turn) {
+    ui.text(outlook(trip, turn), style: map.way_home_style, width: :fill)
+  })
+}
+
 // This names the ferries, since the time to spare depends on catching them.
 fn outlook(trip: Trip, turn: Turn) -> Text {
   next = trip.junction(turn.leg.link.to)
@@ -166,10 +198,14 @@ fn outlook(trip: Trip, turn: Turn) -> Text {
   text.add(
     "From {next.label()} it's {kilometres(turn.way_home.sum(leg => leg.link.metres))} km home"
   )
-  for leg in turn.way_home {
-    if leg.link.ferry is not none {
-      text.add(", by the {clock.text(leg.departs)} ferry from {trip.junction(leg.from).label()}")
-    }
+  ferries = turn.way_home.filter(leg => leg.link.ferry is not none)
+  for leg in ferries.first_items(max_ferries_named) {
+    text.add(", by the {clock.text(leg.departs)} ferry from {trip.junction(leg.from).label()}")
+  }
+
+  unnamed = ferries.size - max_ferries_named
+  if unnamed > 0 {
+    text.add(", and {unnamed.with_noun("more ferry", "more ferries")}")
   }
 
   "{text}."

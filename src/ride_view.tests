@@ -46,7 +46,7 @@ test "in a wind, a turn has its own speed, and its times never flatter" {
   expect screen.contains("b 30 Bridge → E 4.500 17 km/h 17:16 17:39 21 min")
 }
 
-test "every ferry on the way home is named" {
+test "the ferries on the way home are named" {
   islands = network_file.parse("""
     junction a 1 52.00 5 Quay
     junction b 2 52.01 5 Isle
@@ -190,4 +190,28 @@ test "the last ferry is named too, when the ferries have long names" {
 test "a narrow screen has the whole distance when she's home" {
   var planner = planner_for(60)
   expect press(edit planner, "h", (26, 24)).0.contains("after 3.201 km")
+}
+
+test "ferries after the third are counted" {
+  (ferries, ending) = each((3, "."), (4, ", and 1 more ferry."), (40, ", and 37 more ferries."))
+  var text = "junction j0 0 52 5\njunction j1 1 52 5\npath j0 j1 300\n"
+  for at in 1..=ferries {
+    text.add("junction j{at + 1} {at + 1} 52 5\nferry j{at} j{at + 1} 200 1 17:00-18:00/1\n")
+  }
+
+  var planner = planner_on(trip_across(network_file.parse(text), 60))
+  expect press(edit planner, "").0.ends_with("by the 17:03 ferry from 03 j3{ending}")
+}
+
+fn list_top(edit planner: Planner, keys: Str) -> Int? {
+  var session = ui.Session.new((40, 30))
+  session.send_keys(keys)
+  frame = session.render((edit provider) => with ui.View = edit provider { show(edit planner) })
+  frame.text().lines().find_where(line => line.contains("Next junction"))
+}
+
+test "the map keeps its size while the cursor moves to a turn with more to say" {
+  var planner = planner_on(island_trip())
+  before = list_top(edit planner, "a")
+  expect before is not none and list_top(edit planner, down) == before and planner.selected == 1
 }

@@ -38,8 +38,9 @@ pub fn lookalikes(trip: Trip, leg: Leg) -> List<JunctionId> {
 }
 
 // Returns the ride as in `01 - 12 ~ 09`, where ~ is a ferry. A number gets its name if it could be
-// taken for another junction, at that fork or elsewhere on the ride.
-pub fn numbers(ride: Ride) -> Text {
+// taken for another junction, at that fork or elsewhere on the ride. Each junction is an item, with
+// the dash before it, so that a caller can shorten the ride without cutting a number in two.
+pub fn numbers(ride: Ride) -> List<Text> {
   trip = ride.trip
   var uses_of_number = Map<Size, Int>()
   for id in Set.of([trip.start] + ride.legs.map(leg => leg.link.to)) {
@@ -47,15 +48,16 @@ pub fn numbers(ride: Ride) -> Text {
   }
 
   start = trip.junction(trip.start)
-  var text = if uses_of_number[start.number] == 1 { start.sign() } else { start.label() }
+  first = if uses_of_number[start.number] == 1 { start.sign() } else { start.label() }
+  var stops: List<Text> = [first]
   for leg in ride.legs {
     junction = trip.junction(leg.link.to)
     is_clear = uses_of_number[junction.number] == 1 and lookalikes(trip, leg).is_empty()
-    text.add(if leg.link.ferry is none { " - " } else { " ~ " })
-    text.add(if is_clear { junction.sign() } else { junction.label() })
+    dash = if leg.link.ferry is none { "-" } else { "~" }
+    stops.push(" {dash} {if is_clear { junction.sign() } else { junction.label() }}")
   }
 
-  text
+  stops
 }
 
 pub fn text(ride: Ride) -> Text {

@@ -31,13 +31,13 @@ test "the strip has every junction, link and ferry" {
 }
 
 test "a number is named only if it stands for two junctions of the ride" {
-  expect numbers(ridden(river_trip(60), 0)) == "01 - 12 North Bank ~ 12 South Bank - 09"
-  expect numbers(ridden(river_trip(60), 1)) == "01 - 30 - 09"
+  expect numbers(ridden(river_trip(60), 0)).join("") == "01 - 12 North Bank ~ 12 South Bank - 09"
+  expect numbers(ridden(river_trip(60), 1)).join("") == "01 - 30 - 09"
 }
 
 test "the start is named if a later junction has its number" {
   trip = twelves_trip()
-  expect numbers(ridden(Trip { ..trip, start: trip.network.find("Mill")[0] }, 0))
+  expect numbers(ridden(Trip { ..trip, start: trip.network.find("Mill")[0] }, 0)).join("")
     == "12 Mill - 12 Home"
 }
 
@@ -71,7 +71,7 @@ test "a fork with the same number on two signs gets a warning" {
     path a Lock 950
     """)
   ride = ridden(trip_across(fork, 60), 0)
-  expect numbers(ride) == "01 - 07 Lock"
+  expect numbers(ride).join("") == "01 - 07 Lock"
   expect directions(ride) == ["01 a", " ! not 07 Mill", " |   0.900 km  W", "07 Lock"]
 }
 

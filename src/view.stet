@@ -113,7 +113,7 @@ fn junction_list(edit picker: Picker, network: Network) -> Bool {
       signs = junction.exits.map(link => network.junctions[link.to].sign())
       ui.row(gap: 1, () => {
         ui.text(junction.label(), width: :fill)
-        ui.label("leads to {signs.join(" ")}", width: :percent(35))
+        ui.text("leads to {signs.join(" ")}", width: :percent(35))
       })
     },
   )

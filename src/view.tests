@@ -196,7 +196,7 @@ fn expect_nothing_cut(edit app: App, keys: Str, columns: Width) {
     expect app.screen is :riding(planner)
       and line.trim().strip_prefix("…") is some(tail)
       and (tail.is_empty() or tail.starts_with(" - ") or tail.starts_with(" ~ "))
-      and strip.numbers(planner.ride).ends_with(tail)
+      and strip.numbers(planner.ride).join("").ends_with(tail)
   }
 }
 
