@@ -153,3 +153,12 @@ test "now is the next whole minute on the local clock" {
   expect next_minute(amsterdam, sunday) == (:sun, clock.day - clock.minute)
   expect next_minute(amsterdam, sunday + 1s) == (:mon, 0)
 }
+
+test "a junction is found by its number and name as the network's file has them" {
+  Fs.files["fives.txt"] =
+    copy "junction a 5 52 5 Toren\njunction b 5 52 5 Gemaal\npath a b 300".bytes
+  Env.arguments = ["fives.txt", "--from", "5 Toren", "--home", "5 Gemaal"]
+  run_as_written()
+  Stdin.after(2s, "\rhp")
+  expect main() == 0 and has_printed("│ 05 Gemaal")
+}

@@ -114,3 +114,7 @@ test "no line makes the reader panic" (rest: Text) {
   start = each("", "junction x ", "junction x 1 ", "path mill lock ", "ferry mill lock 1 1 ")
   if mistake_in("{two_twelves}{start}{rest}") is some(mistake) { expect mistake.line >= 3 }
 }
+
+test "a name finds both of two junctions whose names look the same" {
+  expect parse("{two_twelves}junction other 13 52 5 De\u{a0}Molen").find("De Molen").size == 2
+}

@@ -19,3 +19,10 @@ test "every word has to match" {
   expect found("12 CAFÉ") == ["12 Café De Sluis"] and found("03 molen").is_empty()
   expect found("").size == 3
 }
+
+test "a name that was pasted with a soft hyphen is found by the letters that she sees" {
+  network = network_file.parse("junction a 12 52 5 De Mo\u{ad}len")
+  var picker = Picker { end: :home, query: "molen" }
+  picker.search(network)
+  expect picker.matches.size == 1
+}
