@@ -1,4 +1,5 @@
 import ./network_file
+import ./samples { Name, Spelling }
 
 fn found(query: Str) -> List<Text> {
   network = network_file.parse("""
@@ -25,4 +26,24 @@ test "a name that was pasted with a soft hyphen is found by the letters that she
   var picker = Picker { end: :home, query: "molen" }
   picker.search(network)
   expect picker.matches.size == 1
+}
+
+test "--home and the picker find the junctions that she means, however either is spelled" {
+  junctions: List<(Int, Name)> = [(5, :mill), (5, :lock), (12, :mill), (5, :river)]
+  for written in Spelling.all {
+    lines =
+      junctions.map(((number, name)) => "junction {name}{number} {number} 52 5 {written.of(name)}")
+    network = network_file.parse(lines.join("\n"))
+    for typed in Spelling.all {
+      for (number, name) in junctions {
+        for prefix in ["", "{number} ", "{number.zero_pad(2)} ", " {number}\u{a0} "] {
+          meant = junctions.filter(other => other.1 == name and (prefix == "" or other.0 == number))
+          var picker = Picker { end: :home, query: "{prefix}{typed.of(name)}" }
+          picker.search(network)
+          expect picker.matches.map(id => junctions[Int(id)]) == meant
+          expect network.find(picker.query).map(id => junctions[Int(id)]) == meant
+        }
+      }
+    }
+  }
 }

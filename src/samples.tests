@@ -139,3 +139,23 @@ pub fn soonest_across(trip: Trip, link: Link, ready: Int) -> Int {
   while seconds * trip.speed_on(link) * 1000 < link.metres * 3600 { seconds += 1 }
   ready + seconds
 }
+
+// What a junction is called, and the ways of writing it that a reader takes for the same.
+pub table Name | words: Str {
+  mill         | "de molen"
+  lock         | "oude sluis"
+  river        | "de ijssel"
+}
+
+pub type Spelling = plain | capitals | two_spaces | no_break_space | soft_hyphen | zero_width_space
+
+pub fn Spelling.of(self, name: Name) -> Text {
+  match self {
+    :plain => name.words
+    :capitals => name.words.upper_ascii()
+    :two_spaces => name.words.replace(" ", "  ")
+    :no_break_space => name.words.replace(" ", "\u{a0}")
+    :soft_hyphen => name.words.replace("e", "e\u{ad}")
+    :zero_width_space => "\u{200b}{name.words}"
+  }
+}
