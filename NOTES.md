@@ -22,6 +22,7 @@
 - A ride may turn round, repeat junctions, go on past home, or start there.
 - The limit is from 1 minute to 24 hours, so that a time on the strip has one meaning. The speed in still air is from 4 to 60 km/h.
 - "Now" is the next whole minute when the program starts, and doesn't move while she plans. `--leave` without `--day` is on that minute's day, even if the time has passed.
+- `--from`, `--home` and the picker compare names by how they look, and a number may be typed without its leading zero.
 - `--from` or `--home` is refused if it matches several junctions, and the message lists them.
 - Two junctions with one number are refused if their names differ only in case, in their spaces' kind or length, or by invisible characters.
 - The strip names every junction, and warns where two signs at one fork show the same number. A junction without a name goes by its id.

@@ -30,6 +30,17 @@ pub fn Junction.sign(self) -> Text { @number.zero_pad(2) }
 // A network's file is refused if two of its junctions have the same label.
 pub fn Junction.label(self) -> Text { "{@sign()} {@name}" }
 
+// Texts with the same appearance would be taken for each other on the screen or the strip. So
+// names, and whatever she types to find one, are only ever compared by this.
+pub fn appearance(text: Str) -> Text {
+  var visible = ""
+  for char in text.chars {
+    if not unicode.is_default_ignorable(char) { visible.push_char(char) }
+  }
+
+  unicode.name_key(unicode.words(visible).join(" "))
+}
+
 // Returns how far east and north `other` is, in degrees of latitude. Over the length of a ride, the
 // earth is flat enough for that.
 pub fn Position.offset_to(self, other: Position) -> (F64, F64) {
@@ -59,19 +70,26 @@ pub fn Network.add_link(
   @junctions[from].exits.push(Link { to, metres, bearing, ferry })
 }
 
-// Returns every junction that has this label, or else this number or name.
+// Returns every junction that has this label, or else this number, this name or both.
 pub fn Network.find(self, wanted: Str) -> List<JunctionId> {
   // A bare number finds all the junctions that have it, and never picks one.
   claim every id: JunctionId {
     if Int(id) < @junctions.size and wanted.to_int() == @junctions[id].number { result.has(id) }
   }
 
-  key = unicode.name_key(wanted)
-  labeled = @ids_where(junction => unicode.name_key(junction.label()) == key)
-  if wanted.to_int() is none and not labeled.is_empty() { return labeled }
-  @ids_where(
-    junction => wanted.to_int() == junction.number or unicode.name_key(junction.name) == key
-  )
+  key = appearance(wanted)
+  if (wanted.to_int() else key.to_int()) is some(number) {
+    return @ids_where(junction => junction.number == number or appearance(junction.name) == key)
+  }
+
+  labeled = @ids_where(junction => appearance(junction.label()) == key)
+  if not labeled.is_empty() { return labeled }
+
+  (first_word, rest) = key.cut(' ')
+  @ids_where(junction => {
+    name = appearance(junction.name)
+    name == key or (first_word.to_int() == junction.number and rest == name[..])
+  })
 }
 
 pub fn Network.ids_where(self, is_wanted: fn(Junction) -> Bool) -> List<JunctionId> {

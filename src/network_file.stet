@@ -1,6 +1,5 @@
 // Reads a network from its text. README.md describes the format.
-import unicode
-import ./network { Ferry, Junction, JunctionId, Metres, Minutes, Network, Position }
+import ./network { Ferry, Junction, JunctionId, Metres, Minutes, Network, Position, appearance }
 import ./timetable
 
 pub data Mistake { line: Int, message: Text }
@@ -14,16 +13,6 @@ type Reader {
 }
   claim every junction in @network.junctions { @labels.has(appearance(junction.label())) }
   claim has_distinct_labels(@network)
-
-// Labels with the same appearance would be taken for each other on the screen or the strip.
-fn appearance(label: Str) -> Text {
-  var visible = ""
-  for char in label.chars {
-    if not unicode.is_default_ignorable(char) { visible.push_char(char) }
-  }
-
-  unicode.name_key(unicode.words(visible).join(" "))
-}
 
 spec fn has_distinct_labels(network: Network) -> Bool {
   every later in 0..network.junctions.size {

@@ -66,7 +66,13 @@ test "a number finds every junction that has it, and a name or a label finds one
 }
 
 test "a bare number isn't taken for the label of a junction whose name is blank" {
-  expect parse("{two_twelves}junction blank 12 52 5 \u{a0}").find("12").size == 3
+  expect parse("{two_twelves}junction blank 12 52 5 \u{a0}").find(each("12", " 12")).size == 3
+}
+
+test "a name that begins with a number isn't taken for another junction's number and name" {
+  loaded = parse("junction a 5 52 5 Mei\njunction b 7 52 5 5 Mei")
+  expect ["5 Mei", "05 Mei", "7 5 Mei"].map(wanted => loaded.find(wanted).map(id => Int(id)))
+    == [[0, 1], [0], [1]]
 }
 
 test "a mistake is reported with its line" {

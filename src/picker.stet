@@ -1,6 +1,5 @@
 // Searching for the junction where the ride starts or ends.
-import unicode
-import ./network { JunctionId, Network }
+import ./network { JunctionId, Network, appearance }
 
 pub type End = start | home
 
@@ -15,12 +14,12 @@ pub fn Picker.new(network: Network, end: End) -> Picker {
 // Each word of the query has to be the junction's number, or a part of its name. Junctions that
 // share a number end up side by side, and first if it's the number that she typed.
 pub fn Picker.search(edit self, network: Network) {
-  key = unicode.name_key(@query)
-  @matches = network.ids_where(
-    junction => key.words().all(
-      word => word.to_int() == junction.number or unicode.name_key(junction.name).contains(word)
-    )
-  )
+  key = appearance(@query)
+  @matches = network.ids_where(junction => {
+    name = appearance(junction.name)
+    key.words().all(word => word.to_int() == junction.number or name.contains(word))
+  })
+
   typed_number = key.words().first()?.to_int()
   @matches.sort_by(id => {
     number = network.junctions[id].number
