@@ -124,3 +124,9 @@ test "no line makes the reader panic" (rest: Text) {
 test "a name finds both of two junctions whose names look the same" {
   expect parse("{two_twelves}junction other 13 52 5 De\u{a0}Molen").find("De Molen").size == 2
 }
+
+test "two labels that differ only in a letter that looks the same are refused" {
+  (name, twin) =
+    each(("IJssel", "\u{132}ssel"), ("Molen", "M\u{43e}len"), ("Molen", "Molen\u{2800}"))
+  expect mistake_in("junction a 12 52 5 {name}\njunction b 12 52 5 {twin}")?.line == 2
+}
