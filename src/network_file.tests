@@ -1,5 +1,5 @@
 import ./clock
-import ./samples { Sketch }
+import ./samples { Name, Sketch, Spelling }
 
 const two_twelves = "junction mill 12 52.0 5.0 De Molen\njunction lock 12 52.0 5.1\n"
 
@@ -129,4 +129,17 @@ test "two labels that differ only in a letter that looks the same are refused" {
   (name, twin) =
     each(("IJssel", "\u{132}ssel"), ("Molen", "M\u{43e}len"), ("Molen", "Molen\u{2800}"))
   expect mistake_in("junction a 12 52 5 {name}\njunction b 12 52 5 {twin}")?.line == 2
+}
+
+test "two junctions with one number are refused just when a reader sees one name" {
+  for first in Name.all {
+    for second in Name.all {
+      for one_way in Spelling.all {
+        for another in Spelling.all {
+          text = "junction a 12 52 5 {one_way.of(first)}\njunction b 12 52 5 {another.of(second)}"
+          expect (mistake_in(text) is none) == (first != second)
+        }
+      }
+    }
+  }
 }

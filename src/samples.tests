@@ -147,7 +147,18 @@ pub table Name | words: Str {
   river        | "de ijssel"
 }
 
-pub type Spelling = plain | capitals | two_spaces | no_break_space | soft_hyphen | zero_width_space
+pub type Spelling =
+  | plain
+  | capitals
+  | two_spaces
+  | no_break_space
+  | soft_hyphen
+  | zero_width_space
+  | blank_braille
+  | ligature
+  | full_width
+  | cyrillic
+  | greek_capitals
 
 pub fn Spelling.of(self, name: Name) -> Text {
   match self {
@@ -157,5 +168,10 @@ pub fn Spelling.of(self, name: Name) -> Text {
     :no_break_space => name.words.replace(" ", "\u{a0}")
     :soft_hyphen => name.words.replace("e", "e\u{ad}")
     :zero_width_space => "\u{200b}{name.words}"
+    :blank_braille => name.words.replace(" ", "\u{2800}")
+    :ligature => name.words.replace("ij", "\u{133}")
+    :full_width => name.words.replace("d", "\u{ff44}")
+    :cyrillic => name.words.replace("e", "\u{435}").replace("o", "\u{43e}").replace("s", "\u{455}")
+    :greek_capitals => name.words.upper_ascii().replace("E", "\u{395}").replace("N", "\u{39d}")
   }
 }
