@@ -34,11 +34,37 @@ pub fn Junction.label(self) -> Text { "{@sign()} {@name}" }
 // names, and whatever she types to find one, are only ever compared by this.
 pub fn appearance(text: Str) -> Text {
   var visible = ""
-  for char in text.chars {
-    if not unicode.is_default_ignorable(char) { visible.push_char(char) }
+  for char in unicode.nfkd(text).chars {
+    if not unicode.is_default_ignorable(char) {
+      visible.push_char(read_as(unicode.fold_char(char)))
+    }
   }
 
   unicode.name_key(unicode.words(visible).join(" "))
+}
+
+// The Cyrillic and Greek letters whose capitals pass for Latin ones, and the blank Braille cell,
+// which passes for a space.
+table read_as(lower: Char) -> Char {
+  '\u{430}' or '\u{3b1}' => 'a'
+  '\u{432}' or '\u{3b2}' => 'b'
+  '\u{441}'              => 'c'
+  '\u{435}' or '\u{3b5}' => 'e'
+  '\u{43d}' or '\u{3b7}' => 'h'
+  '\u{456}' or '\u{3b9}' => 'i'
+  '\u{458}'              => 'j'
+  '\u{43a}' or '\u{3ba}' => 'k'
+  '\u{43c}' or '\u{3bc}' => 'm'
+  '\u{3bd}'              => 'n'
+  '\u{43e}' or '\u{3bf}' => 'o'
+  '\u{440}' or '\u{3c1}' => 'p'
+  '\u{455}'              => 's'
+  '\u{442}' or '\u{3c4}' => 't'
+  '\u{445}' or '\u{3c7}' => 'x'
+  '\u{443}' or '\u{3c5}' => 'y'
+  '\u{3b6}'              => 'z'
+  '\u{2800}'             => ' '
+  else                   => lower
 }
 
 // Returns how far east and north `other` is, in degrees of latitude. Over the length of a ride, the

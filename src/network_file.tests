@@ -143,3 +143,14 @@ test "two junctions with one number are refused just when a reader sees one name
     }
   }
 }
+
+test "each Cyrillic or Greek capital that looks Latin is taken for that letter" {
+  (foreign, latin) =
+    each(("АВСЕНІЈКМОРЅТХУ", "ABCEHIJKMOPSTXY"), ("ΑΒΕΗΙΚΜΝΟΡΤΧΥΖ", "ABEHIKMNOPTXYZ"))
+  expect not foreign.bytes.any(byte => byte < 128) and appearance(foreign) == latin.lower_ascii()
+}
+
+test "an accent, or a letter that looks different, still tells two junctions apart" {
+  (name, other) = each(("Cafe", "Café"), ("Мост", "Мосг"), ("Molen 1", "Molen 2"))
+  expect mistake_in("junction a 12 52 5 {name}\njunction b 12 52 5 {other}") is none
+}
