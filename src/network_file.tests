@@ -154,3 +154,7 @@ test "an accent, or a letter that looks different, still tells two junctions apa
   (name, other) = each(("Cafe", "Café"), ("Мост", "Мосг"), ("Molen 1", "Molen 2"))
   expect mistake_in("junction a 12 52 5 {name}\njunction b 12 52 5 {other}") is none
 }
+
+test "a name can't be another junction's with the mark for home after it" {
+  expect mistake_in("{two_twelves}junction other 12 51 4 De Molen (home)")?.line == 3
+}
