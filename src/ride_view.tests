@@ -1,7 +1,7 @@
 import ./network { Minutes }
 import ./network_file
 import ./wind { Wind }
-import ./samples { island_trip, river_trip, trip_across, twelves_trip }
+import ./samples { island_trip, river_trip, trip_across, twelves, twelves_trip }
 
 const down = "\x1b[B"
 const left = "\x1b[D"
@@ -214,4 +214,19 @@ test "the map keeps its size while the cursor moves to a turn with more to say" 
   var planner = planner_on(island_trip())
   before = list_top(edit planner, "a")
   expect before is not none and list_top(edit planner, down) == before and planner.selected == 1
+}
+
+test "no junction can be named so as to read like another's row in the list" (choices: List<u8>) {
+  var ride = planner_on(twelves_trip()).ride
+  for choice in choices {
+    if ride.turns.is_empty() { break }
+    for row in 0..ride.turns.size {
+      (number, some(name)) = cell(ride, row, :junction).cut(' ') else panic("a row has a name")
+      expect network_file.parse(
+        "{twelves}\njunction twin {number} 52 5 {name}"
+      ) fails network_file.Mistake { .. }
+    }
+
+    ride.take_turn(choice % ride.turns.size)
+  }
 }
