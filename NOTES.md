@@ -24,7 +24,7 @@
 - "Now" is the next whole minute when the program starts, and doesn't move while she plans. `--leave` without `--day` is on that minute's day, even if the time has passed.
 - `--from`, `--home` and the picker compare names by how they look, and a number may be typed without its leading zero.
 - `--from` or `--home` is refused if it matches several junctions, and the message lists them.
-- Two junctions with one number are refused if their names differ only in case, in their spaces' kind or length, by invisible characters, in a letter's form (Ĳ for IJ), or by a Cyrillic or Greek letter whose capital looks Latin.
+- Two junctions with one number are refused if their names differ only in case, in their spaces' kind or length, by invisible characters, in a letter's form (Ĳ for IJ), or by a Cyrillic or Greek letter whose capital looks Latin. They're also refused if the only difference is "(home)" or "(again)", which the list of turns uses as marks.
 - The strip names every junction, and warns where two signs at one fork show the same number. A junction without a name goes by its id.
 - Long text wraps, and takes rows from the map. The ride so far keeps to one row, and leaves out its earliest junctions, each one whole. Anything else is cut short, with a …, only in a window that's under 30 columns wide or has too few rows for it.
 - The lines under the list of turns name the first three ferries of the way home, and count the rest.

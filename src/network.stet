@@ -30,6 +30,12 @@ pub fn Junction.sign(self) -> Text { @number.zero_pad(2) }
 // A network's file is refused if two of its junctions have the same label.
 pub fn Junction.label(self) -> Text { "{@sign()} {@name}" }
 
+// What the list of turns may put after a label.
+pub table Mark | text: Str {
+  home         | " (home)"
+  again        | " (again)"
+}
+
 // Texts with the same appearance would be taken for each other on the screen or the strip. So
 // names, and whatever she types to find one, are only ever compared by this.
 pub fn appearance(text: Str) -> Text {

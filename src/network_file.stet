@@ -1,5 +1,7 @@
 // Reads a network from its text. README.md describes the format.
-import ./network { Ferry, Junction, JunctionId, Metres, Minutes, Network, Position, appearance }
+import ./network {
+  Ferry, Junction, JunctionId, Mark, Metres, Minutes, Network, Position, appearance,
+}
 import ./timetable
 
 pub data Mistake { line: Int, message: Text }
@@ -11,8 +13,15 @@ type Reader {
   ids: Map<Text, JunctionId> = Map(),
   labels: Set<Text> = Set(),
 }
-  claim every junction in @network.junctions { @labels.has(appearance(junction.label())) }
+  claim every junction in @network.junctions { @labels.has(label_key(junction.label())) }
   claim has_distinct_labels(@network)
+
+// Labels with the same key could read alike in the list of turns, once one of them is marked.
+fn label_key(label: Str) -> Text {
+  var key = appearance(label)
+  for mark in Mark.all { key = key.replace(mark.text, "") }
+  key
+}
 
 spec fn has_distinct_labels(network: Network) -> Bool {
   every later in 0..network.junctions.size {
@@ -77,7 +86,7 @@ fn Reader.add_junction(edit self, id: Str, take junction: Junction) {
     fail BadLine { message: "the name has a character that can't be printed" }
   }
 
-  if not @labels.add(appearance(junction.label())) {
+  if not @labels.add(label_key(junction.label())) {
     fail BadLine { message: "two junctions are called {junction.label()}, so rename one" }
   }
 

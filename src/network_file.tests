@@ -158,3 +158,8 @@ test "an accent, or a letter that looks different, still tells two junctions apa
 test "a name can't be another junction's with the mark for home after it" {
   expect mistake_in("{two_twelves}junction other 12 51 4 De Molen (home)")?.line == 3
 }
+
+test "a name may say (home) if that makes it like no other" {
+  loaded = parse("{two_twelves}junction other 12 51 4 Thuis (home)")
+  expect loaded.find("Thuis (home)").map(id => loaded.junctions[id].label()) == ["12 Thuis (home)"]
+}

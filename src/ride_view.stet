@@ -4,6 +4,7 @@ import extra/term_ui as ui
 import extra/tui { Style }
 import ./clock
 import ./map
+import ./network { Mark }
 import ./planner { Planner }
 import ./ride { Ride, Turn }
 import ./strip { kilometres }
@@ -168,8 +169,8 @@ fn remark(ride: Ride, turn: Turn) -> Str {
   }
 
   next = turn.leg.link.to
-  if next == ride.trip.home { return " (home)" }
-  if ride.legs.any(leg => leg.from == next) { " (again)" } else { "" }
+  if next == ride.trip.home { return Mark.home.text }
+  if ride.legs.any(leg => leg.from == next) { Mark.again.text } else { "" }
 }
 
 // There's room for any turn's outlook, so the map stays still while the cursor moves.
