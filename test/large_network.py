@@ -7,6 +7,7 @@ import heapq
 import math
 import random
 import re
+import resource
 
 from keyboard import printed_strip
 
@@ -53,9 +54,13 @@ def soonest(start, home):
                 heapq.heappush(waiting, (arrival(at, to, time), to))
 
 
-def checked_arrival(keys):
+def run(keys):
     options = "--from x0y0 --home x149y149 --minutes 1440 --wind W4 --day sun --leave 17:00"
-    strip = printed_strip(["large.txt", *options.split()], keys)
+    return printed_strip(["large.txt", *options.split()], keys)
+
+
+def checked_arrival(keys):
+    strip = run(keys)
     stops = [(int(x), int(y)) for x, y in re.findall(r"│ \d+ x(\d+)y(\d+)", strip)]
     assert stops[0] == (0, 0) and stops[-1] == (149, 149), strip
 
@@ -70,3 +75,16 @@ def checked_arrival(keys):
 
 assert checked_arrival(b"hp") == soonest((0, 0), (149, 149))
 assert checked_arrival(bytes(rng.choices(b"abcd", k=200)) + b"hp") <= LEAVES + 24 * 3600
+
+
+def cpu_seconds(keys):
+    before = resource.getrusage(resource.RUSAGE_CHILDREN).ru_utime
+    run(keys + b"q")
+    return resource.getrusage(resource.RUSAGE_CHILDREN).ru_utime - before
+
+
+# The limit is set by how long this machine takes to load the network and ride home.
+LIMIT = 15 * cpu_seconds(b"h")
+
+assert cpu_seconds(b"hs\r") <= LIMIT, "coming back from the settings freezes the screen"
+assert run(b"hs\rp") == run(b"hp")
