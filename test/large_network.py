@@ -2,6 +2,7 @@
 """Crosses a network of 22,500 junctions in a wind, with the longest limit that's allowed.
 
 The strip is checked against the network, and its arrival against a search of this script's own.
+Then each key is timed on that ride.
 """
 import heapq
 import math
@@ -86,5 +87,12 @@ def cpu_seconds(keys):
 # The limit is set by how long this machine takes to load the network and ride home.
 LIMIT = 15 * cpu_seconds(b"h")
 
-assert cpu_seconds(b"hs\r") <= LIMIT, "coming back from the settings freezes the screen"
+# With the whole ride behind her, no key may take time for each of its links.
+UP, DOWN = b"\x1b[A", b"\x1b[B"
+ride_keys = [b"a", b"h", b"z", b"\r", b"\x7f", DOWN, b"s\r"]
+changes = [b"s" + DOWN * row + key + b"\r" for row in range(6) for key in (b"+", b"-")]
+new_homes = [b"s" + UP + b"\r" + name + b"\r\r" for name in (b"x0y149", b"x1y0")]
+for keys in ride_keys + changes + new_homes:
+    assert cpu_seconds(b"h" + keys) <= LIMIT, f"{keys} freezes the screen"
+
 assert run(b"hs\rp") == run(b"hp")
