@@ -48,7 +48,7 @@ pub fn App.open_settings(edit self) {
 pub fn App.start_riding(edit self) {
   claim identical(@form, old @form)
   claim if old @screen is :settings and @screen is :riding(planner) {
-    identical(some(planner.ride.trip), @form.trip()) and retraces(planner.ride, old @legs_to_keep)
+    identical(some(planner.ride.trip), @form.trip()) and planner.ride.retraces(old @legs_to_keep)
   }
 
   // She's only kept off the road if nothing would get her home in time.
@@ -58,24 +58,12 @@ pub fn App.start_riding(edit self) {
 
   trip = @form.trip() else return @notice.add("Choose where you start and where home is.")
   var ride = Ride.start(trip) else return @notice.add(why_there_is_no_ride(trip))
-  for leg in @legs_to_keep {
-    choice = ride.find_turn(leg.link) else {
-      @notice = "The rest of your ride no longer gets you home in time."
-      break
-    }
-
-    ride.take_turn(choice)
+  ride.retake(@legs_to_keep)
+  if ride.legs.size < @legs_to_keep.size {
+    @notice = "The rest of your ride no longer gets you home in time."
   }
 
   @screen = :riding(Planner { ride })
-}
-
-// The ride has the kept legs' very links, and stops short only at one that's no longer offered.
-spec fn retraces(ride: Ride, kept: [Leg]) -> Bool {
-  taken = ride.legs.size
-  taken <= kept.size
-    and (every i in 0..taken { ride.legs[i].link == kept[i].link })
-    and (taken == kept.size or every turn in ride.turns { turn.leg.link != kept[taken].link })
 }
 
 fn why_there_is_no_ride(trip: Trip) -> Text {

@@ -89,9 +89,98 @@ pub fn Ride.start(take trip: Trip) -> Ride? {
     every way: List<Leg> { not trip.is_way_home(trip.first_stop(), way) }
   }
 
-  turns = turns_from(trip, trip.first_stop())
-  if turns.is_empty() and trip.start != trip.home { return none }
-  Ride { trip, legs: [], turns }
+  Ride.after(trip, [])
+}
+
+spec fn is_stranded(trip: Trip, stop: Stop) -> Bool {
+  every way: List<Leg> { not trip.is_way_home(stop, way) }
+}
+
+// Returns none if these legs would leave her stranded.
+fn Ride.after(take trip: Trip, take legs: List<Leg>) -> Ride? {
+  proved require trip.can_ride(trip.first_stop(), legs)
+  proved require trip.never_lingers(trip.first_stop(), legs)
+  claim if result is some(ride) { identical(ride.trip, trip) and ride.legs == legs }
+  claim if result is none { is_stranded(trip, last_stop(trip, legs)) }
+
+  here = last_stop(trip, legs)
+  if here.time > trip.deadline() { return none }
+  turns = turns_from(trip, here)
+  if turns.is_empty() and here.junction != trip.home { return none }
+  Ride { trip, legs, turns }
+}
+
+// The ride has the kept legs' very links, and stops short only at one that's no longer offered.
+pub spec fn Ride.retraces(self, kept: [Leg]) -> Bool {
+  taken = @legs.size
+  taken <= kept.size
+    and (every i in 0..taken { @legs[i].link == kept[i].link })
+    and (taken == kept.size or every turn in @turns { turn.leg.link != kept[taken].link })
+}
+
+// Takes an earlier ride's turns again, for as long as they're offered. Once she's stranded, no
+// further leg helps, so this bisects the ride and needn't search from each of its junctions.
+pub fn Ride.retake(edit self, kept: [Leg]) {
+  require @legs.is_empty()
+  claim @retraces(kept) and identical(@trip, old @trip)
+
+  legs = retimed(@trip, kept)
+  var too_many = legs.size + 1
+  while @legs.size + 1 < too_many {
+    invariant identical(@trip, old @trip)
+    invariant @legs.size < too_many <= legs.size + 1 and @legs == legs[..@legs.size]
+    invariant too_many > legs.size or is_stranded(@trip, legs[too_many - 1].end())
+
+    count = (@legs.size + too_many) / 2
+    proof starts_of_a_ride_are_rides(@trip, legs, count)
+    if Ride.after(@trip, copy legs[..count]) is some(longer) {
+      self = longer
+    } else {
+      too_many = count
+    }
+  }
+
+  if @legs.size < legs.size {
+    proof stranding_leg_is_not_offered(self, legs[@legs.size])
+  }
+}
+
+proof fn starts_of_a_ride_are_rides(trip: Trip, legs: [Leg], count: Int) {
+  require 0 <= count <= legs.size
+  require trip.can_ride(trip.first_stop(), legs), trip.never_lingers(trip.first_stop(), legs)
+  claim trip.can_ride(trip.first_stop(), legs[..count])
+  claim trip.never_lingers(trip.first_stop(), legs[..count])
+}
+
+// A turn by the same link would arrive no sooner, so its way home would do for this leg too.
+proof fn stranding_leg_is_not_offered(ride: Ride, leg: Leg) {
+  require ride.trip.is_prompt(ride.here(), leg), is_stranded(ride.trip, leg.end())
+  claim every turn in ride.turns { turn.leg.link != leg.link }
+
+  prove every turn in ride.turns {
+    if turn.leg.link == leg.link { ride.trip.is_way_home(leg.end(), turn.way_home) }
+  }
+}
+
+// Returns these legs at this trip's times, as far as they lead on from its start.
+fn retimed(trip: Trip, kept: [Leg]) -> List<Leg> {
+  claim trip.can_ride(trip.first_stop(), result) and trip.never_lingers(trip.first_stop(), result)
+  claim result.size <= kept.size and every i in 0..result.size { result[i].link == kept[i].link }
+  claim if result.size < kept.size {
+    not trip.junction(last_stop(trip, result).junction).exits.has(kept[result.size].link)
+  }
+
+  var legs = List<Leg>()
+  for at, leg in kept {
+    invariant trip.can_ride(trip.first_stop(), legs) and trip.never_lingers(trip.first_stop(), legs)
+    invariant legs.size == at and every i in 0..at { legs[i].link == kept[i].link }
+
+    here = last_stop(trip, legs)
+    if not trip.junction(here.junction).exits.has(leg.link) { return legs }
+    legs.push(trip.leg(here, leg.link))
+  }
+
+  legs
 }
 
 pub fn Ride.here(self) -> Stop {

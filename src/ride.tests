@@ -1,5 +1,6 @@
 import ./network { Minutes }
-import ./samples { Sketch, river_trip, soonest_across, soonest_home }
+import ./wind { Wind }
+import ./samples { FewMinutes, Sketch, river_trip, soonest_across, soonest_home }
 
 fn started(take trip: Trip) -> Ride { Ride.start(trip) else panic("there should be a way home") }
 
@@ -69,4 +70,37 @@ test "all along a ride, the turns are a plain model's, and going back restores t
 
   for turns in reverse earlier { expect ride.go_back() is not none and ride.turns == turns }
   expect ride.go_back() is none
+}
+
+test "retaking a ride is the same as taking its turns one by one" (
+  sketch: Sketch,
+  choices: List<u8>,
+  limit: FewMinutes,
+  wind: Wind,
+) {
+  across = sketch.trip()
+  var earlier = started(Trip { ..across, home: across.start, limit: 120 })
+  for choice in choices {
+    if not earlier.turns.is_empty() { earlier.take_turn(choice % earlier.turns.size) }
+  }
+
+  trip = Trip { ..across, home: each(across.home, across.start), limit, wind }
+  var retaken = Ride.start(trip) else return
+  var by_hand = copy retaken
+  for leg in earlier.legs { by_hand.take_turn(by_hand.find_turn(leg.link) else break) }
+  retaken.retake(earlier.legs)
+  expect retaken.legs == by_hand.legs and retaken.turns == by_hand.turns
+}
+
+test "a ride is retaken up to the last junction that leaves time to get home" {
+  trip = river_trip(100)
+  var earlier = started(Trip { ..trip, home: trip.start })
+  for _ in 0..20 { earlier.take_turn(0) }
+
+  // She shuttles between the office and the bank, which takes 10 minutes each time.
+  for rounds in 0..=10 {
+    var ride = started(Trip { ..earlier.trip, limit: 10 * rounds + 9 })
+    ride.retake(earlier.legs)
+    expect ride.legs == earlier.legs[..2 * rounds]
+  }
 }

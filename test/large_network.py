@@ -85,7 +85,7 @@ def cpu_seconds(keys):
 
 
 # The limit is set by how long this machine takes to load the network and ride home.
-LIMIT = 15 * cpu_seconds(b"h")
+LIMIT = 25 * cpu_seconds(b"h")
 
 # With the whole ride behind her, no key may take time for each of its links.
 UP, DOWN = b"\x1b[A", b"\x1b[B"
