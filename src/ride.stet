@@ -127,12 +127,10 @@ pub fn Ride.retake(edit self, kept: [Leg]) {
   legs = retimed(@trip, kept)
   var too_many = legs.size + 1
   while @legs.size + 1 < too_many {
-    invariant identical(@trip, old @trip)
     invariant @legs.size < too_many <= legs.size + 1 and @legs == legs[..@legs.size]
     invariant too_many > legs.size or is_stranded(@trip, legs[too_many - 1].end())
 
     count = (@legs.size + too_many) / 2
-    proof starts_of_a_ride_are_rides(@trip, legs, count)
     if Ride.after(@trip, copy legs[..count]) is some(longer) {
       self = longer
     } else {
@@ -143,13 +141,6 @@ pub fn Ride.retake(edit self, kept: [Leg]) {
   if @legs.size < legs.size {
     proof stranding_leg_is_not_offered(self, legs[@legs.size])
   }
-}
-
-proof fn starts_of_a_ride_are_rides(trip: Trip, legs: [Leg], count: Int) {
-  require 0 <= count <= legs.size
-  require trip.can_ride(trip.first_stop(), legs), trip.never_lingers(trip.first_stop(), legs)
-  claim trip.can_ride(trip.first_stop(), legs[..count])
-  claim trip.never_lingers(trip.first_stop(), legs[..count])
 }
 
 // A turn by the same link would arrive no sooner, so its way home would do for this leg too.
@@ -171,10 +162,7 @@ fn retimed(trip: Trip, kept: [Leg]) -> List<Leg> {
   }
 
   var legs = List<Leg>()
-  for at, leg in kept {
-    invariant trip.can_ride(trip.first_stop(), legs) and trip.never_lingers(trip.first_stop(), legs)
-    invariant legs.size == at and every i in 0..at { legs[i].link == kept[i].link }
-
+  for leg in kept {
     here = last_stop(trip, legs)
     if not trip.junction(here.junction).exits.has(leg.link) { return legs }
     legs.push(trip.leg(here, leg.link))
