@@ -25,10 +25,18 @@ pub data Junction { number: Size, name: Text, position: Position, exits: List<Li
 pub data Network { junctions: List<Junction> = [] }
 
 // The number as it's painted on the signs.
-pub fn Junction.sign(self) -> Text { @number.zero_pad(2) }
+pub fn Junction.sign(self) -> Text {
+  claim result.to_int() == @number
+
+  @number.zero_pad(2)
+}
 
 // A network's file is refused if two of its junctions have the same label.
-pub fn Junction.label(self) -> Text { "{@sign()} {@name}" }
+pub fn Junction.label(self) -> Text {
+  claim result.starts_with("{@sign()} ") and result.ends_with(@name)
+
+  "{@sign()} {@name}"
+}
 
 // What the list of turns may put after a label.
 pub table Mark | text: Str {

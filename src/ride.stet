@@ -209,7 +209,8 @@ pub fn Ride.take_turn(edit self, choice: Size) {
 pub fn Ride.head_home(edit self, choice: Size) {
   require choice < @turns.size
   claim @here() == Stop { junction: @trip.home, time: (old @turns)[choice].home_by }
-  claim (old @legs).is_prefix_of(@legs) and identical(@trip, old @trip)
+  claim @legs == old @legs + [(old @turns)[choice].leg] + (old @turns)[choice].way_home
+  claim identical(@trip, old @trip)
 
   turn = @turns[choice]
   @legs.push(turn.leg)
