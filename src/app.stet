@@ -25,7 +25,7 @@ pub fn App.new(take form: Form) -> App { App { field: form.next_field(), form } 
 pub fn App.open_picker(edit self, end: End) { @screen = :picking(Picker.new(@form.network, end)) }
 
 pub fn App.accept_pick(edit self) {
-  :picking(picker) = @screen else return
+  :picking(picker) = @screen else panic("only the picker has a pick to accept")
   id = picker.matches.get(picker.selected) else return
   match picker.end {
     :start => {

@@ -108,7 +108,9 @@ fn Viewport.point(self, position: Position) -> Point {
 // Returns none if the point is out of sight.
 fn Viewport.dot(self, point: Point) -> (Int, Int)? {
   if not (0.0 <= point.x < @width and 0.0 <= point.y < @height) { return none }
-  (try point.x.floor().to_int(), try point.y.floor().to_int())
+  x = point.x.floor().to_int() else panic("a point in sight is finite")
+  y = point.y.floor().to_int() else panic("a point in sight is finite")
+  (x, y)
 }
 
 fn draw_links(edit frame: Frame, viewport: Viewport, network: Network) {
