@@ -24,7 +24,7 @@ data Options {
   wind: Wind?,            // where it blows from, and its Beaufort force, as in SW4
   speed: CalmSpeed = 18,  // your km/h in still air
   day: Weekday?,          // today, if it's left out
-  leave: Text?,           // now, if it's left out
+  leave: Text?,           // now, if it's left out. A time that has passed today needs --day
 }
 
 Options is cli.Cli {
@@ -65,13 +65,31 @@ fn only_match(network: Network, wanted: Str) -> JunctionId {
   fail bad_option("{wanted} could be {labels.join(" or ")}, so give the number and the name")
 }
 
-// The minute that has begun is too late for a ferry that left at its start.
-fn next_minute(local: zone.Zone, now: Moment) -> (Weekday, TimeOfDay) {
-  wall = local.to_local(now + 59_999ms)
+fn minute_shown(local: zone.Zone, now: Moment) -> (Weekday, TimeOfDay) {
+  wall = local.to_local(now)
   (
     Weekday.all[wall.date.weekday() - 1],
     wall.time.hour * clock.hour + wall.time.minute * clock.minute,
   )
+}
+
+// The minute that has begun is too late for a ferry that left at its start.
+fn next_minute(local: zone.Zone, now: Moment) -> (Weekday, TimeOfDay) {
+  minute_shown(local, now + 59_999ms)
+}
+
+// A time that has passed could mean today or tomorrow, whose ferries may differ.
+fn today_at(time: TimeOfDay, today: Weekday, shown: TimeOfDay) -> TimeOfWeek {
+  claim succeeds == (time >= shown)
+  claim if succeeds {
+    clock.weekday_of(result) == today and result % clock.day == time
+  }
+
+  if time < shown {
+    fail bad_option("{clock.text(time)} has passed today, so give --day as well")
+  }
+
+  clock.on(today, time)
 }
 
 spec fn leaves_as_asked(options: Options, leaves: TimeOfWeek) -> Bool {
@@ -89,8 +107,13 @@ fn leaving_time(options: Options) -> TimeOfWeek {
   if options.day is some(day) and given_time is some(time) { return clock.on(day, time) }
 
   local = zone.local(system.time_zone()) catch e { fail Failure { message: "{e}" } }
+  if given_time is some(time) {
+    (today, shown) = minute_shown(local, Clock.now())
+    return today_at(time, today, shown)
+  }
+
   (today, now) = next_minute(local, Clock.now())
-  clock.on(options.day else today, given_time else now)
+  clock.on(options.day else today, now)
 }
 
 // The screen goes to the terminal even if the strip is going to a file or a printer.

@@ -87,13 +87,53 @@ test "a day or a time that's left out comes from the local clock, and the other 
     ("CET-1", "", "Monday 10:01"),
     ("CET-1", "--day sat", "Saturday 10:01"),
     ("CET-1", "--leave 16:45", "Monday 16:45"),
-    ("CET-1", "--leave 6:00", "Monday 06:00"),
+    ("CET-1", "--day mon --leave 6:00", "Monday 06:00"),
     ("HST10", "", "Sunday 23:01"),
-    ("HST10", "--leave 16:45", "Sunday 16:45"),
+    ("HST10", "--leave 23:45", "Sunday 23:45"),
   )
 
   Env.vars["TZ"] = zone_rule
   expect cross(options) == 0 and has_printed("│ {leaves}")
+}
+
+test "whether a time has passed goes by the local clock" {
+  (zone_rule, given, passed) = each(("CET-1", "6:00", "06:00"), ("HST10", "16:45", "16:45"))
+  Env.vars["TZ"] = zone_rule
+  expect cross("--leave {given}") == 2 and has_logged("{passed} has passed today")
+}
+
+// Rides home through the sample network, starting the program at this time on a Friday. After
+// the last ferry, 75 minutes aren't enough, so + adds time in the settings for going by the bridge.
+fn run_on_friday(shown: Str, options: Str) -> u8 {
+  Env.vars["TZ"] = "CET-1"
+  Clock.now.answer_next(time.parse("2027-01-08T{shown}+01:00") else panic("that's a time"))
+  Fs.files["sample.txt"] = copy samples.rivierenland.bytes
+  run_main("sample.txt --from 1 --home Wetering --wind SW4 --minutes 75 {options}", "+\rhp")
+}
+
+test "a time that has passed today is refused without a day" {
+  (shown, given) = each(
+    ("18:55:17", "07:00"),
+    ("18:55:17", "18:54"),
+    ("18:55:00", "18:54"),
+    ("23:59:30", "00:10"),
+    ("23:59:30", "00:00"),
+  )
+
+  expect run_on_friday(shown, "--leave {given}") == 2
+  expect has_logged("{given} has passed today, so give --day as well")
+}
+
+test "the minute that the clock shows is still today's, and with a day any time is taken" {
+  (shown, options, leaves) = each(
+    ("18:55:17", "--leave 18:55", "Friday 18:55"),
+    ("18:55:17", "--day fri --leave 07:00", "Friday 07:00"),
+    ("23:59:30", "--leave 23:59", "Friday 23:59"),
+    ("23:59:30", "", "Saturday 00:00"),
+    ("00:00:00", "--leave 00:00", "Friday 00:00"),
+  )
+
+  expect run_on_friday(shown, options) == 0 and has_printed("│ {leaves}")
 }
 
 test "an unknown time zone isn't taken for UTC" {

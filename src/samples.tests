@@ -42,6 +42,8 @@ pub fn trip_across(take network: Network, limit: Minutes) -> Trip {
 
 pub fn river_trip(limit: Minutes) -> Trip { trip_across(network_file.parse(river), limit) }
 
+pub const rivierenland: Str = embed "../networks/rivierenland.txt"
+
 // Every junction but the office has the number 12, including home. The two ways differ only in
 // where they lead, and going by the Mill is quicker.
 //
