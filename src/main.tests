@@ -44,13 +44,13 @@ test "the strip is printed after the terminal is put back" {
 }
 
 test "without a wind, it starts at the settings" {
-  expect run_main(commute.replace("--wind N0", ""), "+\rhp") == 0
-  expect Stdout.out.contains("Bft") and Stdout.out.contains("56 min to spare")
+  expect run_main(commute.replace("--wind N0", ""), "+\rbhp") == 0
+  expect Stdout.out.contains("Bft") and Stdout.out.contains("40 min to spare")
 }
 
 test "without a limit, it starts at the settings and suggests an hour" {
-  expect run_main(commute.replace("--minutes 60", ""), "\rhp") == 0
-  expect has_printed("Bft") and has_printed("41 min to spare")
+  expect run_main(commute.replace("--minutes 60", ""), "\rbhp") == 0
+  expect has_printed("Bft") and has_printed("25 min to spare")
 }
 
 // Below 9 km/h she misses the 17:10 ferry, and at 60 the bridge is quicker than waiting for it.

@@ -44,6 +44,39 @@ pub fn river_trip(limit: Minutes) -> Trip { trip_across(network_file.parse(river
 
 pub const rivierenland: Str = embed "../networks/rivierenland.txt"
 
+// From Kantoorpark to Wetering on a Monday. The day's last ferry is at 19:10, and the bridge is
+// far.
+pub fn wetering_trip(leave: Str, limit: Minutes) -> Trip {
+  trip = trip_across(network_file.parse(rivierenland), limit)
+  Trip {
+    ..trip,
+    home: trip.network.find("Wetering")[0],
+    leaves: clock.parse(leave) else panic("that isn't a time"),
+    wind: Wind { from: :south_west, force: 4 },
+  }
+}
+
+const werk_to_thuis = """
+  junction a 1 52.00 5.00 Werk
+  junction b 2 52.01 5.00 Kade
+  junction c 3 52.02 5.00 Eiland
+  junction d 4 52.03 5.00 Haven
+  junction e 5 52.04 5.00 Thuis
+  path a b 3000
+  """
+
+// The first ferry runs for long after the second has stopped.
+pub fn two_ferries_trip() -> Trip {
+  links = "ferry b c 500 5 17:00-19:00/10\npath c d 3000\nferry d e 500 5 17:30 17:50"
+  trip_across(network_file.parse("{werk_to_thuis}\n{links}"), 120)
+}
+
+// She leaves at 23:40 on Sunday, and the ferry's later sailings are in the next week.
+pub fn sunday_night_trip() -> Trip {
+  network = network_file.parse("{werk_to_thuis}\nferry b e 500 5 sun 23:55 mon 00:20 00:50")
+  Trip { ..trip_across(network, 60), leaves: clock.week - 20 * clock.minute }
+}
+
 // Every junction but the office has the number 12, including home. The two ways differ only in
 // where they lead, and going by the Mill is quicker.
 //

@@ -1,6 +1,7 @@
 // A ride in writing: as a string of numbers, and as a strip for the handlebars.
 import unicode
 import ./clock
+import ./last_chance
 import ./network { JunctionId }
 import ./ride { Ride }
 import ./trip { Leg, Trip }
@@ -138,9 +139,11 @@ fn directions(ride: Ride) -> List<Text> {
 
   trip = ride.trip
   var lines: List<Text> = [trip.junction(trip.start).label()]
-  for leg in ride.legs {
+  last_chances = last_chance.last_departures(ride)
+  for at, leg in ride.legs {
     for other in lookalikes(trip, leg) { lines.push(" ! not {trip.junction(other).label()}") }
     lines.push(leg_line(leg))
+    if leg.link.ferry is not none { lines.push("   last chance {clock.text(last_chances[at])}") }
     lines.push(trip.junction(leg.link.to).label())
   }
 
@@ -160,11 +163,10 @@ fn leg_line(leg: Leg) -> Text {
 fn summary(ride: Ride) -> List<Text> {
   claim result.first() == some(total_line(ride.legs.sum(leg => leg.link.metres)))
 
-  arrives = ride.here().time
   [
     total_line(ride.metres()),
-    "home at {clock.text(arrives)}",
-    "{clock.span_text(ride.trip.deadline() - arrives)} to spare",
+    "home at {clock.text(ride.here().time)}",
+    "{clock.span_text(last_chance.time_to_spare(ride))} to spare",
   ]
 }
 

@@ -1,6 +1,9 @@
 import ./network_file
 import ./wind { Wind }
-import ./samples { Sketch, long_names_trip, river_trip, trip_across, twelves_trip }
+import ./samples {
+  Sketch, long_names_trip, river_trip, sunday_night_trip, trip_across, twelves_trip,
+  two_ferries_trip, wetering_trip,
+}
 
 fn ridden(take trip: Trip, choice: Size) -> Ride {
   var ride = Ride.start(trip) else panic("there should be a way home")
@@ -18,13 +21,14 @@ test "the strip has every junction, link and ferry" {
     │  |   1.500 km  S           │
     │ 12 North Bank              │
     │  ~   0.201 km  ferry 17:10 │
+    │    last chance 17:40       │
     │ 12 South Bank              │
     │  |   1.500 km  S           │
     │ 09 Home                    │
     ├────────────────────────────┤
     │  =   3.201 km              │
     │ home at 17:19              │
-    │ 41 min to spare            │
+    │ 35 min to spare            │
     └────────────────────────────┘
 
     """
@@ -48,9 +52,11 @@ test "the frame widens to fit the longest name" {
   expect strip.lines().all(line => unicode.display_width(line) == 50)
 }
 
+// She's at the bank at 17:06:26, and home at 17:20:26.
 test "the strip rounds her arrival up, and her time to spare down" {
-  strip = text(ridden(Trip { ..river_trip(60), wind: Wind { from: :south, force: 3 } }, 0))
-  expect strip.contains("home at 17:21") and strip.contains("39 min to spare")
+  (limit, spare) = each((60, 33), (22, 1))
+  strip = text(ridden(Trip { ..river_trip(limit), wind: Wind { from: :south, force: 3 } }, 0))
+  expect strip.contains("home at 17:21") and strip.contains("│ {spare} min to spare")
 }
 
 test "a ride through Sunday midnight has Monday's times" {
@@ -58,6 +64,37 @@ test "a ride through Sunday midnight has Monday's times" {
   strip = text(ridden(Trip { ..trip_across(night, 30), leaves: clock.week - 600 }, 0))
   expect strip.contains("Sunday 23:50") and strip.contains("ferry 00:10")
   expect strip.contains("home at 00:15") and strip.contains("│ 5 min to spare")
+}
+
+// Returns what the strip says of its ferries and at its foot, without the distances.
+fn times_on(ride: Ride) -> Text {
+  ferries = directions(ride).filter_map(line => {
+    if line.starts_with(" ~ ") { line.cut_text("km  ").1 } else { line.strip_prefix("   ") }
+  })
+
+  "{ferries.join(", ")}, {summary(ride)[1..].join(", ")}"
+}
+
+test "there's no time to spare before the day's last ferry, even with time for the bridge" {
+  expect times_on(ridden(wetering_trip("18:53", each(75, 100)), 0))
+    == "ferry 19:10, last chance 19:10, home at 19:26, 0 min to spare"
+}
+
+test "a later sailing is the last chance only if it gets her home within the limit" {
+  expect times_on(ridden(wetering_trip("17:00", 75), 0))
+    == "ferry 17:30, last chance 17:50, home at 17:46, 29 min to spare"
+  expect times_on(ridden(wetering_trip("17:00", 50), 0))
+    == "ferry 17:30, last chance 17:30, home at 17:46, 4 min to spare"
+}
+
+test "a ferry's last chance leaves time for the next ferry's" {
+  ferries = "ferry 17:10, last chance 17:30, ferry 17:30, last chance 17:50"
+  expect times_on(ridden(two_ferries_trip(), 0)) == "{ferries}, home at 17:35, 20 min to spare"
+}
+
+test "a last chance may be in the next week" {
+  expect times_on(ridden(sunday_night_trip(), 0))
+    == "ferry 23:55, last chance 00:20, home at 00:00, 30 min to spare"
 }
 
 test "a fork with the same number on two signs gets a warning" {

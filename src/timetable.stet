@@ -37,6 +37,18 @@ pub fn Timetable.next_departure(self, ready: Time) -> Time {
   }
 }
 
+// Returns the last departure at `latest` or before it, or none if there's been none since time 0.
+pub fn Timetable.last_departure(self, latest: Time) -> Time? {
+  into_week = latest % week
+  monday = latest - into_week
+  sailed = @departures.partition_point(departure => departure <= into_week)
+  if sailed > 0 {
+    monday + @departures[sailed - 1]
+  } else {
+    Time.of(monday - week + @departures[@departures.size - 1])
+  }
+}
+
 // Reads words such as `mon-fri 07:00-19:00/20 21:30 sat,sun 12:00`. Days apply to the times that
 // follow them, and times that come before any days apply to every day.
 pub fn parse(words: [Str]) -> Timetable {

@@ -69,3 +69,17 @@ test "the wait is the shortest to any departure" (departures: List<TimeOfWeek>, 
   waits = departures.map(departure => (departure - ready).floor_mod(week))
   expect waits.min() == ferry.next_departure(ready) - ready
 }
+
+test "the last departure may be on the second, or in the week before" {
+  ferry = read("wed 07:00-08:00/20")
+  expect ferry.last_departure(at(:wed, "07:20")) == at(:wed, "07:20")
+  expect ferry.last_departure(at(:wed, "07:20") - 1) == at(:wed, "07:00")
+  expect ferry.last_departure(week + at(:mon, "00:10")) == at(:wed, "08:00")
+  expect ferry.last_departure(at(:mon, "00:10")) is none
+}
+
+test "the last departure is the least long ago" (departures: List<TimeOfWeek>, latest: u32) {
+  ferry = Timetable.of(departures) else return
+  ago = departures.map(departure => (latest - departure).floor_mod(week)).min() else return
+  expect ferry.last_departure(latest) == Time.of(latest - ago)
+}

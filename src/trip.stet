@@ -98,13 +98,28 @@ pub fn Trip.leg(self, from: Stop, link: Link) -> Leg {
   claim @can_cross(link, result.departs, result.arrives)
   claim @is_prompt(from, result)
 
-  (departs, seconds) = if link.ferry is some(ferry) {
-    (ferry.timetable.next_departure(from.time), ferry.crossing * minute)
+  departs = if link.ferry is some(ferry) {
+    ferry.timetable.next_departure(from.time)
   } else {
-    (from.time, (link.metres * hour).ceil_div(@speed_on(link) * 1000))
+    from.time
   }
 
-  Leg { from: from.junction, link, departs, arrives: departs + seconds }
+  Leg { from: from.junction, link, departs, arrives: departs + @seconds_on(link) }
+}
+
+// Returns the latest that she can set off on this link, and be across it when she's due.
+pub fn Trip.last_departure(self, link: Link, due: Time) -> Time? {
+  latest = try Time.of(due - @seconds_on(link))
+  if link.ferry is some(ferry) { ferry.timetable.last_departure(latest) } else { latest }
+}
+
+// This leaves out any wait for a ferry.
+fn Trip.seconds_on(self, link: Link) -> Int {
+  if link.ferry is some(ferry) {
+    ferry.crossing * minute
+  } else {
+    (link.metres * hour).ceil_div(@speed_on(link) * 1000)
+  }
 }
 
 // Each leg takes at least a second, which also limits how many legs a way home can have.

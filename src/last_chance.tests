@@ -1,0 +1,52 @@
+import ./clock { minute }
+import ./samples { Sketch, river_trip, soonest_across }
+import ./trip { Trip }
+
+// A plain model, which follows the ride's links from this one on, and takes the first of each
+// ferry.
+fn is_home_in_time(ride: Ride, first: Size, ready: Int) -> Bool {
+  var now = ready
+  for leg in ride.legs[first..] { now = soonest_across(ride.trip, leg.link, now) }
+  now <= ride.trip.leaves + ride.trip.limit * 60
+}
+
+test "a sailing that gets her home on the limit is a chance, and one a minute after it isn't" {
+  (limit, last_chance, spare) = each((19, "17:10", 0), (48, "17:10", 5), (49, "17:40", 30))
+  var ride = Ride.start(river_trip(limit)) else panic("there should be a way home")
+  ride.head_home(0)
+  expect clock.text(last_departures(ride)[1]) == last_chance
+  expect time_to_spare(ride) == spare * minute
+}
+
+test "a ferry that she takes twice has a last chance for each crossing, even past home" {
+  trip = river_trip(60)
+  var ride = Ride.start(Trip { ..trip, home: trip.network.find("South Bank")[0] })
+    else panic("there should be a way home")
+  ride.head_home(0)
+  ride.head_home(ride.turns.find_where(turn => turn.leg.link.ferry is not none) else panic("none"))
+  expect last_departures(ride).map(time => clock.text(time)) == ["17:05", "17:10", "17:15", "17:40"]
+  expect time_to_spare(ride) == minute
+}
+
+test "a plain model gets home from each last chance, and after any one stop, but no later" (
+  sketch: Sketch,
+  choices: List<u8>,
+) {
+  across = sketch.trip()
+  var ride = Ride.start(Trip { ..across, home: each(across.home, across.start) }) else return
+  for choice in choices {
+    if not ride.turns.is_empty() { ride.take_turn(choice % ride.turns.size) }
+  }
+
+  if not ride.is_home() { ride.head_home(0) }
+  for at, time in last_departures(ride) {
+    expect is_home_in_time(ride, at, time) and not is_home_in_time(ride, at, time + 1)
+    if ride.legs[at].link.ferry is some(ferry) { expect ferry.timetable.departures.has(time) }
+  }
+
+  arrivals = [ride.trip.first_stop().time] + ride.legs.map(leg => leg.arrives)
+  spare = time_to_spare(ride)
+  stops = List.filled_by(arrivals.size, at => at)
+  expect stops.all(at => is_home_in_time(ride, at, arrivals[at] + spare))
+  expect not stops.all(at => is_home_in_time(ride, at, arrivals[at] + spare + 1))
+}
