@@ -1,5 +1,6 @@
 // A ride that's being built one junction at a time.
 import ./clock { Time }
+import ./latest { Latest }
 import ./network { Link }
 import ./search { quickest_way_home }
 import ./trip { Leg, Stop, Trip, stop_after, time_passes }
@@ -11,6 +12,7 @@ pub type Ride {
   pub readonly trip: Trip,
   pub readonly legs: List<Leg>,
   pub readonly turns: List<Turn>,
+  latest: Frozen<Latest>,
 }
   claim @trip.can_ride(@trip.first_stop(), @legs) and @trip.never_lingers(@trip.first_stop(), @legs)
 
@@ -44,7 +46,7 @@ fn turns_from(trip: Trip, from: Stop) -> List<Turn> {
   // The turn that gets home soonest comes first.
   claim every i in 1..result.size { result[i - 1].home_by <= result[i].home_by }
 
-  // However she could get home in time, its first link is offered, and with no less time to spare.
+  // However she could get home in time, its first link is offered, and gets her home no later.
   claim every way: List<Leg> {
     if way.size > 0 and trip.is_way_home(from, way) { is_offered(result, way) }
   }
@@ -89,7 +91,7 @@ pub fn Ride.start(take trip: Trip) -> Ride? {
     every way: List<Leg> { not trip.is_way_home(trip.first_stop(), way) }
   }
 
-  Ride.after(trip, [])
+  Ride.after(trip, Frozen.of(Latest.of(trip)), [])
 }
 
 spec fn is_stranded(trip: Trip, stop: Stop) -> Bool {
@@ -97,7 +99,7 @@ spec fn is_stranded(trip: Trip, stop: Stop) -> Bool {
 }
 
 // Returns none if these legs would leave her stranded.
-fn Ride.after(take trip: Trip, take legs: List<Leg>) -> Ride? {
+fn Ride.after(take trip: Trip, take latest: Frozen<Latest>, take legs: List<Leg>) -> Ride? {
   proved require trip.can_ride(trip.first_stop(), legs)
   proved require trip.never_lingers(trip.first_stop(), legs)
   claim if result is some(ride) { identical(ride.trip, trip) and ride.legs == legs }
@@ -107,7 +109,7 @@ fn Ride.after(take trip: Trip, take legs: List<Leg>) -> Ride? {
   if here.time > trip.deadline() { return none }
   turns = turns_from(trip, here)
   if turns.is_empty() and here.junction != trip.home { return none }
-  Ride { trip, legs, turns }
+  Ride { trip, legs, turns, latest }
 }
 
 // The ride has the kept legs' very links, and stops short only at one that's no longer offered.
@@ -131,7 +133,7 @@ pub fn Ride.retake(edit self, kept: [Leg]) {
     invariant too_many > legs.size or is_stranded(@trip, legs[too_many - 1].end())
 
     count = (@legs.size + too_many) / 2
-    if Ride.after(@trip, copy legs[..count]) is some(longer) {
+    if Ride.after(@trip, @latest, copy legs[..count]) is some(longer) {
       self = longer
     } else {
       too_many = count
@@ -187,6 +189,15 @@ pub fn Ride.is_finished(self) -> Bool {
 }
 
 pub fn Ride.metres(self) -> Int { @legs.sum(leg => leg.link.metres) }
+
+// Returns how many seconds before the deadline the quickest way by this turn gets her home.
+pub fn Ride.time_left_at_home(self, turn: Turn) -> Int { @trip.deadline() - turn.home_by }
+
+// That's cut short if she couldn't stop for so long at the turn's junction, because of a ferry.
+pub fn Ride.time_to_spare(self, turn: Turn) -> Int {
+  latest = @latest.at(turn.leg.link.to) else panic("an offered turn has a way home")
+  min(@time_left_at_home(turn), latest - turn.leg.arrives)
+}
 
 pub fn Ride.find_turn(self, link: Link) -> Size? {
   claim if result is some(choice) { choice < @turns.size and @turns[choice].leg.link == link }

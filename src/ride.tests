@@ -72,6 +72,33 @@ test "all along a ride, the turns are a plain model's, and going back restores t
   expect ride.go_back() is none
 }
 
+test "a plain model gets home after a turn's time to spare, and a second more only if it's uncut" (
+  sketch: Sketch,
+  choices: List<u8>,
+) {
+  across = sketch.trip()
+  trip = Trip { ..across, home: each(across.home, across.start) }
+  var ride = Ride.start(trip) else return
+  for choice in choices {
+    if ride.turns.is_empty() { break }
+    for turn in ride.turns {
+      spare = ride.time_to_spare(turn)
+      uncut = trip.leaves + trip.limit * 60 - turn.home_by
+      leaves = turn.leg.arrives + spare
+      expect 0 <= spare <= uncut and soonest_home(trip, turn.leg.link.to, leaves) is not none
+      expect spare == uncut or soonest_home(trip, turn.leg.link.to, leaves + 1) is none
+    }
+
+    ride.take_turn(choice % ride.turns.size)
+  }
+}
+
+test "without ferries, all the time that's left at home is to spare" (sketch: Sketch) {
+  paths = Sketch { ..sketch, links: sketch.links.filter(link => link.departures is none) }.trip()
+  ride = Ride.start(Trip { ..paths, home: each(paths.home, paths.start) }) else return
+  expect ride.turns.all(turn => ride.time_to_spare(turn) == paths.deadline() - turn.home_by)
+}
+
 test "retaking a ride is the same as taking its turns one by one" (
   sketch: Sketch,
   choices: List<u8>,

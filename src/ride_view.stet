@@ -8,7 +8,6 @@ import ./network { Mark }
 import ./planner { Planner }
 import ./ride { Ride, Turn }
 import ./strip { kilometres }
-import ./trip { Trip }
 import ./wind { Compass }
 
 // These are letters because a digit would be taken for a junction's number. The arrow keys reach
@@ -158,7 +157,7 @@ fn cell(ride: Ride, row: Size, column: Column) -> Text {
     :pace => "ferry {clock.text(turn.leg.departs)}"
     :arrives => clock.text(turn.leg.arrives)
     :home_by => clock.text(turn.home_by)
-    :spare => clock.span_text(ride.trip.deadline() - turn.home_by)
+    :spare => clock.span_text(ride.time_to_spare(turn))
   }
 }
 
@@ -175,19 +174,20 @@ fn remark(ride: Ride, turn: Turn) -> Str {
 
 // There's room for any turn's outlook, so the map stays still while the cursor moves.
 fn selected_outlook(planner: Planner, width: Size) {
-  trip = planner.ride.trip
+  ride = planner.ride
   var rows: Size = min_outlook_height
-  for turn in planner.ride.turns {
-    rows = max(rows, tui.wrap([tui.Run { text: outlook(trip, turn) }], width).size)
+  for turn in ride.turns {
+    rows = max(rows, tui.wrap([tui.Run { text: outlook(ride, turn) }], width).size)
   }
 
   propped_open(rows, () => if planner.selected_turn() is some(turn) {
-    ui.text(outlook(trip, turn), style: map.way_home_style, width: :fill)
+    ui.text(outlook(ride, turn), style: map.way_home_style, width: :fill)
   })
 }
 
-// This names the ferries, since the time to spare depends on catching them.
-fn outlook(trip: Trip, turn: Turn) -> Text {
+// This names the ferries, since the time that she's home depends on catching them.
+fn outlook(ride: Ride, turn: Turn) -> Text {
+  trip = ride.trip
   next = trip.junction(turn.leg.link.to)
   var text = ""
   if not strip.lookalikes(trip, turn.leg).is_empty() {
@@ -209,5 +209,12 @@ fn outlook(trip: Trip, turn: Turn) -> Text {
     text.add(", and {unnamed.with_noun("more ferry", "more ferries")}")
   }
 
-  "{text}."
+  "{text}.{ferry_warning(ride, turn)}"
+}
+
+// A cut that doesn't show in whole minutes isn't mentioned.
+fn ferry_warning(ride: Ride, turn: Turn) -> Text {
+  uncut = ride.time_left_at_home(turn)
+  if ride.time_to_spare(turn) / clock.minute == uncut / clock.minute { return "" }
+  " A ferry cuts the time to spare from {clock.span_text(uncut)}."
 }

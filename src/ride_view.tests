@@ -1,7 +1,11 @@
 import ./network { Minutes }
 import ./network_file
 import ./wind { Wind }
-import ./samples { island_trip, river_trip, trip_across, twelves, twelves_trip }
+import ./trip { Trip }
+import ./samples {
+  island_trip, river_trip, sunday_night_trip, trip_across, twelves, twelves_trip, two_ferries_trip,
+  wetering_trip,
+}
 
 const down = "\x1b[B"
 const left = "\x1b[D"
@@ -32,7 +36,7 @@ fn after(keys: Str, limit: Minutes = 60) -> (Text, Text) {
 
 test "each turn is listed with its speed and the time to spare" {
   (screen, _) = after("")
-  expect screen.contains("a 12 North Bank ↓ S 1.500 18 km/h 17:05 17:19 41 min")
+  expect screen.contains("a 12 North Bank ↓ S 1.500 18 km/h 17:05 17:19 35 min")
   expect screen.contains("b 30 Bridge → E 4.500 18 km/h 17:15 17:35 25 min")
   expect screen.contains("1.701 km home, by the 17:10 ferry from 12 North Bank.")
   expect after("a").1 == "a 12 South Bank ↓ S 0.201 ferry 17:10 17:14 17:19 41 min"
@@ -42,7 +46,7 @@ test "each turn is listed with its speed and the time to spare" {
 test "in a wind, a turn has its own speed, and its times never flatter" {
   var planner = planner_on(Trip { ..river_trip(60), wind: Wind { from: :south, force: 3 } })
   (screen, _) = press(edit planner, "")
-  expect screen.contains("a 12 North Bank ↓ S 1.500 14 km/h 17:07 17:21 39 min")
+  expect screen.contains("a 12 North Bank ↓ S 1.500 14 km/h 17:07 17:21 33 min")
   expect screen.contains("b 30 Bridge → E 4.500 17 km/h 17:16 17:39 21 min")
 }
 
@@ -59,6 +63,67 @@ test "the ferries on the way home are named" {
   var planner = planner_on(trip_across(islands, 60))
   expect press(edit planner, "").0
     .contains("by the 17:10 ferry from 02 Isle, by the 17:30 ferry from 03 Holm.")
+}
+
+// Returns each turn's junction and time to spare, with what the lines under the list say it's cut
+// from.
+fn spare_times(ride: Ride) -> List<Text> {
+  List.filled_by(ride.turns.size, row => {
+    var planner = Planner { ride, selected: row }
+    (_, uncut) = press(edit planner, "").0.cut_text(". A ferry cuts the time to spare from ")
+    note = if uncut is some(text) { ", from {text}" } else { "" }
+    "{cell(ride, row, :junction)} {cell(ride, row, :spare)}{note}"
+  })
+}
+
+test "the day's last ferry leaves no time to spare, until she's on it" {
+  var planner = planner_on(wetering_trip("18:53", 75))
+  expect spare_times(planner.ride) == ["23 Station 0 min, from 42 min."]
+  expect press(edit planner, "").1.ends_with("19:01 19:26 0 min")
+  _ = press(edit planner, "aa")
+  expect spare_times(planner.ride)[0] == "44 Veerhuis 42 min"
+}
+
+test "a detour by the bridge counts toward the time to spare" {
+  expect spare_times(planner_on(wetering_trip("18:53", 100)).ride)
+    == ["23 Station 23 min, from 1 h 07.", "05 Watertoren 20 min", "41 Oude Haven 19 min"]
+}
+
+test "the soonest home comes first, even with less to spare" {
+  var planner = planner_on(wetering_trip("17:00", 75))
+  expect spare_times(planner.ride)
+    == ["23 Station 29 min", "41 Oude Haven 29 min", "05 Watertoren 9 min"]
+  _ = press(edit planner, "aaa")
+  expect spare_times(planner.ride) == [
+    "85 Wetering (home) 29 min",
+    "44 Veerstoep (again) 4 min, from 9 min.",
+    "70 Dijkhuis 6 min",
+    "63 Grienden 6 min",
+  ]
+}
+
+test "a wait for a ferry adds nothing to the time to spare" {
+  expect spare_times(planner_on(wetering_trip("17:00", 50)).ride)[0] == "23 Station 4 min"
+}
+
+test "a later ferry, or one in the next week, can be what cuts the time to spare" {
+  expect spare_times(planner_on(two_ferries_trip()).ride) == ["02 Kade 20 min, from 1 h 25."]
+  expect spare_times(planner_on(sunday_night_trip()).ride) == ["02 Kade 30 min, from 40 min."]
+}
+
+// She's at the bank at 17:01, and home at 17:11:05. So 18:55 is left, and she can stop for 18:00.
+test "a cut that doesn't show in whole minutes isn't mentioned" {
+  network = network_file.parse("""
+    junction a 1 52 5
+    junction b 2 52 5
+    junction c 3 52 5
+    junction d 4 52 5
+    path a b 300
+    ferry b c 200 5 17:05 17:19
+    path c d 325
+    """)
+  expect spare_times(planner_on(trip_across(network, 30)).ride) == ["02 b 18 min"]
+  expect spare_times(planner_on(trip_across(network, 31)).ride) == ["02 b 18 min, from 19 min."]
 }
 
 test "h goes home by the selected turn" {
@@ -127,7 +192,7 @@ test "z zooms in and out again" { expect after("z") != after("") and after("zz")
 
 test "a narrow screen keeps the names and the time to spare" {
   var planner = planner_for(60)
-  expect press(edit planner, "", (40, 24)).1 == "a 12 North Bank 41 min"
+  expect press(edit planner, "", (40, 24)).1 == "a 12 North Bank 35 min"
 }
 
 // Returns a fork whose turns all lead to a 12, with these names. The first is the quickest.

@@ -71,7 +71,7 @@ test "the time that it says she needs is enough, when the ride isn't a whole num
 
 test "the ride is timed by the speed and the time that are set on the screen" {
   screen = after("{down.repeat(3)}{"-".repeat(9)}{down}{down}{right}\r", river_form(90))
-  expect screen.contains("a 12 North Bank ↓ S 1.500 9 km/h 17:11 17:54 37 min")
+  expect screen.contains("a 12 North Bank ↓ S 1.500 9 km/h 17:11 17:54 29 min")
 }
 
 test "on a day when no ferry sails, it says that there's no way home" {
@@ -209,6 +209,13 @@ test "no screen leaves anything out, except whole junctions early in the ride so
   var app = App.new(form_for(if has_islands { island_trip() } else { river_trip(19) }))
   expect_nothing_cut(edit app, "\r" + actions.map(action => keys_for(action)).join(""), columns)
   for keys in ["h", "s", "{up}\r"] { expect_nothing_cut(edit app, keys, columns) }
+}
+
+test "the warning about a ferry is whole at any width, after three ferries with long names" {
+  size = each((30, 40), (45, 24), (60, 24), (80, 24), (100, 24))
+  screen = after("\r", form_for(Trip { ..island_trip(), limit: 190 }), size)
+  expect screen.contains("Amerongen. A ferry cuts the time to spare from 2 h 15. enter go")
+  expect screen.contains("2 h 09") and screen.ends_with("q quit")
 }
 
 test "no keys make it panic, on a screen of any size" (choices: List<u8>, columns: u8, rows: u8) {
