@@ -2,6 +2,7 @@
 import fcntl
 import os
 import pty
+import re
 import struct
 import subprocess
 import tempfile
@@ -10,6 +11,11 @@ import termios
 
 def printed_strip(arguments, keys):
     """Returns what the program prints when its output is sent to a file."""
+    return first_screen_and_strip(arguments, keys)[1]
+
+
+def first_screen_and_strip(arguments, keys):
+    """The screen has a space in place of each escape sequence."""
     keyboard, terminal = pty.openpty()
     fcntl.ioctl(terminal, termios.TIOCSWINSZ, struct.pack("4H", 30, 100, 0, 0))
     with tempfile.TemporaryFile() as output:
@@ -35,4 +41,5 @@ def printed_strip(arguments, keys):
 
         assert program.wait() == 0
         output.seek(0)
-        return output.read().decode()
+        text = re.sub(r"\x1b\[[0-9;?]*[A-Za-z]", " ", screen.decode(errors="replace"))
+        return text, output.read().decode()

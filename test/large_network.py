@@ -2,7 +2,8 @@
 """Crosses a network of 22,500 junctions in a wind, with the longest limit that's allowed.
 
 The strip is checked against the network, and its arrival against a search of this script's own.
-Then each key is timed on that ride.
+Then each key is timed on that ride. Last, rivers force her onto ferries, to try the last chances
+and the times to spare.
 """
 import heapq
 import math
@@ -10,10 +11,11 @@ import random
 import re
 import resource
 
-from keyboard import printed_strip
+from keyboard import first_screen_and_strip, printed_strip
 
 SIDE = 150
 LEAVES = 17 * 3600
+DEADLINE = LEAVES + 24 * 3600
 FERRY_INTERVAL, CROSSING = 20 * 60, 2 * 60
 
 # In km/h, for each step east and north, at 18 km/h in a west wind of force 4.
@@ -21,19 +23,24 @@ SPEEDS = {(1, 0): 24, (-1, 0): 12, (0, 1): 18, (0, -1): 18}
 
 rng = random.Random(1)
 exits = {(x, y): {} for x in range(SIDE) for y in range(SIDE)}
-with open("large.txt", "w") as file:
-    for x, y in exits:
-        print(f"junction x{x}y{y} {rng.randint(1, 99)} {51 + y / 100} {4 + x / 60}", file=file)
-    for x, y in exits:
-        for to in filter(exits.__contains__, [(x + 1, y), (x, y + 1)]):
-            metres, is_ferry = rng.randint(1100, 1700), rng.random() < 0.02
-            exits[x, y][to] = exits[to][x, y] = (metres, is_ferry)
-            a, b = f"x{x}y{y}", f"x{to[0]}y{to[1]}"
-            if is_ferry:
-                print(f"ferry {a} {b} {metres} 2 00:00-23:40/20", file=file)
-                print(f"ferry {b} {a} {metres} 2 00:00-23:40/20", file=file)
-            else:
-                print(f"path {a} {b} {metres}", file=file)
+
+
+def write_network(rivers):
+    """Only ferries cross the rivers, each of which runs just west of its x."""
+    with open("large.txt", "w") as file:
+        for x, y in exits:
+            print(f"junction x{x}y{y} {rng.randint(1, 99)} {51 + y / 100} {4 + x / 60}", file=file)
+        for x, y in exits:
+            for to in filter(exits.__contains__, [(x + 1, y), (x, y + 1)]):
+                metres, is_ferry = rng.randint(1100, 1700), rng.random() < 0.02
+                is_ferry = is_ferry or (to[0] > x and to[0] in rivers)
+                exits[x, y][to] = exits[to][x, y] = (metres, is_ferry)
+                a, b = f"x{x}y{y}", f"x{to[0]}y{to[1]}"
+                if is_ferry:
+                    print(f"ferry {a} {b} {metres} 2 00:00-23:40/20", file=file)
+                    print(f"ferry {b} {a} {metres} 2 00:00-23:40/20", file=file)
+                else:
+                    print(f"path {a} {b} {metres}", file=file)
 
 
 def arrival(at, to, time):
@@ -43,8 +50,8 @@ def arrival(at, to, time):
     return time + math.ceil(metres * 3600 / (SPEEDS[to[0] - at[0], to[1] - at[1]] * 1000))
 
 
-def soonest(start, home):
-    waiting, seen = [(LEAVES, start)], set()
+def soonest(start, home, ready=LEAVES):
+    waiting, seen = [(ready, start)], set()
     while True:
         time, at = heapq.heappop(waiting)
         if at == home:
@@ -55,9 +62,56 @@ def soonest(start, home):
                 heapq.heappush(waiting, (arrival(at, to, time), to))
 
 
+def arguments(start):
+    options = "--home x149y149 --minutes 1440 --wind W4 --day sun --leave 17:00"
+    return ["large.txt", "--from", "x{}y{}".format(*start), *options.split()]
+
+
 def run(keys):
-    options = "--from x0y0 --home x149y149 --minutes 1440 --wind W4 --day sun --leave 17:00"
-    return printed_strip(["large.txt", *options.split()], keys)
+    return printed_strip(arguments((0, 0)), keys)
+
+
+def seconds(span):
+    hours, _, minutes = span.removesuffix(" min").rpartition(" h ")
+    return int(hours or 0) * 3600 + int(minutes) * 60
+
+
+def is_in_time(stops, time):
+    for at, to in zip(stops, stops[1:]):
+        time = arrival(at, to, time)
+    return time <= DEADLINE
+
+
+def check_last_chances(strip, stops):
+    printed = re.findall(r"ferry \S+ +│\n│    last chance (\d\d):(\d\d)", strip)
+    time, margins = LEAVES, []
+    for index, (at, to) in enumerate(zip(stops, stops[1:])):
+        if exits[at][to][1]:
+            hours, minutes = map(int, printed.pop(0))
+            chance = LEAVES + (hours * 3600 + minutes * 60 - LEAVES) % (24 * 3600)
+            assert chance % FERRY_INTERVAL == 0 and is_in_time(stops[index:], chance), strip
+            assert not is_in_time(stops[index:], chance + FERRY_INTERVAL), strip
+            margins.append(chance - time)
+        time = arrival(at, to, time)
+
+    spare = seconds(re.search(r"│ (.*) to spare", strip)[1])
+    assert not printed and spare == min([DEADLINE - time, *margins]) // 60 * 60, strip
+
+
+def count_cut_turns(start):
+    """Checks the time to spare of each turn from there, and returns how many a ferry cuts."""
+    screen, _ = first_screen_and_strip(arguments(start), b"q")
+    rows = re.findall(r"x(\d+)y(\d+)[^x]*?\d\d:\d\d +(\d+ h \d\d|\d+ min)", screen)
+    assert len(rows) == len(exits[start]), screen
+    cut = 0
+    for x, y, span in rows:
+        to, spare = (int(x), int(y)), seconds(span)
+        there = arrival(start, to, LEAVES)
+        uncut = (DEADLINE - soonest(to, (149, 149), there)) // 60 * 60
+        assert spare <= uncut and soonest(to, (149, 149), there + spare) <= DEADLINE, screen
+        assert spare == uncut or soonest(to, (149, 149), there + spare + 60) > DEADLINE, screen
+        cut += spare < uncut
+    return cut
 
 
 def checked_arrival(keys):
@@ -71,11 +125,13 @@ def checked_arrival(keys):
     hours, minutes = divmod(math.ceil(time / 60), 60)
     assert f"= {metres // 1000}.{metres % 1000:03} km" in strip, strip
     assert f"home at {hours % 24:02}:{minutes:02}" in strip, strip
+    check_last_chances(strip, stops)
     return time
 
 
+write_network(rivers=[])
 assert checked_arrival(b"hp") == soonest((0, 0), (149, 149))
-assert checked_arrival(bytes(rng.choices(b"abcd", k=200)) + b"hp") <= LEAVES + 24 * 3600
+assert checked_arrival(bytes(rng.choices(b"abcd", k=200)) + b"hp") <= DEADLINE
 
 
 def cpu_seconds(keys):
@@ -96,3 +152,8 @@ for keys in ride_keys + changes + new_homes:
     assert cpu_seconds(b"h" + keys) <= LIMIT, f"{keys} freezes the screen"
 
 assert run(b"hs\rp") == run(b"hp")
+
+write_network(rivers=[30, 60, 90, 120])
+assert checked_arrival(b"hp") == soonest((0, 0), (149, 149))
+assert sum(count_cut_turns(start) for start in [(0, 0), (75, 20), (40, 130)]) > 0
+assert cpu_seconds(b"abhs\r") <= LIMIT, "the ferries freeze the screen"
