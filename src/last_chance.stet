@@ -8,7 +8,8 @@ import ./ride { Ride }
 pub fn last_departures(ride: Ride) -> List<Time> {
   var times = List<Time>(), due = ride.trip.deadline()
   for leg in reverse ride.legs {
-    due = ride.trip.last_departure(leg.link, due) else panic("the ride's own leg is in time")
+    last = ride.trip.last_leg(leg.from, leg.link, due) else panic("the ride's own leg is in time")
+    due = last.departs
     times.push(due)
   }
 

@@ -26,11 +26,11 @@ pub fn Latest.of(trip: Trip) -> Latest {
     if latest.at(due.junction) != due.time { continue }
 
     for entrance in entrances[Int(due.junction)] {
-      time = trip.last_departure(entrance.link, due.time) else continue
-      stop = Stop { junction: entrance.from, time }
+      leg = trip.last_leg(entrance.from, entrance.link, due.time) else continue
+      stop = Stop { junction: leg.from, time: leg.departs }
       if latest.is_improved_by(stop, trip) {
         waiting.push(stop, is_later)
-        latest.times[stop.junction] = time
+        latest.times[stop.junction] = stop.time
       }
     }
   }

@@ -39,6 +39,11 @@ pub fn Timetable.next_departure(self, ready: Time) -> Time {
 
 // Returns the last departure at `latest` or before it, or none if there's been none since time 0.
 pub fn Timetable.last_departure(self, latest: Time) -> Time? {
+  claim if result is some(last) { last <= latest and @sails_at(last) }
+  claim every time: Time {
+    if time <= latest and @sails_at(time) { result is some(last) and time <= last }
+  }
+
   into_week = latest % week
   monday = latest - into_week
   sailed = @departures.partition_point(departure => departure <= into_week)

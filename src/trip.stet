@@ -107,10 +107,30 @@ pub fn Trip.leg(self, from: Stop, link: Link) -> Leg {
   Leg { from: from.junction, link, departs, arrives: departs + @seconds_on(link) }
 }
 
-// Returns the latest that she can set off on this link, and be across it when she's due.
-pub fn Trip.last_departure(self, link: Link, due: Time) -> Time? {
-  latest = try Time.of(due - @seconds_on(link))
-  if link.ferry is some(ferry) { ferry.timetable.last_departure(latest) } else { latest }
+// Returns the last way to ride this link that has her across it when she's due.
+pub fn Trip.last_leg(self, from: JunctionId, link: Link, due: Time) -> Leg? {
+  claim if result is some(leg) {
+    leg.from == from
+      and leg.link == link
+      and leg.departs < leg.arrives <= due
+      and @can_cross(link, leg.departs, leg.arrives)
+  }
+
+  claim every other: Leg {
+    if other.arrives <= due and @can_cross(link, other.departs, other.arrives) {
+      result is some(leg) and other.departs <= leg.departs
+    }
+  }
+
+  seconds = @seconds_on(link)
+  latest = try Time.of(due - seconds)
+  departs = if link.ferry is some(ferry) {
+    try ferry.timetable.last_departure(latest)
+  } else {
+    latest
+  }
+
+  Leg { from, link, departs, arrives: departs + seconds }
 }
 
 // This leaves out any wait for a ferry.
