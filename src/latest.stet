@@ -3,31 +3,86 @@
 // serves every turn of a trip.
 import ./clock { Time }
 import ./network { JunctionId, Link, Network }
-import ./trip { Stop, Trip }
+import ./trip { Leg, Stop, Trip, is_stranded, time_passes }
 
 pub type Latest { times: Map<JunctionId, Time> }
 
 // Returns none if she couldn't get home from there even at the time that she leaves.
 pub fn Latest.at(self, junction: JunctionId) -> Time? { @times.get(junction) }
 
+// She can get home from each junction at its time, and from nowhere any later.
+pub spec fn Latest.is_right_for(self, trip: Trip) -> Bool {
+  @is_possible(trip) and every stop: Stop {
+    if stop.time >= trip.leaves and not is_stranded(trip, stop) {
+      @at(stop.junction) is some(time) and stop.time <= time
+    }
+  }
+}
+
+spec fn Latest.is_possible(self, trip: Trip) -> Bool {
+  every junction, time in @times { not is_stranded(trip, Stop { junction, time }) }
+}
+
+// No leg would improve on the times, unless it's to a stop that's still waiting its turn.
+spec fn Latest.is_best(self, trip: Trip, waiting: [Stop]) -> Bool {
+  @at(trip.home) is some(at_home) and at_home >= trip.deadline() and every leg: Leg {
+    if trip.is_possible(leg) and @at(leg.link.to) is some(time) and leg.arrives <= time {
+      waiting.has(Stop { junction: leg.link.to, time }) or not @is_improved_by(leg.start(), trip)
+    }
+  }
+}
+
+// A time before she has even left is of no use.
 fn Latest.is_improved_by(self, stop: Stop, trip: Trip) -> Bool {
-  if @at(stop.junction) is some(time) { stop.time > time } else { stop.time >= trip.leaves }
+  stop.time >= trip.leaves and not (@at(stop.junction) is some(time) and stop.time <= time)
 }
 
 fn is_later(a: Stop, b: Stop) -> Bool { a.time > b.time }
 
 pub fn Latest.of(trip: Trip) -> Latest {
+  claim result.is_right_for(trip)
+
+  latest = explore(trip)
+  prove every stop: Stop {
+    every way: List<Leg> {
+      if trip.is_way_home(stop, way) { not latest.is_improved_by(stop, trip) }
+    }
+  } by {
+    nothing_is_later(trip, latest, stop, way)
+  }
+
+  latest
+}
+
+fn explore(trip: Trip) -> Latest {
+  claim result.is_possible(trip) and result.is_best(trip, [])
+
+  prove trip.is_way_home(Stop { junction: trip.home, time: trip.deadline() }, [])
   entrances = entrances_of(trip.network)
   var latest = Latest { times: Map() }, waiting = Heap<Stop>()
   latest.times[trip.home] = trip.deadline()
   waiting.push(Stop { junction: trip.home, time: trip.deadline() }, is_later)
   loop {
+    invariant latest.is_possible(trip) and latest.is_best(trip, waiting.items())
+
     due = waiting.pop(is_later) else return latest
     if latest.at(due.junction) != due.time { continue }
 
-    for entrance in entrances[Int(due.junction)] {
+    ways_in = entrances[Int(due.junction)]
+    for at, entrance in ways_in {
+      invariant latest.is_possible(trip) and latest.is_best(trip, waiting.items() + [due])
+      invariant latest.at(due.junction) == due.time
+      invariant every other: Leg {
+        if trip.is_possible(other)
+            and other.arrives <= due.time
+            and ways_in[..at].has(Entrance { from: other.from, link: other.link }) {
+          not latest.is_improved_by(other.start(), trip)
+        }
+      }
+
       leg = trip.last_leg(entrance.from, entrance.link, due.time) else continue
-      stop = Stop { junction: leg.from, time: leg.departs }
+      proof leads_home(trip, leg, due)
+      stop = leg.start()
       if latest.is_improved_by(stop, trip) {
         waiting.push(stop, is_later)
         latest.times[stop.junction] = stop.time
@@ -38,12 +93,67 @@ pub fn Latest.of(trip: Trip) -> Latest {
 
 type Entrance { from: JunctionId, link: Link }
 
+spec fn are_real(network: Network, entrances: [List<Entrance>]) -> Bool {
+  every to in 0..entrances.size {
+    every entrance in entrances[to] {
+      Int(entrance.link.to) == to
+        and Int(entrance.from) < network.junctions.size
+        and network.junctions[entrance.from].exits.has(entrance.link)
+    }
+  }
+}
+
+spec fn is_listed(entrances: [List<Entrance>], from: JunctionId, link: Link) -> Bool {
+  Int(link.to) < entrances.size and entrances[Int(link.to)].has(Entrance { from, link })
+}
+
+spec fn lists_exits_before(network: Network, entrances: [List<Entrance>], end: Int) -> Bool {
+  every from: JunctionId {
+    if Int(from) < min(end, network.junctions.size) {
+      every link in network.junctions[from].exits { is_listed(entrances, from, link) }
+    }
+  }
+}
+
 // Returns the links that lead to each junction.
 fn entrances_of(network: Network) -> List<List<Entrance>> {
+  claim result.size == network.junctions.size and are_real(network, result)
+  claim lists_exits_before(network, result, network.junctions.size)
+
   var entrances = List.filled(network.junctions.size, List<Entrance>())
   for from: JunctionId, junction in network.junctions {
-    for link in junction.exits { entrances[Int(link.to)].push(Entrance { from, link }) }
+    invariant lists_exits_before(network, entrances, Int(from))
+
+    for at, link in junction.exits {
+      invariant lists_exits_before(network, entrances, Int(from))
+      invariant every done in junction.exits[..at] { is_listed(entrances, from, done) }
+
+      entrances[Int(link.to)].push(Entrance { from, link })
+    }
   }
 
   entrances
+}
+
+proof fn leads_home(trip: Trip, leg: Leg, due: Stop) {
+  require trip.is_possible(leg), leg.link.to == due.junction, leg.arrives <= due.time
+  claim is_stranded(trip, due) or not is_stranded(trip, leg.start())
+
+  prove every way: List<Leg> {
+    if trip.is_way_home(due, way) { not is_stranded(trip, leg.start()) }
+  } by {
+    prove trip.is_way_home(leg.start(), [leg] + way)
+    time_passes(trip, leg.start(), [leg] + way, way.size + 1)
+  }
+}
+
+proof fn nothing_is_later(trip: Trip, latest: Latest, from: Stop, way: [Leg]) {
+  require latest.is_best(trip, [])
+  claim if trip.is_way_home(from, way) { not latest.is_improved_by(from, trip) }
+
+  if way.size > 0 and trip.is_way_home(from, way) {
+    prove trip.is_possible(way[0]) and way[0].follows(from)
+    prove trip.is_way_home(way[0].end(), way[1..])
+    nothing_is_later(trip, latest, way[0].end(), way[1..])
+  }
 }

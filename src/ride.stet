@@ -3,7 +3,7 @@ import ./clock { Time }
 import ./latest { Latest }
 import ./network { Link }
 import ./search { quickest_way_home }
-import ./trip { Leg, Stop, Trip, stop_after, time_passes }
+import ./trip { Leg, Stop, Trip, is_stranded, stop_after, time_passes }
 
 // A next junction, with the quickest way home from there and the time when that ends.
 pub data Turn { leg: Leg, way_home: List<Leg>, home_by: Time }
@@ -18,6 +18,8 @@ pub type Ride {
 
   // The choices depend on nothing but where she is and when, so going back restores them.
   claim @turns == turns_from(@trip, last_stop(@trip, @legs))
+
+  claim @latest.is_right_for(@trip)
 
   // She's never stranded.
   claim last_stop(@trip, @legs).time <= @trip.deadline()
@@ -94,12 +96,9 @@ pub fn Ride.start(take trip: Trip) -> Ride? {
   Ride.after(trip, Frozen.of(Latest.of(trip)), [])
 }
 
-spec fn is_stranded(trip: Trip, stop: Stop) -> Bool {
-  every way: List<Leg> { not trip.is_way_home(stop, way) }
-}
-
 // Returns none if these legs would leave her stranded.
 fn Ride.after(take trip: Trip, take latest: Frozen<Latest>, take legs: List<Leg>) -> Ride? {
+  proved require latest.is_right_for(trip)
   proved require trip.can_ride(trip.first_stop(), legs)
   proved require trip.never_lingers(trip.first_stop(), legs)
   claim if result is some(ride) { identical(ride.trip, trip) and ride.legs == legs }
@@ -191,10 +190,26 @@ pub fn Ride.is_finished(self) -> Bool {
 pub fn Ride.metres(self) -> Int { @legs.sum(leg => leg.link.metres) }
 
 // Returns how many seconds before the deadline the quickest way by this turn gets her home.
-pub fn Ride.time_left_at_home(self, turn: Turn) -> Int { @trip.deadline() - turn.home_by }
+pub fn Ride.time_left_at_home(self, turn: Turn) -> Int {
+  claim result == @trip.leaves + 60 * @trip.limit - turn.home_by
+
+  @trip.deadline() - turn.home_by
+}
 
 // That's cut short if she couldn't stop for so long at the turn's junction, because of a ferry.
 pub fn Ride.time_to_spare(self, turn: Turn) -> Int {
+  claim if @turns.has(turn) { 0 <= result <= @trip.deadline() - turn.home_by }
+
+  // She can stop there for that long, and no longer unless it's all that she'd have left at home.
+  claim every ready: Stop {
+    if @turns.has(turn) and ready.junction == turn.leg.link.to {
+      stopped = ready.time - turn.leg.arrives
+      (if stopped <= result { not is_stranded(@trip, ready) })
+        and if result < min(stopped, @trip.deadline() - turn.home_by) { is_stranded(@trip, ready) }
+    }
+  }
+
+  proof time_passes(@trip, @trip.first_stop(), @legs, @legs.size)
   latest = @latest.at(turn.leg.link.to) else panic("an offered turn has a way home")
   min(@time_left_at_home(turn), latest - turn.leg.arrives)
 }

@@ -20,6 +20,8 @@ pub data Stop { junction: JunctionId, time: Time }
 // One link of a ride. Any wait for a ferry comes before `departs`.
 pub data Leg { from: JunctionId, link: Link, departs: Time, arrives: Time }
 
+pub fn Leg.start(self) -> Stop { Stop { junction: @from, time: @departs } }
+
 pub fn Leg.end(self) -> Stop { Stop { junction: @link.to, time: @arrives } }
 
 pub fn Trip.first_stop(self) -> Stop {
@@ -77,6 +79,10 @@ pub spec fn Trip.can_ride(self, from: Stop, legs: [Leg]) -> Bool {
 pub spec fn Trip.is_way_home(self, from: Stop, legs: [Leg]) -> Bool {
   end = stop_after(from, legs, legs.size)
   @can_ride(from, legs) and end.junction == @home and end.time <= @deadline()
+}
+
+pub spec fn is_stranded(trip: Trip, stop: Stop) -> Bool {
+  every way: List<Leg> { not trip.is_way_home(stop, way) }
 }
 
 // She couldn't have got across this link any sooner. So a ferry is the first that she can catch.
