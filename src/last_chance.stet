@@ -2,28 +2,170 @@
 // all that she has with her.
 import ./clock { Time }
 import ./ride { Ride }
+import ./trip { Leg, Stop, stop_after }
+
+// This way takes the ride's links, from the one at `first` to the end.
+spec fn rides_the_rest(ride: Ride, first: Int, from: Stop, way: [Leg]) -> Bool {
+  0 <= first
+    and first + way.size == ride.legs.size
+    and (every i in 0..way.size { way[i].link == ride.legs[first + i].link })
+    and ride.trip.can_ride(from, way)
+}
+
+// If she's ready for that leg by this time, and then catches the first that she can of each ferry,
+// she finishes within the limit.
+spec fn is_in_time(ride: Ride, first: Int, time: Int) -> Bool {
+  every from: Stop {
+    every way: List<Leg> {
+      if from.time <= time
+          and rides_the_rest(ride, first, from, way)
+          and ride.trip.never_lingers(from, way) {
+        stop_after(from, way, way.size).time <= ride.trip.deadline()
+      }
+    }
+  }
+}
+
+// If she isn't ready until after this time, she can't, whichever sailings she takes.
+spec fn is_late_after(ride: Ride, first: Int, time: Int) -> Bool {
+  every from: Stop {
+    every way: List<Leg> {
+      if from.time > time and rides_the_rest(ride, first, from, way) {
+        stop_after(from, way, way.size).time > ride.trip.deadline()
+      }
+    }
+  }
+}
+
+spec fn is_last_departure(ride: Ride, at: Int, time: Int) -> Bool {
+  0 <= at < ride.legs.size
+    and time >= ride.legs[at].departs
+    and (if ride.legs[at].link.ferry is some(ferry) { ferry.timetable.sails_at(time) })
+    and is_in_time(ride, at, time)
+    and is_late_after(ride, at, time)
+}
+
+// When she reaches the junction that follows the first `count` legs.
+spec fn reached(ride: Ride, count: Int) -> Int {
+  stop_after(ride.trip.first_stop(), ride.legs, count).time
+}
 
 // Returns the latest that she can set off on each leg, and still finish the ride by the deadline.
 // For a ferry, that's its last chance.
 pub fn last_departures(ride: Ride) -> List<Time> {
-  var times = List<Time>(), due = ride.trip.deadline()
-  for leg in reverse ride.legs {
+  claim result.size == ride.legs.size
+  claim every at in 0..result.size { is_last_departure(ride, at, result[at]) }
+
+  var due = ride.trip.deadline()
+  var times: List<Time> = List.filled(ride.legs.size, due)
+  for at, leg in reverse ride.legs {
+    invariant times.size == ride.legs.size and due >= reached(ride, at)
+    invariant is_in_time(ride, at, due) and is_late_after(ride, at, due)
+    invariant every done in at..times.size { is_last_departure(ride, done, times[done]) }
+
+    prove ride.trip.is_possible(leg) and leg.departs >= reached(ride, at)
     last = ride.trip.last_leg(leg.from, leg.link, due) else panic("the ride's own leg is in time")
+    proof in_time_before(ride, at, last, due)
+    proof late_before(ride, at, last.departs, due)
     due = last.departs
-    times.push(due)
+    times[at] = due
   }
 
-  times.reversed()
+  times
 }
 
 // Returns for how many seconds she can stop at any one junction of the ride.
 pub fn time_to_spare(ride: Ride) -> Int {
+  claim result >= 0
+  claim every at in 0..=ride.legs.size { is_in_time(ride, at, reached(ride, at) + result) }
+  claim any at in 0..=ride.legs.size { is_late_after(ride, at, reached(ride, at) + result) }
+
   last_chances = last_departures(ride)
   var spare = ride.trip.deadline() - ride.here().time
+  prove is_late_after(ride, ride.legs.size, reached(ride, ride.legs.size) + spare)
   for at, leg in ride.legs {
+    invariant 0 <= spare <= ride.trip.deadline() - ride.here().time
+    invariant every done in 0..at {
+      if ride.legs[done].link.ferry is not none {
+        is_in_time(ride, done, reached(ride, done) + spare)
+      }
+    }
+
+    invariant any tightest in 0..=ride.legs.size {
+      is_late_after(ride, tightest, reached(ride, tightest) + spare)
+    }
+
     at_bank = if at == 0 { ride.trip.leaves } else { ride.legs[at - 1].arrives }
+    prove at_bank == reached(ride, at) and is_last_departure(ride, at, last_chances[at])
     if leg.link.ferry is not none { spare = min(spare, last_chances[at] - at_bank) }
   }
 
+  proof only_ferries_cut(ride, spare, 0)
   spare
+}
+
+proof fn in_time_before(ride: Ride, at: Int, leg: Leg, due: Int) {
+  require 0 <= at < ride.legs.size, is_in_time(ride, at + 1, due), leg.arrives <= due
+  require ride.trip.can_cross(ride.legs[at].link, leg.departs, leg.arrives)
+  claim is_in_time(ride, at, leg.departs)
+
+  prove every from: Stop {
+    every way: List<Leg> {
+      if from.time <= leg.departs
+          and rides_the_rest(ride, at, from, way)
+          and ride.trip.never_lingers(from, way) {
+        stop_after(from, way, way.size).time <= ride.trip.deadline()
+      }
+    }
+  } by {
+    prove ride.trip.is_prompt(from, way[0]) and Leg { ..leg, from: from.junction }.follows(from)
+    prove way[0].arrives <= due
+    prove rides_the_rest(ride, at + 1, way[0].end(), way[1..])
+    prove ride.trip.never_lingers(way[0].end(), way[1..])
+  }
+}
+
+proof fn late_before(ride: Ride, at: Int, departs: Int, due: Int) {
+  require 0 <= at < ride.legs.size, is_late_after(ride, at + 1, due)
+  require every other: Leg {
+    if other.arrives <= due
+        and ride.trip.can_cross(ride.legs[at].link, other.departs, other.arrives) {
+      other.departs <= departs
+    }
+  }
+
+  claim is_late_after(ride, at, departs)
+
+  prove every from: Stop {
+    every way: List<Leg> {
+      if from.time > departs and rides_the_rest(ride, at, from, way) {
+        stop_after(from, way, way.size).time > ride.trip.deadline()
+      }
+    }
+  } by {
+    prove ride.trip.is_possible(way[0]) and way[0].follows(from)
+    prove rides_the_rest(ride, at + 1, way[0].end(), way[1..])
+  }
+}
+
+// On a path, a stop only delays her by its own length, until the next bank or the end of the ride.
+proof fn only_ferries_cut(ride: Ride, spare: Int, first: Int) {
+  require 0 <= first <= ride.legs.size,
+    0 <= spare <= ride.trip.deadline() - reached(ride, ride.legs.size)
+  require every at in 0..ride.legs.size {
+    if ride.legs[at].link.ferry is not none { is_in_time(ride, at, reached(ride, at) + spare) }
+  }
+
+  claim every at in first..=ride.legs.size { is_in_time(ride, at, reached(ride, at) + spare) }
+  claim reached(ride, first) <= reached(ride, ride.legs.size)
+
+  if first < ride.legs.size {
+    only_ferries_cut(ride, spare, first + 1)
+    leg = ride.legs[first]
+    prove ride.trip.is_possible(leg) and leg.departs >= reached(ride, first)
+    if leg.link.ferry is none {
+      delayed = Leg { ..leg, departs: leg.departs + spare, arrives: leg.arrives + spare }
+      in_time_before(ride, first, delayed, reached(ride, first + 1) + spare)
+    }
+  }
 }
