@@ -59,8 +59,9 @@ pub fn last_departures(ride: Ride) -> List<Time> {
   var due = ride.trip.deadline()
   var times: List<Time> = List.filled(ride.legs.size, due)
   for at, leg in reverse ride.legs {
-    invariant times.size == ride.legs.size and due >= reached(ride, at)
+    // She's due at this leg's end when she last can be, for the legs after it.
     invariant is_in_time(ride, at, due) and is_late_after(ride, at, due)
+    invariant times.size == ride.legs.size and due >= reached(ride, at)
     invariant every done in at..times.size { is_last_departure(ride, done, times[done]) }
 
     prove ride.trip.is_possible(leg) and leg.departs >= reached(ride, at)
@@ -82,19 +83,7 @@ pub fn time_to_spare(ride: Ride) -> Int {
 
   last_chances = last_departures(ride)
   var spare = ride.trip.deadline() - ride.here().time
-  prove is_late_after(ride, ride.legs.size, reached(ride, ride.legs.size) + spare)
   for at, leg in ride.legs {
-    invariant 0 <= spare <= ride.trip.deadline() - ride.here().time
-    invariant every done in 0..at {
-      if ride.legs[done].link.ferry is not none {
-        is_in_time(ride, done, reached(ride, done) + spare)
-      }
-    }
-
-    invariant any tightest in 0..=ride.legs.size {
-      is_late_after(ride, tightest, reached(ride, tightest) + spare)
-    }
-
     at_bank = if at == 0 { ride.trip.leaves } else { ride.legs[at - 1].arrives }
     prove at_bank == reached(ride, at) and is_last_departure(ride, at, last_chances[at])
     if leg.link.ferry is not none { spare = min(spare, last_chances[at] - at_bank) }
@@ -119,7 +108,6 @@ proof fn in_time_before(ride: Ride, at: Int, leg: Leg, due: Int) {
     }
   } by {
     prove ride.trip.is_prompt(from, way[0]) and Leg { ..leg, from: from.junction }.follows(from)
-    prove way[0].arrives <= due
     prove rides_the_rest(ride, at + 1, way[0].end(), way[1..])
     prove ride.trip.never_lingers(way[0].end(), way[1..])
   }
@@ -143,7 +131,6 @@ proof fn late_before(ride: Ride, at: Int, departs: Int, due: Int) {
       }
     }
   } by {
-    prove ride.trip.is_possible(way[0]) and way[0].follows(from)
     prove rides_the_rest(ride, at + 1, way[0].end(), way[1..])
   }
 }
@@ -162,7 +149,6 @@ proof fn only_ferries_cut(ride: Ride, spare: Int, first: Int) {
   if first < ride.legs.size {
     only_ferries_cut(ride, spare, first + 1)
     leg = ride.legs[first]
-    prove ride.trip.is_possible(leg) and leg.departs >= reached(ride, first)
     if leg.link.ferry is none {
       delayed = Leg { ..leg, departs: leg.departs + spare, arrives: leg.arrives + spare }
       in_time_before(ride, first, delayed, reached(ride, first + 1) + spare)

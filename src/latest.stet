@@ -122,10 +122,7 @@ fn entrances_of(network: Network) -> List<List<Entrance>> {
 
   var entrances = List.filled(network.junctions.size, List<Entrance>())
   for from: JunctionId, junction in network.junctions {
-    invariant lists_exits_before(network, entrances, Int(from))
-
     for at, link in junction.exits {
-      invariant lists_exits_before(network, entrances, Int(from))
       invariant every done in junction.exits[..at] { is_listed(entrances, from, done) }
 
       entrances[Int(link.to)].push(Entrance { from, link })
@@ -142,6 +139,7 @@ proof fn leads_home(trip: Trip, leg: Leg, due: Stop) {
   prove every way: List<Leg> {
     if trip.is_way_home(due, way) { not is_stranded(trip, leg.start()) }
   } by {
+    // The leg and then that way get her home, and the deadline limits how long that list is.
     prove trip.is_way_home(leg.start(), [leg] + way)
     time_passes(trip, leg.start(), [leg] + way, way.size + 1)
   }
@@ -152,8 +150,6 @@ proof fn nothing_is_later(trip: Trip, latest: Latest, from: Stop, way: [Leg]) {
   claim if trip.is_way_home(from, way) { not latest.is_improved_by(from, trip) }
 
   if way.size > 0 and trip.is_way_home(from, way) {
-    prove trip.is_possible(way[0]) and way[0].follows(from)
-    prove trip.is_way_home(way[0].end(), way[1..])
     nothing_is_later(trip, latest, way[0].end(), way[1..])
   }
 }
