@@ -1,18 +1,21 @@
 # Notes
 
 ## Open questions
-None.
+1. **May opening hours end at 24:00?** They're read like `--leave`, so the latest closing time is 23:59.
+2. **Is "the same time" home the same second?** I took it so, as for the rest of the list. An errand that gets her home a few seconds later than another turn comes after it, though both show the same minute.
+3. **Does a wait for the errand's own turn count as opening hours cutting its time to spare?** I took it that it doesn't. The stop begins at the time under "there", and only the errands after that are supposed to be always open.
 
 ## Rules that must always hold
-1. **I'm never stranded.** Every junction that I'm offered leaves a way home within my limit, at the stated speeds and counting the waits for ferries.
-2. **No turn is kept from me.** Every turn that could get me home in time is offered, and its time home is that of the quickest way.
+1. **I'm never stranded.** Every junction that I'm offered leaves a way home within my limit, at the stated speeds and counting the waits for ferries. A way home does every errand that's left, within its hours.
+2. **No turn is kept from me.** Every turn that could get me home in time is offered, an errand included, and its time home is that of the quickest way, over all orders of the errands.
 3. **Ferries keep to their timetables.** I only cross when one sails, and I take the first that I can catch.
 4. **Going back restores my choices,** exactly as they were.
 5. **Junctions that share a number are never confused,** by the program, on the screen or on my strip.
 6. **The printed distance is exactly the sum of the links that I chose.**
-7. **A turn's time to spare is time that I really have.** If I stop at its junction for that long, I can still get home in time. With a minute more I couldn't, unless the figure is already my limit less the quickest arrival.
-8. **So is the strip's.** If I stop at any one junction on my strip for the time to spare that it prints, the rest of the strip still gets me home in time.
-9. **A last chance is just that.** It really sails and gets me home in time by the strip, and no later sailing of that ferry does.
+7. **A turn's time to spare is time that I really have.** If I stop at its junction for that long, I can still do my errands and get home in time. For an errand's own turn, that's a stop after it ends. With a minute more I couldn't, unless the figure is already my limit less the quickest arrival.
+8. **So is the strip's.** If I stop at any one junction on my strip, before or after an errand, for the time to spare that it prints, the rest of the strip still gets me home in time.
+9. **A last chance is just that.** It really sails and gets me home in time by the strip, and no later sailing of that ferry does. An errand's is the latest start that keeps to its hours and gets me home in time by the strip. Both allow for the errands that come later.
+10. **No errand is missed.** A printed strip does each exactly once, at its own junction. Passing that junction doesn't do it.
 
 ## Other rules
 - A ferry is caught by reaching the bank at its departure time or before, and getting home exactly on the limit is in time. No time is allowed for boarding or traffic lights.
@@ -20,18 +23,24 @@ None.
 - A ferry's crossing counts toward the distance.
 - A link's heading, for the wind, is the straight line between its junctions. Its time is rounded up to the second.
 - Arrivals are shown rounded up to the minute, and time to spare rounded down.
-- A turn's time to spare is the lesser of the limit less the quickest arrival home, and the longest stop at its junction that leaves any way home in time. If that shows as fewer minutes than the first alone would, the lines under the list end with the first, as in "A ferry cuts the time to spare from 42 min."
-- Turns are listed with the soonest home first, even if that one has less to spare.
-- On the strip, only its own links count, and home is where it ends, even if it passes home before. Every ferry has its last chance directly under it, even if that's the sailing she's to take. The time to spare is the least of the limit less her arrival home, and each last chance less the time that she reaches that bank.
-- A ride may turn round, repeat junctions, go on past home, or start there.
+- A turn's time to spare is the lesser of the limit less the quickest arrival home, and the longest stop at its junction that leaves any way home in time. If that shows as fewer minutes than the first alone would, the lines under the list end with the first, as in "A ferry cuts the time to spare from 42 min." They say "Opening hours cut" instead if she could stop a minute longer than the figure that's shown, were the errands always open.
+- Turns are listed with the soonest home first, even if that one has less to spare. An errand comes first among those that get home at the same time.
+- On the strip, only its own links count, and home is where it ends, even if it passes home before. Every ferry has its last chance directly under it, even if that's the sailing she's to take. The time to spare is the least of the limit less her arrival home, and each last chance less the time that she reaches that bank or that errand.
+- A ride may turn round, repeat junctions, go on past home, or start there. It can be printed once she's home with every errand done, and has taken at least one turn, which may be an errand at home.
+- There are up to three errands, at different junctions, of 1 to 240 minutes each. Opening hours hold every day, don't span midnight, and are long enough for the errand. Without them, an errand may run past midnight.
+- An errand starts on the first whole minute when she's there, it's open, and she'd finish by closing time. That may be the next day, and so may its last chance, which is printed without a day.
+- `--errand` is read from its end, so a junction's name may have commas in it.
+- In the settings, an errand's minutes and hours stop where they'd no longer fit each other, and a junction that has an errand is refused for another.
+- After the settings, an errand on the ride is known by its junction. If there's no longer one there, it drops out without a notice, and the ride after it is kept as far as it's offered.
+- The lines under the list name every errand on the selected turn's way home, beginning with the turn itself if that's one.
 - The limit is from 1 minute to 24 hours, so that a time on the strip has one meaning. The speed in still air is from 4 to 60 km/h.
 - "Now" is the next whole minute when the program starts, and doesn't move while she plans.
 - `--leave` without `--day` is on the day that the clock shows. If it's earlier than the minute that the clock shows, it's refused as a bad option, with "07:00 has passed today, so give --day as well". With `--day`, any time is taken.
-- `--from`, `--home` and the picker compare names by how they look, and a number may be typed without its leading zero.
-- `--from` or `--home` is refused if it matches several junctions, and the message lists them.
+- `--from`, `--home`, `--errand` and the picker compare names by how they look, and a number may be typed without its leading zero.
+- `--from`, `--home` or `--errand` is refused if it matches several junctions, and the message lists them.
 - Two junctions with one number are refused if their names differ only in case, in their spaces' kind or length, by invisible characters, in a letter's form (Ĳ for IJ), or by a Cyrillic or Greek letter whose capital looks Latin. They're also refused if the only difference is "(home)" or "(again)", which the list of turns uses as marks.
 - The strip names every junction, and warns where two signs at one fork show the same number. A junction without a name goes by its id.
 - Long text wraps, and takes rows from the map. The ride so far keeps to one row, and leaves out its earliest junctions, each one whole. Anything else is cut short, with a …, only in a window that's under 30 columns wide or has too few rows for it, or if one name needs more than the ten rows of the list of turns.
 - The lines under the list of turns name the first three ferries of the way home, and count the rest.
-- If no turn fits the limit, the settings say how long the quickest way home takes.
+- If no turn fits the limit, the settings say how long the quickest way home takes, errands included, or that there's none within a day. If one would fit with the errands always open, they add "It would fit but for the opening hours."
 - The exit code is 1 for a bad network, no terminal, an unknown time zone or a strip that can't be written, 2 for a bad option, and 130 after Ctrl-C.
