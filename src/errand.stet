@@ -1,0 +1,64 @@
+// Something to do at a junction on the way home, and when it can be done.
+import ./clock { Time, TimeOfDay, day, minute }
+import ./network { JunctionId }
+
+pub const max_errands = 3
+pub const max_errand_minutes = 240
+pub type ErrandMinutes = Int where 1 <= it <= max_errand_minutes
+
+// They're the same every day.
+pub data Hours { opens: TimeOfDay, closes: TimeOfDay }
+  where opens % minute == 0 and closes % minute == 0 and opens < closes
+
+// Without hours, it's always open.
+pub data Errand { junction: JunctionId, minutes: ErrandMinutes, hours: Hours? = none }
+  where has_room(hours, minutes)
+
+pub type Errands = List<Errand> where it.size <= max_errands and are_apart(it)
+
+fn has_room(hours: Hours?, minutes: ErrandMinutes) -> Bool {
+  if hours is some(open) { open.opens + minutes * minute <= open.closes } else { true }
+}
+
+fn are_apart(errands: [Errand]) -> Bool {
+  every later in 0..errands.size {
+    every earlier in 0..later { errands[earlier].junction != errands[later].junction }
+  }
+}
+
+// It starts on a whole minute when it's open, and ends by closing time on that day.
+pub spec fn Errand.can_start_at(self, time: Int) -> Bool {
+  time % 60 == 0
+    and if @hours is some(hours) {
+      hours.opens <= time % day and time % day + 60 * @minutes <= hours.closes
+    }
+}
+
+// Returns when a rider who's there at `ready` can start it, which may be the next day.
+pub fn Errand.next_start(self, ready: Time) -> Time {
+  claim result >= ready and @can_start_at(result)
+  claim every time in ready..result { not @can_start_at(time) }
+
+  start = ready.round_up(minute)
+  hours = @hours else return start
+  midnight = start - start % day
+  if start + @minutes * minute <= midnight + hours.closes {
+    max(start, midnight + hours.opens)
+  } else {
+    midnight + day + hours.opens
+  }
+}
+
+// Returns the last start at `latest` or before it, or none if there's been none since time 0.
+pub fn Errand.last_start(self, latest: Time) -> Time? {
+  claim if result is some(last) { last <= latest and @can_start_at(last) }
+  claim every time: Time {
+    if time <= latest and @can_start_at(time) { result is some(last) and time <= last }
+  }
+
+  start = latest - latest % minute
+  hours = @hours else return start
+  midnight = start - start % day
+  last_of_day = midnight + hours.closes - @minutes * minute
+  if start >= midnight + hours.opens { min(start, last_of_day) } else { Time.of(last_of_day - day) }
+}
