@@ -10,12 +10,14 @@ pub type Latest { times: Map<JunctionId, Time> }
 // Returns none if she couldn't get home from there even at the time that she leaves.
 pub fn Latest.at(self, junction: JunctionId) -> Time? { @times.get(junction) }
 
+pub fn Latest.allows(self, stop: Stop) -> Bool {
+  @at(stop.junction) is some(time) and stop.time <= time
+}
+
 // She can get home from each junction at its time, and from nowhere any later.
 pub spec fn Latest.is_right_for(self, trip: Trip) -> Bool {
   @is_possible(trip) and every stop: Stop {
-    if stop.time >= trip.leaves and not is_stranded(trip, stop) {
-      @at(stop.junction) is some(time) and stop.time <= time
-    }
+    if stop.time >= trip.leaves and not is_stranded(trip, stop) { @allows(stop) }
   }
 }
 
@@ -34,7 +36,7 @@ spec fn Latest.is_best(self, trip: Trip, waiting: [Stop]) -> Bool {
 
 // A time before she has even left is of no use.
 fn Latest.is_improved_by(self, stop: Stop, trip: Trip) -> Bool {
-  stop.time >= trip.leaves and not (@at(stop.junction) is some(time) and stop.time <= time)
+  stop.time >= trip.leaves and not @allows(stop)
 }
 
 fn is_later(a: Stop, b: Stop) -> Bool { a.time > b.time }

@@ -93,22 +93,10 @@ pub fn Ride.start(take trip: Trip) -> Ride? {
     every way: List<Leg> { not trip.is_way_home(trip.first_stop(), way) }
   }
 
-  Ride.after(trip, Frozen.of(Latest.of(trip)), [])
-}
-
-// Returns none if these legs would leave her stranded.
-fn Ride.after(take trip: Trip, take latest: Frozen<Latest>, take legs: List<Leg>) -> Ride? {
-  proved require latest.is_right_for(trip)
-  proved require trip.can_ride(trip.first_stop(), legs)
-  proved require trip.never_lingers(trip.first_stop(), legs)
-  claim if result is some(ride) { identical(ride.trip, trip) and ride.legs == legs }
-  claim if result is none { is_stranded(trip, last_stop(trip, legs)) }
-
-  here = last_stop(trip, legs)
-  if here.time > trip.deadline() { return none }
-  turns = turns_from(trip, here)
-  if turns.is_empty() and here.junction != trip.home { return none }
-  Ride { trip, legs, turns, latest }
+  turns = turns_from(trip, trip.first_stop())
+  if turns.is_empty() and trip.start != trip.home { return none }
+  latest = Frozen.of(Latest.of(trip))
+  Ride { trip, legs: [], turns, latest }
 }
 
 // The ride has the kept legs' very links, and stops short only at one that's no longer offered.
@@ -119,54 +107,38 @@ pub spec fn Ride.retraces(self, kept: [Leg]) -> Bool {
     and (taken == kept.size or every turn in @turns { turn.leg.link != kept[taken].link })
 }
 
-// Takes an earlier ride's turns again, for as long as they're offered. Once she's stranded, no
-// further leg helps, so this bisects the ride and needn't search from each of its junctions.
+// Takes an earlier ride's turns again, for as long as they're offered. The latest times say which
+// are, so this needn't search from each of its junctions.
 pub fn Ride.retake(edit self, kept: [Leg]) {
   require @legs.is_empty()
   claim @retraces(kept) and identical(@trip, old @trip)
 
-  legs = retimed(@trip, kept)
-  var too_many = legs.size + 1
-  while @legs.size + 1 < too_many {
-    invariant @legs.size < too_many <= legs.size + 1 and @legs == legs[..@legs.size]
-    invariant too_many > legs.size or is_stranded(@trip, legs[too_many - 1].end())
+  legs = retimed(@trip, @latest, kept)
+  if legs.is_empty() { return }
+  @turns = turns_from(@trip, last_stop(@trip, legs))
+  @legs = legs
+}
 
-    count = (@legs.size + too_many) / 2
-    if Ride.after(@trip, @latest, copy legs[..count]) is some(longer) {
-      self = longer
-    } else {
-      too_many = count
+// Returns these legs at this trip's times, as far as they lead on from its start and leave a way
+// home.
+fn retimed(trip: Trip, latest: Latest, kept: [Leg]) -> List<Leg> {
+  proved require latest.is_right_for(trip)
+  claim trip.can_ride(trip.first_stop(), result) and trip.never_lingers(trip.first_stop(), result)
+  claim result.size <= kept.size and every i in 0..result.size { result[i].link == kept[i].link }
+  claim result.is_empty() or not is_stranded(trip, last_stop(trip, result))
+  claim every turn: Turn {
+    if result.size < kept.size and turn.gets_home(trip, last_stop(trip, result)) {
+      turn.leg.link != kept[result.size].link
     }
   }
 
-  if @legs.size < legs.size {
-    proof stranding_leg_is_not_offered(self, legs[@legs.size])
-  }
-}
-
-// A turn by the same link would arrive no sooner, so its way home would do for this leg too.
-proof fn stranding_leg_is_not_offered(ride: Ride, leg: Leg) {
-  require ride.trip.is_prompt(ride.here(), leg), is_stranded(ride.trip, leg.end())
-  claim every turn in ride.turns { turn.leg.link != leg.link }
-
-  prove every turn in ride.turns {
-    if turn.leg.link == leg.link { ride.trip.is_way_home(leg.end(), turn.way_home) }
-  }
-}
-
-// Returns these legs at this trip's times, as far as they lead on from its start.
-fn retimed(trip: Trip, kept: [Leg]) -> List<Leg> {
-  claim trip.can_ride(trip.first_stop(), result) and trip.never_lingers(trip.first_stop(), result)
-  claim result.size <= kept.size and every i in 0..result.size { result[i].link == kept[i].link }
-  claim if result.size < kept.size {
-    not trip.junction(last_stop(trip, result).junction).exits.has(kept[result.size].link)
-  }
-
   var legs = List<Leg>()
-  for leg in kept {
+  for earlier in kept {
     here = last_stop(trip, legs)
-    if not trip.junction(here.junction).exits.has(leg.link) { return legs }
-    legs.push(trip.leg(here, leg.link))
+    if not trip.junction(here.junction).exits.has(earlier.link) { return legs }
+    leg = trip.leg(here, earlier.link)
+    if not latest.allows(leg.end()) { return legs }
+    legs.push(leg)
   }
 
   legs
