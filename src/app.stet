@@ -6,7 +6,7 @@ import ./picker { End, Picker }
 import ./planner { Planner }
 import ./ride { Ride }
 import ./search { quickest_way_home }
-import ./trip { Leg, Trip }
+import ./trip { Leg, Step, Trip }
 
 pub type Screen = settings | picking(Picker) | riding(Planner)
 
@@ -15,7 +15,7 @@ pub data App {
   screen: Screen = :settings,
   field: Field,
   // The ride that she had built when she opened the settings.
-  legs_to_keep: List<Leg> = [],
+  steps_to_keep: List<Step> = [],
   // This is shown until the next key.
   notice: Text = "",
 }
@@ -29,7 +29,7 @@ pub fn App.accept_pick(edit self) {
   id = picker.matches.get(picker.selected) else return
   match picker.end {
     :start => {
-      if @form.start != id { @legs_to_keep.clear() }
+      if @form.start != id { @steps_to_keep.clear() }
       @form.start = id
     }
     :home => @form.home = id
@@ -40,7 +40,7 @@ pub fn App.accept_pick(edit self) {
 }
 
 pub fn App.open_settings(edit self) {
-  if @screen is :riding(planner) { @legs_to_keep = planner.ride.legs }
+  if @screen is :riding(planner) { @steps_to_keep = planner.ride.legs.map(leg => leg.step) }
   @screen = :settings
 }
 
@@ -48,7 +48,7 @@ pub fn App.open_settings(edit self) {
 pub fn App.start_riding(edit self) {
   claim identical(@form, old @form)
   claim if old @screen is :settings and @screen is :riding(planner) {
-    identical(some(planner.ride.trip), @form.trip()) and planner.ride.retraces(old @legs_to_keep)
+    identical(some(planner.ride.trip), @form.trip()) and planner.ride.retraces(old @steps_to_keep)
   }
 
   // She's only kept off the road if nothing would get her home in time.
@@ -58,8 +58,8 @@ pub fn App.start_riding(edit self) {
 
   trip = @form.trip() else return @notice.add("Choose where you start and where home is.")
   var ride = Ride.start(trip) else return @notice.add(why_there_is_no_ride(trip))
-  ride.retake(@legs_to_keep)
-  if ride.legs.size < @legs_to_keep.size {
+  ride.retake(@steps_to_keep)
+  if ride.legs.size < @steps_to_keep.size {
     @notice = "The rest of your ride no longer gets you home in time."
   }
 

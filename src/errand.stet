@@ -16,6 +16,9 @@ pub data Errand { junction: JunctionId, minutes: ErrandMinutes, hours: Hours? = 
 
 pub type Errands = List<Errand> where it.size <= max_errands and are_apart(it)
 
+// An errand's position among a trip's.
+pub type ErrandId = Int where 0 <= it < max_errands
+
 fn has_room(hours: Hours?, minutes: ErrandMinutes) -> Bool {
   if hours is some(open) { open.opens + minutes * minute <= open.closes } else { true }
 }
@@ -61,4 +64,26 @@ pub fn Errand.last_start(self, latest: Time) -> Time? {
   midnight = start - start % day
   last_of_day = midnight + hours.closes - @minutes * minute
   if start >= midnight + hours.opens { min(start, last_of_day) } else { Time.of(last_of_day - day) }
+}
+
+// Some of a trip's errands, with a bit for each.
+pub data ErrandSet { bits: ErrandBits = 0 }
+type ErrandBits = Int where 0 <= it < 1 << max_errands
+
+pub fn ErrandSet.all_of(errands: Errands) -> ErrandSet {
+  claim every id: ErrandId { result.has(id) == (id < errands.size) }
+
+  ErrandSet { bits: (1 << errands.size) - 1 }
+}
+
+pub fn ErrandSet.has(self, id: ErrandId) -> Bool { (@bits & (1 << id)) != 0 }
+
+pub fn ErrandSet.including(self, id: ErrandId) -> ErrandSet {
+  ErrandSet { bits: @bits | (1 << id) }
+}
+
+pub fn ErrandSet.without(self, id: ErrandId) -> ErrandSet {
+  claim every other: ErrandId { result.has(other) == (@has(other) and other != id) }
+
+  ErrandSet { bits: @bits & ~(1 << id) }
 }

@@ -1,12 +1,11 @@
 import ./clock { minute }
-import ./samples { Sketch, river_trip, soonest_across }
+import ./samples { ErrandSketch, Sketch, river_trip, soonest_after, with_errands }
 import ./trip { Trip }
 
-// A plain model, which follows the ride's links from this one on, and takes the first of each
-// ferry.
+// A plain model, which follows the ride's steps from this one on, each as soon as it can.
 fn is_home_in_time(ride: Ride, first: Size, ready: Int) -> Bool {
   var now = ready
-  for leg in ride.legs[first..] { now = soonest_across(ride.trip, leg.link, now) }
+  for leg in ride.legs[first..] { now = soonest_after(ride.trip, leg.step, now) }
   now <= ride.trip.leaves + ride.trip.limit * 60
 }
 
@@ -23,16 +22,17 @@ test "a ferry that she takes twice has a last chance for each crossing, even pas
   var ride = Ride.start(Trip { ..trip, home: trip.network.find("South Bank")[0] })
     else panic("there should be a way home")
   ride.head_home(0)
-  ride.head_home(ride.turns.find_where(turn => turn.leg.link.ferry is not none) else panic("none"))
+  ride.head_home(ride.turns.find_where(turn => turn.leg.is_ferry()) else panic("none"))
   expect last_departures(ride).map(time => clock.text(time)) == ["17:05", "17:10", "17:15", "17:40"]
   expect time_to_spare(ride) == minute
 }
 
 test "a plain model gets home from each last chance, and after any one stop, but no later" (
   sketch: Sketch,
+  errands: List<ErrandSketch>,
   choices: List<u8>,
 ) {
-  across = sketch.trip()
+  across = with_errands(sketch.trip(), each([], errands))
   var ride = Ride.start(Trip { ..across, home: each(across.home, across.start) }) else return
   for choice in choices {
     if not ride.turns.is_empty() { ride.take_turn(choice % ride.turns.size) }
@@ -41,7 +41,9 @@ test "a plain model gets home from each last chance, and after any one stop, but
   if not ride.is_home() { ride.head_home(0) }
   for at, time in last_departures(ride) {
     expect is_home_in_time(ride, at, time) and not is_home_in_time(ride, at, time + 1)
-    if ride.legs[at].link.ferry is some(ferry) { expect ferry.timetable.departures.has(time) }
+    if ride.legs[at].step is :link(link) and link.ferry is some(ferry) {
+      expect ferry.timetable.departures.has(time)
+    }
   }
 
   arrivals = [ride.trip.first_stop().time] + ride.legs.map(leg => leg.arrives)

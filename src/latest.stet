@@ -1,20 +1,20 @@
-// Finds the latest that she can be at each junction and still get home in time, by Dijkstra's
+// Finds the latest that she can be at each place and still get home in time, by Dijkstra's
 // algorithm run backward from the deadline. That doesn't depend on the ride so far, so one search
 // serves every turn of a trip.
 import ./clock { Time }
 import ./network { JunctionId, Link, Network }
-import ./trip { Leg, Stop, Trip, is_stranded, time_passes }
+import ./trip { Leg, Place, Step, Stop, Trip, is_stranded, time_passes }
 
-pub type Latest { times: Map<JunctionId, Time> }
+pub type Latest { times: Map<Place, Time> }
 
 // Returns none if she couldn't get home from there even at the time that she leaves.
-pub fn Latest.at(self, junction: JunctionId) -> Time? { @times.get(junction) }
+pub fn Latest.at(self, place: Place) -> Time? { @times.get(place) }
 
 pub fn Latest.allows(self, stop: Stop) -> Bool {
-  @at(stop.junction) is some(time) and stop.time <= time
+  @at(stop.place) is some(time) and stop.time <= time
 }
 
-// She can get home from each junction at its time, and from nowhere any later.
+// She can get home from each place at its time, and from nowhere any later.
 pub spec fn Latest.is_right_for(self, trip: Trip) -> Bool {
   @is_possible(trip) and every stop: Stop {
     if stop.time >= trip.leaves and not is_stranded(trip, stop) { @allows(stop) }
@@ -22,14 +22,14 @@ pub spec fn Latest.is_right_for(self, trip: Trip) -> Bool {
 }
 
 spec fn Latest.is_possible(self, trip: Trip) -> Bool {
-  every junction, time in @times { not is_stranded(trip, Stop { junction, time }) }
+  every place, time in @times { not is_stranded(trip, Stop { place, time }) }
 }
 
 // No leg would improve on the times, unless it's to a stop that's still waiting its turn.
 spec fn Latest.is_best(self, trip: Trip, waiting: [Stop]) -> Bool {
-  @at(trip.home) is some(at_home) and at_home >= trip.deadline() and every leg: Leg {
-    if trip.is_possible(leg) and @at(leg.link.to) is some(time) and leg.arrives <= time {
-      waiting.has(Stop { junction: leg.link.to, time }) or not @is_improved_by(leg.start(), trip)
+  @at(trip.goal()) is some(at_home) and at_home >= trip.deadline() and every leg: Leg {
+    if trip.is_possible(leg) and @at(leg.to()) is some(time) and leg.arrives <= time {
+      waiting.has(Stop { place: leg.to(), time }) or not @is_improved_by(leg.start(), trip)
     }
   }
 }
@@ -59,38 +59,65 @@ pub fn Latest.of(trip: Trip) -> Latest {
 fn explore(trip: Trip) -> Latest {
   claim result.is_possible(trip) and result.is_best(trip, [])
 
-  prove trip.is_way_home(Stop { junction: trip.home, time: trip.deadline() }, [])
+  prove trip.is_way_home(Stop { place: trip.goal(), time: trip.deadline() }, [])
   entrances = entrances_of(trip.network)
   var latest = Latest { times: Map() }, waiting = Heap<Stop>()
-  latest.times[trip.home] = trip.deadline()
-  waiting.push(Stop { junction: trip.home, time: trip.deadline() }, is_later)
+  latest.times[trip.goal()] = trip.deadline()
+  waiting.push(Stop { place: trip.goal(), time: trip.deadline() }, is_later)
   loop {
     invariant latest.is_possible(trip) and latest.is_best(trip, waiting.items())
 
     due = waiting.pop(is_later) else return latest
-    if latest.at(due.junction) != due.time { continue }
+    if latest.at(due.place) != due.time { continue }
 
-    ways_in = entrances[Int(due.junction)]
-    for at, entrance in ways_in {
+    ways_in = ways_into(trip, entrances, due.place)
+    for at, way in ways_in {
       invariant latest.is_possible(trip) and latest.is_best(trip, waiting.items() + [due])
-      invariant latest.at(due.junction) == due.time
+      invariant latest.at(due.place) == due.time
       invariant every other: Leg {
         if trip.is_possible(other)
             and other.arrives <= due.time
-            and ways_in[..at].has(Entrance { from: other.from, link: other.link }) {
+            and ways_in[..at].has(WayIn { from: other.from, step: other.step }) {
           not latest.is_improved_by(other.start(), trip)
         }
       }
 
-      leg = trip.last_leg(entrance.from, entrance.link, due.time) else continue
+      leg = trip.last_leg(way.from, way.step, due.time) else continue
       proof leads_home(trip, leg, due)
       stop = leg.start()
       if latest.is_improved_by(stop, trip) {
         waiting.push(stop, is_later)
-        latest.times[stop.junction] = stop.time
+        latest.times[stop.place] = stop.time
       }
     }
   }
+}
+
+// A step, and where she takes it from.
+type WayIn { from: Place, step: Step }
+
+spec fn are_complete(network: Network, entrances: [List<Entrance>]) -> Bool {
+  entrances.size == network.junctions.size
+    and are_real(network, entrances)
+    and lists_exits_before(network, entrances, network.junctions.size)
+}
+
+fn ways_into(trip: Trip, entrances: [List<Entrance>], to: Place) -> List<WayIn> {
+  proved require are_complete(trip.network, entrances)
+  claim every way: WayIn {
+    result.has(way) == (trip.has_step(way.from, way.step) and way.from.after(way.step) == to)
+  }
+
+  var ways = entrances[Int(to.junction)].map(entrance => WayIn {
+    from: Place { junction: entrance.from, left: to.left },
+    step: :link(entrance.link),
+  })
+
+  if trip.errand_at(to.junction) is some(id) and not to.left.has(id) {
+    ways.push(WayIn { from: Place { ..to, left: to.left.including(id) }, step: :errand(id) })
+  }
+
+  ways
 }
 
 type Entrance { from: JunctionId, link: Link }
@@ -119,8 +146,7 @@ spec fn lists_exits_before(network: Network, entrances: [List<Entrance>], end: I
 
 // Returns the links that lead to each junction.
 fn entrances_of(network: Network) -> List<List<Entrance>> {
-  claim result.size == network.junctions.size and are_real(network, result)
-  claim lists_exits_before(network, result, network.junctions.size)
+  claim are_complete(network, result)
 
   var entrances = List.filled(network.junctions.size, List<Entrance>())
   for from: JunctionId, junction in network.junctions {
@@ -135,7 +161,7 @@ fn entrances_of(network: Network) -> List<List<Entrance>> {
 }
 
 proof fn leads_home(trip: Trip, leg: Leg, due: Stop) {
-  require trip.is_possible(leg), leg.link.to == due.junction, leg.arrives <= due.time
+  require trip.is_possible(leg), leg.to() == due.place, leg.arrives <= due.time
   claim is_stranded(trip, due) or not is_stranded(trip, leg.start())
 
   prove every way: List<Leg> {

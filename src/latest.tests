@@ -1,9 +1,12 @@
 import ./clock
+import ./errand { ErrandSet }
 import ./network_file
-import ./samples { Sketch, river_trip, soonest_home, trip_across }
+import ./samples { ErrandSketch, Sketch, river_trip, soonest_home, trip_across, with_errands }
 
 fn latest_at(trip: Trip, name: Str) -> Text? {
-  Latest.of(trip).at(trip.network.find(name)[0]).map(time => clock.text(time))
+  Latest.of(trip)
+    .at(Place { ..trip.goal(), junction: trip.network.find(name)[0] })
+    .map(time => clock.text(time))
 }
 
 test "the latest way from the bank is a ferry, until there's time to go round by the bridge" {
@@ -24,14 +27,19 @@ test "a one-way path only leads home in its own direction" {
 
 test "a plain model gets home from each junction at its time, and not a second later" (
   sketch: Sketch,
+  errands: List<ErrandSketch>,
 ) {
-  trip = sketch.trip()
+  trip = with_errands(sketch.trip(), each([], errands))
   latest = Latest.of(trip)
-  for id: JunctionId, _ in trip.network.junctions {
-    if latest.at(id) is some(time) {
-      expect soonest_home(trip, id, time) is not none and soonest_home(trip, id, time + 1) is none
-    } else {
-      expect soonest_home(trip, id, trip.leaves) is none
+  for junction: JunctionId, _ in trip.network.junctions {
+    for bits in 0..1 << trip.errands.size {
+      place = Place { junction, left: ErrandSet { bits } }
+      if latest.at(place) is some(time) {
+        expect soonest_home(trip, place, time) is not none
+        expect soonest_home(trip, place, time + 1) is none
+      } else {
+        expect soonest_home(trip, place, trip.leaves) is none
+      }
     }
   }
 }

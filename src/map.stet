@@ -45,33 +45,39 @@ pub fn draw(edit frame: Frame, ride: Ride, selected: read Turn?, zoom: Zoom) {
 
   // Where there's no room for two signs, the one that's put up first stays.
   var signs = Signs { viewport }
-  signs.put(edit frame, trip.junction(ride.here().junction), Style {
+  signs.put(edit frame, trip.junction(ride.here().place.junction), Style {
     ..ridden_style,
     reverse: true,
   })
 
   if selected is some(turn) {
-    signs.put(edit frame, trip.junction(turn.leg.link.to), Style { ..turn_style, reverse: true })
+    signs.put(edit frame, trip.junction(turn.leg.to().junction), Style {
+      ..turn_style,
+      reverse: true,
+    })
   }
 
   signs.put(edit frame, trip.junction(trip.home), Style { ..way_home_style, reverse: true })
   for turn in ride.turns {
-    signs.put(edit frame, trip.junction(turn.leg.link.to), turn_style)
+    signs.put(edit frame, trip.junction(turn.leg.to().junction), turn_style)
   }
 
   if shows_network {
-    for leg in ride.legs { signs.put(edit frame, trip.junction(leg.from), ridden_style) }
+    for leg in ride.legs {
+      signs.put(edit frame, trip.junction(leg.from.junction), ridden_style)
+    }
+
     for junction in trip.network.junctions { signs.put(edit frame, junction, faint_style) }
   }
 }
 
 // This doesn't depend on the selection, so the map stays still while the cursor moves.
 fn must_show(ride: Ride, zoom: Zoom) -> List<JunctionId> {
-  here = ride.here().junction
+  here = ride.here().place.junction
   var ids = [here] + ride.trip.junction(here).exits.map(link => link.to)
   if zoom is :whole_ride {
-    ids.extend(ride.legs.map(leg => leg.from))
-    for turn in ride.turns { ids.extend(turn.way_home.map(leg => leg.link.to)) }
+    ids.extend(ride.legs.map(leg => leg.from.junction))
+    for turn in ride.turns { ids.extend(turn.way_home.map(leg => leg.to().junction)) }
   }
 
   ids
@@ -133,8 +139,8 @@ fn draw_links(edit frame: Frame, viewport: Viewport, network: Network) {
 fn draw_legs(edit frame: Frame, viewport: Viewport, trip: Trip, legs: [Leg], style: Style) {
   var layer = Layer {}
   for leg in legs {
-    from = viewport.point(trip.junction(leg.from).position)
-    layer.add_line(viewport, from, viewport.point(trip.junction(leg.link.to).position))
+    from = viewport.point(trip.junction(leg.from.junction).position)
+    layer.add_line(viewport, from, viewport.point(trip.junction(leg.to().junction).position))
   }
 
   layer.draw(edit frame, style)

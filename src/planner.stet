@@ -25,7 +25,7 @@ pub fn Planner.head_home(edit self) {
 // The selection goes back to the turn that she took.
 pub fn Planner.go_back(edit self) {
   undone = @ride.go_back() else return
-  @selected = @ride.find_turn(undone.link) else panic("a leg that's undone is offered again")
+  @selected = @ride.find_turn(undone.step) else panic("a leg that's undone is offered again")
 }
 
 pub fn Planner.toggle_zoom(edit self) {

@@ -1,11 +1,10 @@
 // A ride that's being built one junction at a time.
 import ./clock { Time }
 import ./latest { Latest }
-import ./network { Link }
 import ./search { quickest_way_home }
-import ./trip { Leg, Stop, Trip, is_stranded, stop_after, time_passes }
+import ./trip { Leg, Step, Stop, Trip, is_stranded, stop_after, time_passes }
 
-// A next junction, with the quickest way home from there and the time when that ends.
+// A next junction or an errand, with the quickest way home from there and the time when that ends.
 pub data Turn { leg: Leg, way_home: List<Leg>, home_by: Time }
 
 pub type Ride {
@@ -23,7 +22,7 @@ pub type Ride {
 
   // She's never stranded.
   claim last_stop(@trip, @legs).time <= @trip.deadline()
-  claim last_stop(@trip, @legs).junction == @trip.home or @turns.size > 0
+  claim last_stop(@trip, @legs).place == @trip.goal() or @turns.size > 0
 
 fn last_stop(trip: Trip, legs: [Leg]) -> Stop {
   if legs.last() is some(leg) { leg.end() } else { trip.first_stop() }
@@ -48,27 +47,32 @@ fn turns_from(trip: Trip, from: Stop) -> List<Turn> {
   // The turn that gets home soonest comes first.
   claim every i in 1..result.size { result[i - 1].home_by <= result[i].home_by }
 
-  // However she could get home in time, its first link is offered, and gets her home no later.
+  // Among those that get home at the same time, an errand comes first.
+  claim every i in 1..result.size {
+    if result[i].leg.is_errand() { result[i - 1].home_by < result[i].home_by }
+  }
+
+  // However she could get home in time, its first step is offered, and gets her home no later.
   claim every way: List<Leg> {
     if way.size > 0 and trip.is_way_home(from, way) { is_offered(result, way) }
   }
 
   var turns = List<Turn>()
-  exits = trip.junction(from.junction).exits
-  for at, link in exits {
+  steps = trip.steps_from(from.place)
+  for at, step in steps {
     invariant every turn in turns {
       turn.gets_home(trip, from) and turn.never_lingers(trip, from)
     }
 
     invariant every way: List<Leg> {
-      if way.size > 0 and trip.is_way_home(from, way) and exits[..at].has(way[0].link) {
+      if way.size > 0 and trip.is_way_home(from, way) and steps[..at].has(way[0].step) {
         is_offered(turns, way)
       }
     }
 
-    leg = trip.leg(from, link)
+    leg = trip.leg(from, step)
     prove every way: List<Leg> {
-      if way.size > 0 and trip.is_way_home(from, way) and way[0].link == link {
+      if way.size > 0 and trip.is_way_home(from, way) and way[0].step == step {
         leg.arrives <= way[0].arrives and trip.is_way_home(leg.end(), way[1..])
       }
     }
@@ -83,7 +87,7 @@ fn turns_from(trip: Trip, from: Stop) -> List<Turn> {
 
 spec fn is_offered(turns: [Turn], way: [Leg]) -> Bool {
   way.size > 0 and any turn in turns {
-    turn.leg.link == way[0].link and turn.home_by <= way[way.size - 1].arrives
+    turn.leg.step == way[0].step and turn.home_by <= way[way.size - 1].arrives
   }
 }
 
@@ -94,22 +98,22 @@ pub fn Ride.start(take trip: Trip) -> Ride? {
   }
 
   turns = turns_from(trip, trip.first_stop())
-  if turns.is_empty() and trip.start != trip.home { return none }
+  if turns.is_empty() and trip.first_stop().place != trip.goal() { return none }
   latest = Frozen.of(Latest.of(trip))
   Ride { trip, legs: [], turns, latest }
 }
 
-// The ride has the kept legs' very links, and stops short only at one that's no longer offered.
-pub spec fn Ride.retraces(self, kept: [Leg]) -> Bool {
+// The ride has the very steps that were kept, and stops short only at one that's no longer offered.
+pub spec fn Ride.retraces(self, kept: [Step]) -> Bool {
   taken = @legs.size
   taken <= kept.size
-    and (every i in 0..taken { @legs[i].link == kept[i].link })
-    and (taken == kept.size or every turn in @turns { turn.leg.link != kept[taken].link })
+    and (every i in 0..taken { @legs[i].step == kept[i] })
+    and (taken == kept.size or every turn in @turns { turn.leg.step != kept[taken] })
 }
 
 // Takes an earlier ride's turns again, for as long as they're offered. The latest times say which
 // are, so this needn't search from each of its junctions.
-pub fn Ride.retake(edit self, kept: [Leg]) {
+pub fn Ride.retake(edit self, kept: [Step]) {
   require @legs.is_empty()
   claim @retraces(kept) and identical(@trip, old @trip)
 
@@ -119,24 +123,24 @@ pub fn Ride.retake(edit self, kept: [Leg]) {
   @legs = legs
 }
 
-// Returns these legs at this trip's times, as far as they lead on from its start and leave a way
+// Returns these steps at this trip's times, as far as they lead on from its start and leave a way
 // home.
-fn retimed(trip: Trip, latest: Latest, kept: [Leg]) -> List<Leg> {
+fn retimed(trip: Trip, latest: Latest, kept: [Step]) -> List<Leg> {
   proved require latest.is_right_for(trip)
   claim trip.can_ride(trip.first_stop(), result) and trip.never_lingers(trip.first_stop(), result)
-  claim result.size <= kept.size and every i in 0..result.size { result[i].link == kept[i].link }
+  claim result.size <= kept.size and every i in 0..result.size { result[i].step == kept[i] }
   claim result.is_empty() or not is_stranded(trip, last_stop(trip, result))
   claim every turn: Turn {
     if result.size < kept.size and turn.gets_home(trip, last_stop(trip, result)) {
-      turn.leg.link != kept[result.size].link
+      turn.leg.step != kept[result.size]
     }
   }
 
   var legs = List<Leg>()
-  for earlier in kept {
+  for step in kept {
     here = last_stop(trip, legs)
-    if not trip.junction(here.junction).exits.has(earlier.link) { return legs }
-    leg = trip.leg(here, earlier.link)
+    if not trip.steps_from(here.place).has(step) { return legs }
+    leg = trip.leg(here, step)
     if not latest.allows(leg.end()) { return legs }
     legs.push(leg)
   }
@@ -145,21 +149,22 @@ fn retimed(trip: Trip, latest: Latest, kept: [Leg]) -> List<Leg> {
 }
 
 pub fn Ride.here(self) -> Stop {
-  claim result == stop_after(Stop { junction: @trip.start, time: @trip.leaves }, @legs, @legs.size)
+  claim result == stop_after(@trip.first_stop(), @legs, @legs.size)
 
   last_stop(@trip, @legs)
 }
 
-pub fn Ride.is_home(self) -> Bool { @here().junction == @trip.home }
+// She isn't home for good while she has an errand left.
+pub fn Ride.is_home(self) -> Bool { @here().place == @trip.goal() }
 
 // Only a finished ride may be printed.
 pub fn Ride.is_finished(self) -> Bool {
-  claim result == (@legs.last() is some(leg) and leg.link.to == @trip.home)
+  claim result == (@legs.last() is some(leg) and leg.to() == @trip.goal())
 
   @is_home() and not @legs.is_empty()
 }
 
-pub fn Ride.metres(self) -> Int { @legs.sum(leg => leg.link.metres) }
+pub fn Ride.metres(self) -> Int { @legs.sum(leg => leg.metres()) }
 
 // Returns how many seconds before the deadline the quickest way by this turn gets her home.
 pub fn Ride.time_left_at_home(self, turn: Turn) -> Int {
@@ -168,13 +173,14 @@ pub fn Ride.time_left_at_home(self, turn: Turn) -> Int {
   @trip.deadline() - turn.home_by
 }
 
-// That's cut short if she couldn't stop for so long at the turn's junction, because of a ferry.
+// That's cut short if she couldn't stop for so long at the turn's junction, because of a ferry
+// or opening hours. For an errand, it's a stop after it ends.
 pub fn Ride.time_to_spare(self, turn: Turn) -> Int {
   claim if @turns.has(turn) { 0 <= result <= @trip.deadline() - turn.home_by }
 
   // She can stop there for that long, and no longer unless it's all that she'd have left at home.
   claim every ready: Stop {
-    if @turns.has(turn) and ready.junction == turn.leg.link.to {
+    if @turns.has(turn) and ready.place == turn.leg.to() {
       stopped = ready.time - turn.leg.arrives
       (if stopped <= result { not is_stranded(@trip, ready) })
         and if result < min(stopped, @trip.deadline() - turn.home_by) { is_stranded(@trip, ready) }
@@ -182,17 +188,17 @@ pub fn Ride.time_to_spare(self, turn: Turn) -> Int {
   }
 
   proof time_passes(@trip, @trip.first_stop(), @legs, @legs.size)
-  latest = @latest.at(turn.leg.link.to) else panic("an offered turn has a way home")
+  latest = @latest.at(turn.leg.to()) else panic("an offered turn has a way home")
   min(@time_left_at_home(turn), latest - turn.leg.arrives)
 }
 
-pub fn Ride.find_turn(self, link: Link) -> Size? {
-  claim if result is some(choice) { choice < @turns.size and @turns[choice].leg.link == link }
+pub fn Ride.find_turn(self, step: Step) -> Size? {
+  claim if result is some(choice) { choice < @turns.size and @turns[choice].leg.step == step }
   claim if result is none {
-    every turn in @turns { turn.leg.link != link }
+    every turn in @turns { turn.leg.step != step }
   }
 
-  @turns.find_where(turn => turn.leg.link == link)
+  @turns.find_where(turn => turn.leg.step == step)
 }
 
 pub fn Ride.take_turn(edit self, choice: Size) {
@@ -206,7 +212,7 @@ pub fn Ride.take_turn(edit self, choice: Size) {
 // Takes this turn, and then the quickest way home.
 pub fn Ride.head_home(edit self, choice: Size) {
   require choice < @turns.size
-  claim @here() == Stop { junction: @trip.home, time: (old @turns)[choice].home_by }
+  claim @here() == Stop { place: @trip.goal(), time: (old @turns)[choice].home_by }
   claim @legs == old @legs + [(old @turns)[choice].leg] + (old @turns)[choice].way_home
   claim identical(@trip, old @trip)
 
@@ -221,7 +227,7 @@ pub fn Ride.go_back(edit self) -> Leg? {
   claim result == (old @legs).last() and identical(@trip, old @trip)
   claim @legs == (old @legs)[..max(old @legs.size - 1, 0)]
   claim if result is some(leg) {
-    any turn in @turns { turn.leg.link == leg.link }
+    any turn in @turns { turn.leg.step == leg.step }
   }
 
   // She has a way home now, and the undone leg makes it one from the junction before.

@@ -1,12 +1,15 @@
 import ./network { Minutes }
 import ./wind { Wind }
-import ./samples { FewMinutes, Sketch, river_trip, soonest_across, soonest_home }
+import ./samples {
+  ErrandSketch, FewMinutes, Sketch, errand_trip, river_trip, soonest_after, soonest_home,
+  with_errands,
+}
 
 fn started(take trip: Trip) -> Ride { Ride.start(trip) else panic("there should be a way home") }
 
 fn Ride.offers(self) -> List<Text> {
   @turns.map(
-    turn => "{@trip.junction(turn.leg.link.to).name} +{(@trip.deadline() - turn.home_by) / 60}"
+    turn => "{@trip.junction(turn.leg.to().junction).name} +{(@trip.deadline() - turn.home_by) / 60}"
   )
 }
 
@@ -33,7 +36,7 @@ test "a junction with home's number isn't home" {
   trip = river_trip(60)
   var ride = started(Trip { ..trip, home: trip.network.find("South Bank")[0] })
   ride.take_turn(0)
-  expect trip.junction(ride.here().junction).number == 12 and not ride.is_home()
+  expect trip.junction(ride.here().place.junction).number == 12 and not ride.is_home()
   ride.take_turn(0)
   expect ride.is_home()
 }
@@ -46,23 +49,39 @@ test "she can ride on past home, or make a round trip from it" {
   expect ride.is_home() and ride.legs.size == 2 and ride.turns.is_empty()
 }
 
+test "passing a junction doesn't do its errand, and home isn't the end while one is left" {
+  var ride = started(errand_trip("Station", 60, [("Station", 5, "")]))
+  ride.take_turn(0)
+  expect ride.here().place.junction == ride.trip.home and not ride.is_finished()
+  expect ride.turns[0].leg.is_errand()
+  ride.take_turn(0)
+  expect ride.is_finished() and not ride.turns.any(turn => turn.leg.is_errand())
+}
+
 test "all along a ride, the turns are a plain model's, and going back restores them" (
   sketch: Sketch,
+  errands: List<ErrandSketch>,
   choices: List<u8>,
 ) {
-  // A round trip can always start, so few generated networks are wasted.
-  across = sketch.trip()
+  // A round trip can often start, so few generated networks are wasted.
+  across = with_errands(sketch.trip(), each([], errands))
   trip = Trip { ..across, home: each(across.home, across.start) }
   var ride = Ride.start(trip) else return
   var earlier = List<List<Turn>>()
   for choice in choices {
     here = ride.here()
-    expected = trip.junction(here.junction).exits.filter_map(
-      link => soonest_home(trip, link.to, soonest_across(trip, link, here.time))
-        .map(time => (time, Int(link.to)))
+    var steps = trip.junction(here.place.junction).exits.map(link => Step.link(link))
+    for id, errand in trip.errands {
+      is_done = ride.legs.any(leg => leg.step == :errand(id))
+      if errand.junction == here.place.junction and not is_done { steps.insert(0, :errand(id)) }
+    }
+
+    expected = steps.filter_map(
+      step => soonest_home(trip, here.place.after(step), soonest_after(trip, step, here.time))
+        .map(time => (time, step))
     )
-    expect ride.turns.map(turn => (Int(turn.home_by), Int(turn.leg.link.to))).sorted()
-      == expected.sorted()
+    expect ride.turns.map(turn => (Int(turn.home_by), turn.leg.step))
+      == expected.sorted_by(turn => turn.0)
     if ride.turns.is_empty() { break }
     earlier.push(ride.turns)
     ride.take_turn(choice % ride.turns.size)
@@ -74,9 +93,10 @@ test "all along a ride, the turns are a plain model's, and going back restores t
 
 test "a plain model gets home after a turn's time to spare, and a second more only if it's uncut" (
   sketch: Sketch,
+  errands: List<ErrandSketch>,
   choices: List<u8>,
 ) {
-  across = sketch.trip()
+  across = with_errands(sketch.trip(), each([], errands))
   trip = Trip { ..across, home: each(across.home, across.start) }
   var ride = Ride.start(trip) else return
   for choice in choices {
@@ -85,8 +105,8 @@ test "a plain model gets home after a turn's time to spare, and a second more on
       spare = ride.time_to_spare(turn)
       uncut = trip.leaves + trip.limit * 60 - turn.home_by
       leaves = turn.leg.arrives + spare
-      expect 0 <= spare <= uncut and soonest_home(trip, turn.leg.link.to, leaves) is not none
-      expect spare == uncut or soonest_home(trip, turn.leg.link.to, leaves + 1) is none
+      expect 0 <= spare <= uncut and soonest_home(trip, turn.leg.to(), leaves) is not none
+      expect spare == uncut or soonest_home(trip, turn.leg.to(), leaves + 1) is none
     }
 
     ride.take_turn(choice % ride.turns.size)
@@ -101,12 +121,13 @@ test "without ferries, all the time that's left at home is to spare" (sketch: Sk
 
 test "retaking a ride is the same as taking its turns one by one" (
   sketch: Sketch,
+  errands: List<ErrandSketch>,
   choices: List<u8>,
   limit: FewMinutes,
   wind: Wind,
 ) {
-  across = sketch.trip()
-  var earlier = started(Trip { ..across, home: across.start, limit: 120 })
+  across = with_errands(sketch.trip(), each([], errands))
+  var earlier = Ride.start(Trip { ..across, home: across.start, limit: 120 }) else return
   for choice in choices {
     if not earlier.turns.is_empty() { earlier.take_turn(choice % earlier.turns.size) }
   }
@@ -114,8 +135,8 @@ test "retaking a ride is the same as taking its turns one by one" (
   trip = Trip { ..across, home: each(across.home, across.start), limit, wind }
   var retaken = Ride.start(trip) else return
   var by_hand = copy retaken
-  for leg in earlier.legs { by_hand.take_turn(by_hand.find_turn(leg.link) else break) }
-  retaken.retake(earlier.legs)
+  for leg in earlier.legs { by_hand.take_turn(by_hand.find_turn(leg.step) else break) }
+  retaken.retake(earlier.legs.map(leg => leg.step))
   expect retaken.legs == by_hand.legs and retaken.turns == by_hand.turns
 }
 
@@ -127,7 +148,7 @@ test "a ride is retaken up to the last junction that leaves time to get home" {
   // She shuttles between the office and the bank, which takes 10 minutes each time.
   for rounds in 0..=10 {
     var ride = started(Trip { ..earlier.trip, limit: 10 * rounds + 9 })
-    ride.retake(earlier.legs)
+    ride.retake(earlier.legs.map(leg => leg.step))
     expect ride.legs == earlier.legs[..2 * rounds]
   }
 }

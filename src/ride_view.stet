@@ -4,7 +4,7 @@ import extra/term_ui as ui
 import extra/tui { Style }
 import ./clock
 import ./map
-import ./network { Mark }
+import ./network { JunctionId, Mark }
 import ./planner { Planner }
 import ./ride { Ride, Turn }
 import ./strip { kilometres }
@@ -98,7 +98,7 @@ fn header(ride: Ride) {
       bold: true,
     })
   } else {
-    ui.text("At {trip.junction(here.junction).label()} {progress}")
+    ui.text("At {trip.junction(here.place.junction).label()} {progress}")
   }
 }
 
@@ -144,32 +144,33 @@ fn turn_list(edit planner: Planner, width: Size) {
 
 fn cell(ride: Ride, row: Size, column: Column) -> Text {
   turn = ride.turns[row]
-  link = turn.leg.link
-  match column {
-    :key => if turn_keys.get(row) is some(key) { "{key}" } else { "" }
-    :junction => "{ride.trip.junction(link.to).label()}{remark(ride, turn)}"
-    :heading => {
+  match (column, turn.leg.step) {
+    (:key, _) => if turn_keys.get(row) is some(key) { "{key}" } else { "" }
+    (:junction, :link(link)) => "{ride.trip.junction(link.to).label()}{remark(ride, link.to)}"
+    (:junction, :errand(_)) => "Errand here"
+    (:heading, :link(link)) => {
       point = Compass.nearest(link.bearing)
       "{point.arrow} {point.letters}"
     }
-    :distance => kilometres(link.metres)
-    :pace if link.ferry is none => "{ride.trip.speed_on(link)} km/h"
-    :pace => "ferry {clock.text(turn.leg.departs)}"
-    :arrives => clock.text(turn.leg.arrives)
-    :home_by => clock.text(turn.home_by)
-    :spare => clock.span_text(ride.time_to_spare(turn))
+    (:distance, :link(link)) => kilometres(link.metres)
+    (:heading | :distance, :errand(_)) => ""
+    (:pace, :link(link)) if link.ferry is none => "{ride.trip.speed_on(link)} km/h"
+    (:pace, :link(_)) => "ferry {clock.text(turn.leg.departs)}"
+    (:pace, :errand(_)) => "from {clock.text(turn.leg.departs)}"
+    (:arrives, _) => clock.text(turn.leg.arrives)
+    (:home_by, _) => clock.text(turn.home_by)
+    (:spare, _) => clock.span_text(ride.time_to_spare(turn))
   }
 }
 
-fn remark(ride: Ride, turn: Turn) -> Str {
-  claim (result == " (home)") == (turn.leg.link.to == ride.trip.home)
+fn remark(ride: Ride, next: JunctionId) -> Str {
+  claim (result == " (home)") == (next == ride.trip.home)
   claim if result == " (again)" {
-    turn.leg.link.to == ride.trip.start or any leg in ride.legs { leg.link.to == turn.leg.link.to }
+    next == ride.trip.start or any leg in ride.legs { leg.to().junction == next }
   }
 
-  next = turn.leg.link.to
   if next == ride.trip.home { return Mark.home.text }
-  if ride.legs.any(leg => leg.from == next) { Mark.again.text } else { "" }
+  if ride.legs.any(leg => leg.from.junction == next) { Mark.again.text } else { "" }
 }
 
 // There's room for any turn's outlook, so the map stays still while the cursor moves.
@@ -188,7 +189,7 @@ fn selected_outlook(planner: Planner, width: Size) {
 // This names the ferries, since the time that she's home depends on catching them.
 fn outlook(ride: Ride, turn: Turn) -> Text {
   trip = ride.trip
-  next = trip.junction(turn.leg.link.to)
+  next = trip.junction(turn.leg.to().junction)
   var text = ""
   if not strip.lookalikes(trip, turn.leg).is_empty() {
     text.add("Another {next.sign()} is signposted here. ")
@@ -196,12 +197,12 @@ fn outlook(ride: Ride, turn: Turn) -> Text {
 
   if turn.way_home.is_empty() { return "{text}{next.label()} is home." }
 
-  text.add(
-    "From {next.label()} it's {kilometres(turn.way_home.sum(leg => leg.link.metres))} km home"
-  )
-  ferries = turn.way_home.filter(leg => leg.link.ferry is not none)
+  text.add("From {next.label()} it's {kilometres(turn.way_home.sum(leg => leg.metres()))} km home")
+  ferries = turn.way_home.filter(leg => leg.is_ferry())
   for leg in ferries.first_items(max_ferries_named) {
-    text.add(", by the {clock.text(leg.departs)} ferry from {trip.junction(leg.from).label()}")
+    text.add(
+      ", by the {clock.text(leg.departs)} ferry from {trip.junction(leg.from.junction).label()}"
+    )
   }
 
   unnamed = ferries.size - max_ferries_named

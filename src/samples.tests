@@ -1,9 +1,10 @@
 // Trips that several modules' tests share.
 import ./clock
+import ./errand { Errand, ErrandMinutes, ErrandSet, Hours }
 import ./network { Ferry, Junction, JunctionId, Link, Minutes, Network, Position }
 import ./network_file
 import ./timetable { Timetable }
-import ./trip { Trip }
+import ./trip { Place, Step, Trip }
 import ./wind { Wind }
 
 // At 18 km/h, 300 metres take a minute. The ferry's two banks are both junction 12.
@@ -54,6 +55,31 @@ pub fn wetering_trip(leave: Str, limit: Minutes) -> Trip {
     leaves: clock.parse(leave) else panic("that isn't a time"),
     wind: Wind { from: :south_west, force: 4 },
   }
+}
+
+// From Kantoorpark on a Monday at 17:00. Each errand is a name, its minutes and any opening hours.
+pub fn errand_trip(home: Str, limit: Minutes, errands: [(Str, ErrandMinutes, Str)]) -> Trip {
+  trip = wetering_trip("17:00", limit)
+  Trip {
+    ..trip,
+    home: trip.network.find(home)[0],
+    errands: errands.map(((name, minutes, hours)) => Errand {
+      junction: trip.network.find(name)[0],
+      minutes,
+      hours: hours_of(hours),
+    }),
+  }
+}
+
+fn hours_of(text: Str) -> Hours? {
+  (opens, closes) = text.cut('-')
+  Hours { opens: try clock.parse(opens), closes: try clock.parse(try closes) }
+}
+
+// She leaves late on Sunday, with an errand at each end of the ride.
+pub fn both_ends_trip() -> Trip {
+  trip = errand_trip("Station", 60, [("Kantoorpark", 5, "00:10-00:30"), ("Station", 5, "")])
+  Trip { ..trip, leaves: clock.week - 10 * clock.minute }
 }
 
 const werk_to_thuis = """
@@ -126,6 +152,12 @@ pub type ShortLength = Int where 1 <= it <= 4000
 
 // A link that has departures, in minutes after 17:00, is a ferry.
 pub data LinkSketch { from: Corner, to: Corner, metres: ShortLength, departures: List<FewMinutes>? }
+
+// An errand may open some minutes after 16:50, and then leaves some minutes' choice of when to
+// start.
+pub type QuickErrand = Int where 1 <= it <= 8
+pub data ErrandSketch { at: Corner, minutes: QuickErrand, hours: (FewMinutes, FewMinutes)? }
+
 pub data Sketch { links: List<LinkSketch>, limit: FewMinutes, wind: Wind }
 
 pub fn Sketch.trip(self) -> Trip {
@@ -147,12 +179,44 @@ pub fn Sketch.trip(self) -> Trip {
   Trip { ..trip_across(network, @limit), wind: @wind }
 }
 
-// A plain model of the search, which lets the clock tick and notes everywhere that she could be.
-pub fn soonest_home(trip: Trip, from: JunctionId, ready: Int) -> Int? {
+// Gives her the first three of these errands that are at different corners.
+pub fn with_errands(trip: Trip, sketches: [ErrandSketch]) -> Trip {
+  var errands = List<Errand>()
+  for sketch in sketches {
+    junction = JunctionId.at(trip.network.junctions, sketch.at)
+    if errands.size == 3 or errands.any(other => other.junction == junction) { continue }
+    hours = sketch.hours.map(((after, choice)) => {
+      opens = 17 * clock.hour + (after - 10) * clock.minute
+      Hours { opens, closes: opens + (sketch.minutes + choice - 1) * clock.minute }
+    })
+
+    errands.push(Errand { junction, minutes: sketch.minutes, hours })
+  }
+
+  Trip { ..trip, errands }
+}
+
+// A plain model of the search, which tries each errand that's left as the next one.
+pub fn soonest_home(trip: Trip, from: Place, ready: Int) -> Int? {
+  if from.left.bits == 0 { return soonest_at(trip, from.junction, trip.home, ready) }
+
+  var times = List<Int>()
+  for id, errand in trip.errands {
+    if not from.left.has(id) { continue }
+    there = soonest_at(trip, from.junction, errand.junction, ready) else continue
+    next = Place { junction: errand.junction, left: ErrandSet { bits: from.left.bits - (1 << id) } }
+    if soonest_home(trip, next, soonest_done(errand, there)) is some(time) { times.push(time) }
+  }
+
+  times.min()
+}
+
+// This lets the clock tick, and notes everywhere that she could be.
+fn soonest_at(trip: Trip, from: JunctionId, to: JunctionId, ready: Int) -> Int? {
   var reached = List.filled(trip.network.junctions.size, Int.max_value())
   reached[Int(from)] = ready
   for now in ready..=trip.leaves + trip.limit * 60 {
-    if reached[Int(trip.home)] <= now { return now }
+    if reached[Int(to)] <= now { return now }
     for at, junction in trip.network.junctions {
       if reached[at] != now { continue }
       for link in junction.exits {
@@ -164,7 +228,24 @@ pub fn soonest_home(trip: Trip, from: JunctionId, ready: Int) -> Int? {
   none
 }
 
-pub fn soonest_across(trip: Trip, link: Link, ready: Int) -> Int {
+pub fn soonest_after(trip: Trip, step: Step, ready: Int) -> Int {
+  match step {
+    :link(link) => soonest_across(trip, link, ready)
+    :errand(id) => soonest_done(trip.errands[id], ready)
+  }
+}
+
+fn soonest_done(errand: Errand, ready: Int) -> Int {
+  var start = ready
+  while start % 60 != 0 { start += 1 }
+  if errand.hours is some(hours) {
+    while not hours.opens <= start % clock.day <= hours.closes - errand.minutes * 60 { start += 60 }
+  }
+
+  start + errand.minutes * 60
+}
+
+fn soonest_across(trip: Trip, link: Link, ready: Int) -> Int {
   if link.ferry is some(ferry) {
     waits = ferry.timetable.departures.map(time => (time - ready).floor_mod(clock.week))
     return ready + (waits.min() else panic("a ferry has departures")) + ferry.crossing * 60

@@ -1,10 +1,10 @@
 import ./clock
 import ./network_file
-import ./samples { Sketch, river_trip, soonest_home, trip_across }
+import ./samples { ErrandSketch, Sketch, river_trip, soonest_home, trip_across, with_errands }
 
 fn way(trip: Trip) -> Text? {
   legs = try quickest_way_home(trip, trip.first_stop())
-  legs.map(leg => "{trip.junction(leg.link.to).name} {clock.text(leg.arrives)}").join(", ")
+  legs.map(leg => "{trip.junction(leg.to().junction).name} {clock.text(leg.arrives)}").join(", ")
 }
 
 test "the ferry is quicker if she catches it, and the bridge if she just misses it" {
@@ -29,8 +29,8 @@ test "a ride late on Sunday catches Monday's ferry" {
   expect way(trip) == "b 00:15"
 }
 
-test "it agrees with a plain model" (sketch: Sketch) {
-  trip = sketch.trip()
+test "it agrees with a plain model" (sketch: Sketch, errands: List<ErrandSketch>) {
+  trip = with_errands(sketch.trip(), each([], errands))
   found = quickest_way_home(trip, trip.first_stop()).map(legs => Int(legs[legs.size - 1].arrives))
-  expect found == soonest_home(trip, trip.start, trip.leaves)
+  expect found == soonest_home(trip, trip.first_stop().place, trip.leaves)
 }

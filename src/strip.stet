@@ -17,9 +17,10 @@ pub fn kilometres(metres: Int) -> Text {
 }
 
 spec fn is_lookalike(trip: Trip, leg: Leg, other: JunctionId) -> Bool {
-  other != leg.link.to
-    and (any exit in trip.junction(leg.from).exits { exit.to == other })
-    and trip.junction(other).number == trip.junction(leg.link.to).number
+  not leg.is_errand()
+    and other != leg.to().junction
+    and (any exit in trip.junction(leg.from.junction).exits { exit.to == other })
+    and trip.junction(other).number == trip.junction(leg.to().junction).number
 }
 
 // Returns the other junctions whose signs, where this leg starts, show the number that it's going
@@ -27,10 +28,11 @@ spec fn is_lookalike(trip: Trip, leg: Leg, other: JunctionId) -> Bool {
 pub fn lookalikes(trip: Trip, leg: Leg) -> List<JunctionId> {
   claim every other: JunctionId { result.has(other) == is_lookalike(trip, leg, other) }
 
-  number = trip.junction(leg.link.to).number
+  :link(link) = leg.step else return []
+  number = trip.junction(link.to).number
   var others = List<JunctionId>()
-  for exit in trip.junction(leg.from).exits {
-    if exit.to != leg.link.to and trip.junction(exit.to).number == number {
+  for exit in trip.junction(leg.from.junction).exits {
+    if exit.to != link.to and trip.junction(exit.to).number == number {
       others.push_unique(exit.to)
     }
   }
@@ -41,10 +43,11 @@ pub fn lookalikes(trip: Trip, leg: Leg) -> List<JunctionId> {
 // Returns the ride as in `01 - 12 ~ 09`, where ~ is a ferry. A number gets its name if it could be
 // taken for another junction, at that fork or elsewhere on the ride. Each junction is an item, with
 // the dash before it, so that a caller can shorten the ride without cutting a number in two.
+// An errand adds no number.
 pub fn numbers(ride: Ride) -> List<Text> {
   trip = ride.trip
   var uses_of_number = Map<Size, Int>()
-  for id in Set.of([trip.start] + ride.legs.map(leg => leg.link.to)) {
+  for id in Set.of([trip.start] + ride.legs.map(leg => leg.to().junction)) {
     uses_of_number.increment(trip.junction(id).number)
   }
 
@@ -52,9 +55,10 @@ pub fn numbers(ride: Ride) -> List<Text> {
   first = if uses_of_number[start.number] == 1 { start.sign() } else { start.label() }
   var stops: List<Text> = [first]
   for leg in ride.legs {
-    junction = trip.junction(leg.link.to)
+    :link(link) = leg.step else continue
+    junction = trip.junction(link.to)
     is_clear = uses_of_number[junction.number] == 1 and lookalikes(trip, leg).is_empty()
-    dash = if leg.link.ferry is none { "-" } else { "~" }
+    dash = if link.ferry is none { "-" } else { "~" }
     stops.push(" {dash} {if is_clear { junction.sign() } else { junction.label() }}")
   }
 
@@ -62,7 +66,7 @@ pub fn numbers(ride: Ride) -> List<Text> {
 }
 
 pub fn text(ride: Ride) -> Text {
-  claim result.contains("│  = {kilometres(ride.legs.sum(leg => leg.link.metres)).pad_start(7)} km")
+  claim result.contains("│  = {kilometres(ride.legs.sum(leg => leg.metres())).pad_start(7)} km")
   claim every line in directions(ride) { has_row(result.bytes, line.bytes) }
 
   framed([heading(ride.trip), directions(ride), summary(ride)])
@@ -130,7 +134,7 @@ fn heading(trip: Trip) -> List<Text> {
 }
 
 fn directions(ride: Ride) -> List<Text> {
-  claim every leg in ride.legs { result.has(ride.trip.junction(leg.link.to).label()) }
+  claim every leg in ride.legs { result.has(ride.trip.junction(leg.to().junction).label()) }
   claim every leg in ride.legs {
     every other in lookalikes(ride.trip, leg) {
       result.has(" ! not {ride.trip.junction(other).label()}")
@@ -143,8 +147,8 @@ fn directions(ride: Ride) -> List<Text> {
   for at, leg in ride.legs {
     for other in lookalikes(trip, leg) { lines.push(" ! not {trip.junction(other).label()}") }
     lines.push(leg_line(leg))
-    if leg.link.ferry is not none { lines.push("   last chance {clock.text(last_chances[at])}") }
-    lines.push(trip.junction(leg.link.to).label())
+    if leg.has_last_chance() { lines.push("   last chance {clock.text(last_chances[at])}") }
+    if not leg.is_errand() { lines.push(trip.junction(leg.to().junction).label()) }
   }
 
   lines
@@ -152,16 +156,17 @@ fn directions(ride: Ride) -> List<Text> {
 
 // Directions are compass points, since on the handlebars an arrow would read as left or right.
 fn leg_line(leg: Leg) -> Text {
-  distance = "{kilometres(leg.link.metres).pad_start(7)} km"
-  if leg.link.ferry is none {
-    " | {distance}  {Compass.nearest(leg.link.bearing).letters}"
+  :link(link) = leg.step else return " * errand {clock.text(leg.departs)}-{clock.text(leg.arrives)}"
+  distance = "{kilometres(link.metres).pad_start(7)} km"
+  if link.ferry is none {
+    " | {distance}  {Compass.nearest(link.bearing).letters}"
   } else {
     " ~ {distance}  ferry {clock.text(leg.departs)}"
   }
 }
 
 fn summary(ride: Ride) -> List<Text> {
-  claim result.first() == some(total_line(ride.legs.sum(leg => leg.link.metres)))
+  claim result.first() == some(total_line(ride.legs.sum(leg => leg.metres())))
 
   [
     total_line(ride.metres()),

@@ -1,8 +1,8 @@
 import ./network_file
 import ./wind { Wind }
 import ./samples {
-  Sketch, long_names_trip, river_trip, sunday_night_trip, trip_across, twelves_trip,
-  two_ferries_trip, wetering_trip,
+  Sketch, both_ends_trip, errand_trip, long_names_trip, river_trip, sunday_night_trip, trip_across,
+  twelves_trip, two_ferries_trip, wetering_trip,
 }
 
 fn ridden(take trip: Trip, choice: Size) -> Ride {
@@ -66,13 +66,14 @@ test "a ride through Sunday midnight has Monday's times" {
   expect strip.contains("home at 00:15") and strip.contains("│ 5 min to spare")
 }
 
-// Returns what the strip says of its ferries and at its foot, without the distances.
+// Returns what the strip says of its ferries and errands, and at its foot, without the distances.
 fn times_on(ride: Ride) -> Text {
-  ferries = directions(ride).filter_map(line => {
-    if line.starts_with(" ~ ") { line.cut_text("km  ").1 } else { line.strip_prefix("   ") }
+  times = directions(ride).filter_map(line => {
+    if line.starts_with(" ~ ") { return line.cut_text("km  ").1 }
+    line.strip_prefix(" * ") else line.strip_prefix("   ")
   })
 
-  "{ferries.join(", ")}, {summary(ride)[1..].join(", ")}"
+  "{times.join(", ")}, {summary(ride)[1..].join(", ")}"
 }
 
 test "there's no time to spare before the day's last ferry, even with time for the bridge" {
@@ -95,6 +96,40 @@ test "a ferry's last chance leaves time for the next ferry's" {
 test "a last chance may be in the next week" {
   expect times_on(ridden(sunday_night_trip(), 0))
     == "ferry 23:55, last chance 00:20, home at 00:00, 30 min to spare"
+}
+
+test "an errand is directly under its junction, and adds no number and no distance" {
+  ride = ridden(errand_trip("Wetering", 75, [("Station", 10, "")]), 0)
+  expect directions(ride)[2..5] == ["23 Station", " * errand 17:08-17:18", "   last chance 17:30"]
+  expect numbers(ride).join("") == "01 - 23 - 44 Veerstoep ~ 44 Veerhuis - 85"
+  expect text(ride).contains("=   8.730 km")
+  expect times_on(ride).ends_with("ferry 17:30, last chance 17:50, home at 17:46, 22 min to spare")
+}
+
+test "an errand's last chance keeps to its hours" {
+  expect times_on(ridden(errand_trip("Thuis", 120, [("Kersengaard", 10, "09:00-17:30")]), 0))
+    == "errand 17:16-17:26, last chance 17:20, home at 18:10, 4 min to spare"
+}
+
+// By the 17:50, she would reach Wetering after it has closed.
+test "a ferry's last chance allows for a later errand" {
+  ferry = "ferry 17:30, last chance 17:30"
+  expect times_on(ridden(errand_trip("Wetering", 120, [("Wetering", 5, "09:00-18:00")]), 0))
+    == "{ferry}, errand 17:46-17:51, last chance 17:55, home at 17:51, 9 min to spare"
+}
+
+test "errands may be at both ends of the ride, and in the next week" {
+  ride = ridden(both_ends_trip(), 1)
+  expect directions(ride) == [
+    "01 Kantoorpark",
+    " * errand 00:10-00:15",
+    "   last chance 00:25",
+    " |   2.500 km  E",
+    "23 Station",
+    " * errand 00:23-00:28",
+    "   last chance 00:45",
+  ]
+  expect summary(ride) == [" =   2.500 km", "home at 00:28", "22 min to spare"]
 }
 
 test "a fork with the same number on two signs gets a warning" {
@@ -121,7 +156,7 @@ test "the printed legs and the printed total are the chosen links" (
   var chosen = List<Int>()
   for choice in choices {
     if ride.turns.is_empty() { break }
-    chosen.push(ride.turns[choice % ride.turns.size].leg.link.metres)
+    chosen.push(ride.turns[choice % ride.turns.size].leg.metres())
     ride.take_turn(choice % ride.turns.size)
   }
 

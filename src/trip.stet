@@ -1,6 +1,8 @@
-// What the rider asks for, and what it takes to ride a link. The spec functions here say which
-// rides are possible, and the claims about searching and choosing are all worded in them.
+// What the rider asks for, and what it takes to ride a link or do an errand. The spec functions
+// here say which rides are possible, and the claims about searching and choosing are all worded in
+// them.
 import ./clock { Time, TimeOfWeek, hour, minute }
+import ./errand { ErrandId, ErrandSet, Errands }
 import ./network { Junction, JunctionId, Link, Minutes, Network }
 import ./wind { CalmSpeed, Speed, Wind }
 
@@ -12,22 +14,58 @@ pub data Trip {
   limit: Minutes,
   calm_speed: CalmSpeed,
   wind: Wind,
+  errands: Errands = [],
 }
 
-// Where the rider is, and when.
-pub data Stop { junction: JunctionId, time: Time }
+// Where the rider is, and which errands she has left. With the time, that's all that the rest of
+// her ride depends on.
+pub data Place { junction: JunctionId, left: ErrandSet }
 
-// One link of a ride. Any wait for a ferry comes before `departs`.
-pub data Leg { from: JunctionId, link: Link, departs: Time, arrives: Time }
+pub data Stop { place: Place, time: Time }
 
-pub fn Leg.start(self) -> Stop { Stop { junction: @from, time: @departs } }
+// What she can do at a junction.
+pub type Step = link(Link) | errand(ErrandId)
 
-pub fn Leg.end(self) -> Stop { Stop { junction: @link.to, time: @arrives } }
+// One step of a ride. Any wait for a ferry, or for an errand to open, comes before `departs`.
+pub data Leg { from: Place, step: Step, departs: Time, arrives: Time }
+
+// Only doing an errand takes it off her list.
+pub fn Place.after(self, step: Step) -> Place {
+  match step {
+    :link(link) => Place { junction: link.to, left: @left }
+    :errand(id) => Place { junction: @junction, left: @left.without(id) }
+  }
+}
+
+pub fn Leg.to(self) -> Place { @from.after(@step) }
+
+pub fn Leg.start(self) -> Stop { Stop { place: @from, time: @departs } }
+
+pub fn Leg.end(self) -> Stop { Stop { place: @to(), time: @arrives } }
+
+pub fn Leg.metres(self) -> Int {
+  if @step is :link(link) { link.metres } else { 0 }
+}
+
+pub fn Leg.is_ferry(self) -> Bool { @step is :link(link) and link.ferry is not none }
+
+pub fn Leg.is_errand(self) -> Bool { @step is :errand(_) }
+
+// A path can be ridden at any time.
+pub fn Leg.has_last_chance(self) -> Bool { @is_ferry() or @is_errand() }
 
 pub fn Trip.first_stop(self) -> Stop {
-  claim result.junction == @start and result.time == @leaves
+  claim result.place.junction == @start and result.time == @leaves
+  claim every id: ErrandId { result.place.left.has(id) == (id < @errands.size) }
 
-  Stop { junction: @start, time: @leaves }
+  Stop { place: Place { junction: @start, left: ErrandSet.all_of(@errands) }, time: @leaves }
+}
+
+// Home, with every errand done.
+pub fn Trip.goal(self) -> Place {
+  claim result.junction == @home and every id: ErrandId { not result.left.has(id) }
+
+  Place { junction: @home, left: ErrandSet {} }
 }
 
 pub fn Trip.deadline(self) -> Time {
@@ -40,31 +78,61 @@ pub fn Trip.junction(self, id: JunctionId) -> read Junction { @network.junctions
 
 pub fn Trip.speed_on(self, link: Link) -> Speed { @wind.speed(@calm_speed, link.bearing) }
 
-// A ferry has to sail at that time, and on a path her speed has to cover the distance.
-pub spec fn Trip.can_cross(self, link: Link, departs: Int, arrives: Int) -> Bool {
-  if link.ferry is some(ferry) {
-    ferry.timetable.sails_at(departs) and arrives == departs + 60 * ferry.crossing
-  } else {
-    (arrives - departs) * @speed_on(link) * 1000 >= link.metres * 3600
+pub fn Trip.errand_at(self, junction: JunctionId) -> ErrandId? {
+  claim every id: ErrandId {
+    (result == id) == (id < @errands.size and @errands[id].junction == junction)
+  }
+
+  ErrandId(try @errands.find_where(errand => errand.junction == junction))
+}
+
+// An errand can only be done once, and at its own junction.
+pub spec fn Trip.has_step(self, from: Place, step: Step) -> Bool {
+  Int(from.junction) < @network.junctions.size and match step {
+    :link(link) => @network.junctions[from.junction].exits.has(link)
+    :errand(id) =>
+      id < @errands.size and @errands[id].junction == from.junction and from.left.has(id)
+  }
+}
+
+// Any errand comes first.
+pub fn Trip.steps_from(self, from: Place) -> List<Step> {
+  claim every step: Step { result.has(step) == @has_step(from, step) }
+
+  var steps = List<Step>()
+  if @errand_at(from.junction) is some(id) and from.left.has(id) { steps.push(:errand(id)) }
+  for link in @junction(from.junction).exits { steps.push(:link(link)) }
+  steps
+}
+
+// A ferry has to sail at that time, on a path her speed has to cover the distance, and an errand
+// has to keep to its hours.
+pub spec fn Trip.can_take(self, step: Step, departs: Int, arrives: Int) -> Bool {
+  match step {
+    :link(link) => if link.ferry is some(ferry) {
+      ferry.timetable.sails_at(departs) and arrives == departs + 60 * ferry.crossing
+    } else {
+      (arrives - departs) * @speed_on(link) * 1000 >= link.metres * 3600
+    }
+    :errand(id) => @errands.get(id) is some(errand)
+      and errand.can_start_at(departs)
+      and arrives == departs + 60 * errand.minutes
   }
 }
 
 pub spec fn Trip.is_possible(self, leg: Leg) -> Bool {
-  Int(leg.from) < @network.junctions.size
-    and @network.junctions[leg.from].exits.has(leg.link)
+  @has_step(leg.from, leg.step)
     and leg.departs < leg.arrives
-    and @can_cross(leg.link, leg.departs, leg.arrives)
+    and @can_take(leg.step, leg.departs, leg.arrives)
 }
 
 // She may linger at a junction, but she can't leave it before she's there.
-pub spec fn Leg.follows(self, stop: Stop) -> Bool {
-  @from == stop.junction and @departs >= stop.time
-}
+pub spec fn Leg.follows(self, stop: Stop) -> Bool { @from == stop.place and @departs >= stop.time }
 
 // Where she is after the first `count` of these legs.
 pub spec fn stop_after(from: Stop, legs: [Leg], count: Int) -> Stop {
   if 0 < count <= legs.size {
-    Stop { junction: legs[count - 1].link.to, time: legs[count - 1].arrives }
+    Stop { place: legs[count - 1].to(), time: legs[count - 1].arrives }
   } else {
     from
   }
@@ -78,17 +146,18 @@ pub spec fn Trip.can_ride(self, from: Stop, legs: [Leg]) -> Bool {
 
 pub spec fn Trip.is_way_home(self, from: Stop, legs: [Leg]) -> Bool {
   end = stop_after(from, legs, legs.size)
-  @can_ride(from, legs) and end.junction == @home and end.time <= @deadline()
+  @can_ride(from, legs) and end.place == @goal() and end.time <= @deadline()
 }
 
 pub spec fn is_stranded(trip: Trip, stop: Stop) -> Bool {
   every way: List<Leg> { not trip.is_way_home(stop, way) }
 }
 
-// She couldn't have got across this link any sooner. So a ferry is the first that she can catch.
+// She couldn't have taken this step any sooner. So a ferry is the first that she can catch, and an
+// errand starts as soon as it can.
 pub spec fn Trip.is_prompt(self, from: Stop, leg: Leg) -> Bool {
   every other: Leg {
-    if other.follows(from) and @can_cross(leg.link, other.departs, other.arrives) {
+    if other.follows(from) and @can_take(leg.step, other.departs, other.arrives) {
       leg.arrives <= other.arrives
     }
   }
@@ -98,53 +167,53 @@ pub spec fn Trip.never_lingers(self, from: Stop, legs: [Leg]) -> Bool {
   every i in 0..legs.size { @is_prompt(stop_after(from, legs, i), legs[i]) }
 }
 
-// Returns the quickest way to ride this link.
-pub fn Trip.leg(self, from: Stop, link: Link) -> Leg {
-  claim result.follows(from) and result.link == link and result.departs < result.arrives
-  claim @can_cross(link, result.departs, result.arrives)
+// Returns the quickest way to take this step.
+pub fn Trip.leg(self, from: Stop, step: Step) -> Leg {
+  claim result.follows(from) and result.step == step and result.departs < result.arrives
+  claim @can_take(step, result.departs, result.arrives)
   claim @is_prompt(from, result)
 
-  departs = if link.ferry is some(ferry) {
-    ferry.timetable.next_departure(from.time)
-  } else {
-    from.time
+  departs = match step {
+    :link(link) if link.ferry is some(ferry) => ferry.timetable.next_departure(from.time)
+    :link(_) => from.time
+    :errand(id) => @errands[id].next_start(from.time)
   }
 
-  Leg { from: from.junction, link, departs, arrives: departs + @seconds_on(link) }
+  Leg { from: from.place, step, departs, arrives: departs + @seconds_for(step) }
 }
 
-// Returns the last way to ride this link that has her across it when she's due.
-pub fn Trip.last_leg(self, from: JunctionId, link: Link, due: Time) -> Leg? {
+// Returns the last way to take this step that has it over when she's due.
+pub fn Trip.last_leg(self, from: Place, step: Step, due: Time) -> Leg? {
   claim if result is some(leg) {
     leg.from == from
-      and leg.link == link
+      and leg.step == step
       and leg.departs < leg.arrives <= due
-      and @can_cross(link, leg.departs, leg.arrives)
+      and @can_take(step, leg.departs, leg.arrives)
   }
 
   claim every other: Leg {
-    if other.arrives <= due and @can_cross(link, other.departs, other.arrives) {
+    if other.arrives <= due and @can_take(step, other.departs, other.arrives) {
       result is some(leg) and other.departs <= leg.departs
     }
   }
 
-  seconds = @seconds_on(link)
+  seconds = @seconds_for(step)
   latest = try Time.of(due - seconds)
-  departs = if link.ferry is some(ferry) {
-    try ferry.timetable.last_departure(latest)
-  } else {
-    latest
+  departs = match step {
+    :link(link) if link.ferry is some(ferry) => try ferry.timetable.last_departure(latest)
+    :link(_) => latest
+    :errand(id) => try @errands[id].last_start(latest)
   }
 
-  Leg { from, link, departs, arrives: departs + seconds }
+  Leg { from, step, departs, arrives: departs + seconds }
 }
 
-// This leaves out any wait for a ferry.
-fn Trip.seconds_on(self, link: Link) -> Int {
-  if link.ferry is some(ferry) {
-    ferry.crossing * minute
-  } else {
-    (link.metres * hour).ceil_div(@speed_on(link) * 1000)
+// This leaves out any wait.
+fn Trip.seconds_for(self, step: Step) -> Int {
+  match step {
+    :link(link) if link.ferry is some(ferry) => ferry.crossing * minute
+    :link(link) => (link.metres * hour).ceil_div(@speed_on(link) * 1000)
+    :errand(id) => @errands[id].minutes * minute
   }
 }
 

@@ -3,11 +3,11 @@ import ./samples { river_trip }
 test "a path takes its length at her speed, rounded up to the second" {
   calm = river_trip(60)
   south = calm.junction(calm.start).exits[0]
-  expect calm.leg(calm.first_stop(), south).arrives == calm.leaves + 300
+  expect calm.leg(calm.first_stop(), :link(south)).arrives == calm.leaves + 300
 
   // 1500 metres at 14 km/h take 385.7 seconds.
   windy = Trip { ..calm, wind: Wind { from: :south, force: 3 } }
-  expect windy.leg(windy.first_stop(), south).arrives == calm.leaves + 386
+  expect windy.leg(windy.first_stop(), :link(south)).arrives == calm.leaves + 386
 }
 
 test "a link's speed goes by its exact heading" {
@@ -20,6 +20,9 @@ test "a link's speed goes by its exact heading" {
 test "a ferry is waited for, and takes as long in any wind" (wind: Wind) {
   trip = Trip { ..river_trip(60), wind }
   bank = trip.network.find("North Bank")[0]
-  leg = trip.leg(Stop { junction: bank, time: trip.leaves }, trip.junction(bank).exits[1])
+  leg = trip.leg(
+    Stop { place: Place { ..trip.goal(), junction: bank }, time: trip.leaves },
+    :link(trip.junction(bank).exits[1]),
+  )
   expect leg.departs == trip.leaves + 10 * minute and leg.arrives == trip.leaves + 14 * minute
 }
