@@ -19,7 +19,7 @@ pub type Errands = List<Errand> where it.size <= max_errands and are_apart(it)
 // An errand's position among a trip's.
 pub type ErrandId = Int where 0 <= it < max_errands
 
-fn has_room(hours: Hours?, minutes: ErrandMinutes) -> Bool {
+pub fn has_room(hours: Hours?, minutes: ErrandMinutes) -> Bool {
   if hours is some(open) { open.opens + minutes * minute <= open.closes } else { true }
 }
 
@@ -27,6 +27,45 @@ fn are_apart(errands: [Errand]) -> Bool {
   every later in 0..errands.size {
     every earlier in 0..later { errands[earlier].junction != errands[later].junction }
   }
+}
+
+// An errand as she wrote it, before its junction has been looked up.
+pub data Request { junction: Text, minutes: ErrandMinutes, hours: Hours? }
+  where has_room(hours, minutes)
+
+pub table Problem | message: Str {
+  no_minutes      | "give JUNCTION,MINUTES or JUNCTION,MINUTES,HH:MM-HH:MM"
+  bad_minutes     | "an errand takes from 1 to 240 minutes"
+  bad_hours       | "opening hours are two times, such as 09:00-17:30"
+  hours_reversed  | "it has to close later than it opens, on the same day"
+  hours_too_short | "it isn't open for long enough to do the errand"
+}
+
+// Reads JUNCTION,MINUTES or JUNCTION,MINUTES,HH:MM-HH:MM. It goes from the end, since a junction's
+// name may have commas in it.
+pub fn parse(text: Str) -> Request {
+  (before, some(last)) = text.cut_last(',') else fail Problem.no_minutes
+  if not last.has(':') {
+    return Request { junction: before, minutes: parse_minutes(last), hours: none }
+  }
+
+  (junction, some(digits)) = before.cut_last(',') else fail Problem.no_minutes
+  (minutes, hours) = (parse_minutes(digits), parse_hours(last))
+  if not has_room(hours, minutes) { fail Problem.hours_too_short }
+  Request { junction, minutes, hours }
+}
+
+fn parse_minutes(text: Str) -> ErrandMinutes {
+  number = text.parse_digits(10) else fail Problem.bad_minutes
+  ErrandMinutes.of(number) else fail Problem.bad_minutes
+}
+
+fn parse_hours(text: Str) -> Hours {
+  (first, some(second)) = text.cut('-') else fail Problem.bad_hours
+  opens = clock.parse(first) else fail Problem.bad_hours
+  closes = clock.parse(second) else fail Problem.bad_hours
+  if closes <= opens { fail Problem.hours_reversed }
+  Hours { opens, closes }
 }
 
 // It starts on a whole minute when it's open, and ends by closing time on that day.

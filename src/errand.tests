@@ -31,3 +31,14 @@ test "an errand that's always open may run past midnight" {
   expect errand_of(30).next_start(day - 61) == day - minute
   expect errand_of(30).last_start(day - 1) == day - minute
 }
+
+test "an errand is read from its end, so a name may have commas" {
+  name = each("23", "Station", "Veerstoep, west", "Dok,4", "Halte 9:15")
+  expect parse("{name},240") == Request { junction: name, minutes: 240, hours: none }
+  expect parse("{name},1,9:00-17:00") == Request { junction: name, minutes: 1, hours: office_hours }
+}
+
+test "any text is read or refused" (parts: List<u8>) {
+  words = ["a", ",", ",", "5", "0", "-", ":", "17:00", "17:05", "é"]
+  _ = parse(parts.map(part => words[part % words.size]).join("")) catch _ { return }
+}

@@ -1,5 +1,6 @@
 // A trip that's being filled in.
 import ./clock { TimeOfWeek }
+import ./errand { Errands }
 import ./network { JunctionId, Minutes, Network, max_minutes }
 import ./trip { Trip }
 import ./wind { CalmSpeed, Compass, Force, Wind }
@@ -12,6 +13,7 @@ pub data Form {
   limit: Minutes,
   calm_speed: CalmSpeed,
   wind: Wind,
+  errands: Errands = [],
 }
 
 // `stride` is how many steps a large change takes.
@@ -36,6 +38,7 @@ pub fn Form.trip(self) -> Trip? {
       and trip.limit == @limit
       and trip.calm_speed == @calm_speed
       and trip.wind == @wind
+      and trip.errands == @errands
   }
 
   Trip {
@@ -46,6 +49,7 @@ pub fn Form.trip(self) -> Trip? {
     limit: @limit,
     calm_speed: @calm_speed,
     wind: @wind,
+    errands: @errands,
   }
 }
 

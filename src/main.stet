@@ -8,6 +8,7 @@ import zone
 import extra/term_ui as ui
 import ./app { App }
 import ./clock { TimeOfDay, TimeOfWeek, Weekday }
+import ./errand { Errand, Errands, max_errands }
 import ./form { Form }
 import ./network { JunctionId, Minutes, Network }
 import ./network_file
@@ -25,6 +26,8 @@ data Options {
   speed: CalmSpeed = 18,  // your km/h in still air
   day: Weekday?,          // today, if it's left out
   leave: Text?,           // now, if it's left out. A time that has passed today needs --day
+  // up to three, as in Station,10 or, with opening hours, Station,10,09:00-17:30
+  errands: List<Text>,
 }
 
 Options is cli.Cli {
@@ -33,7 +36,8 @@ Options is cli.Cli {
   home as "--home JUNCTION",
   wind as "--wind WIND",
   day as "--day",
-  leave as "--leave HH:MM"
+  leave as "--leave HH:MM",
+  errands as "--errand JUNCTION,MINUTES"
 }
 
 // How long the program has to finish after a signal such as SIGTERM.
@@ -63,6 +67,36 @@ fn only_match(network: Network, wanted: Str) -> JunctionId {
   if matches.is_empty() { fail bad_option("the network has no junction {wanted}") }
   labels = matches.map(id => network.junctions[id].label())
   fail bad_option("{wanted} could be {labels.join(" or ")}, so give the number and the name")
+}
+
+spec fn is_errand_asked_for(network: Network, text: Str, given: Errand) -> Bool {
+  errand.parse(text) returns request
+    and network.find(request.junction) == [given.junction]
+    and given.minutes == request.minutes
+    and given.hours == request.hours
+}
+
+spec fn are_errands_asked_for(network: Network, texts: [Text], errands: [Errand]) -> Bool {
+  errands.size == texts.size
+    and every at in 0..texts.size { is_errand_asked_for(network, texts[at], errands[at]) }
+}
+
+fn errands_from(network: Network, texts: [Text]) -> Errands {
+  claim if succeeds { are_errands_asked_for(network, texts, result) }
+
+  if texts.size > max_errands { fail bad_option("--errand can be given up to three times") }
+  var errands = List<Errand>()
+  for text in texts {
+    request = errand.parse(text) catch e { fail bad_option("--errand {text}: {e.message}") }
+    junction = only_match(network, request.junction)
+    if errands.any(other => other.junction == junction) {
+      fail bad_option("there are two errands at {network.junctions[junction].label()}")
+    }
+
+    errands.push(Errand { junction, minutes: request.minutes, hours: request.hours })
+  }
+
+  errands
 }
 
 fn minute_shown(local: zone.Zone, now: Moment) -> (Weekday, TimeOfDay) {
@@ -144,6 +178,7 @@ spec fn is_junction_asked_for(network: Network, wanted: Text?, chosen: JunctionI
 spec fn is_as_asked(options: Options, form: Form) -> Bool {
   is_junction_asked_for(form.network, options.from, form.start)
     and is_junction_asked_for(form.network, options.home, form.home)
+    and are_errands_asked_for(form.network, options.errands, form.errands)
     and leaves_as_asked(options, form.leaves)
     and form.calm_speed == options.speed
     and (if options.minutes is some(minutes) { form.limit == minutes })
@@ -163,6 +198,7 @@ fn run(options: Options) -> u8 {
   form = Form {
     start: options.from.map(wanted => only_match(network, wanted)),
     home: options.home.map(wanted => only_match(network, wanted)),
+    errands: errands_from(network, options.errands),
     network: Frozen.of(network),
     leaves: leaving_time(options),
     limit: options.minutes else suggested_limit,

@@ -176,6 +176,71 @@ test "a bad option is refused" {
   expect run_main(commute.replace(good, bad)) == 2
 }
 
+fn run_errands(errands: [Str], keys: Str = "q") -> u8 {
+  Fs.files["sample.txt"] = copy samples.rivierenland.bytes
+  options = "--from 1 --home Thuis --minutes 120 --wind SW4 --day mon --leave 17:00"
+  Env.arguments = "sample.txt {options}".words().map(word => "{word}")
+  for text in errands { Env.arguments.extend(["--errand", "{text}"]) }
+  run_as_written()
+  Stdin.after(2s, keys)
+  main()
+}
+
+// Returns the lines of the strip that are about errands, each with its junction, and its foot.
+fn printed_errands() -> List<Text> {
+  lines = Stdout.out.utf8_lossy().lines().map(line => line.trim_prefix("│").trim_suffix("│").trim())
+  var found = List<Text>()
+  for at, line in lines {
+    if line.starts_with("* errand") { found.push(lines[at - 1..at + 2].join(" ")) }
+    if line.starts_with("home at") { found.push(lines[at..at + 2].join(" ")) }
+  }
+
+  found
+}
+
+test "errands at two junctions with one number are done in the quicker order" {
+  expect run_errands(["Oude Sluis,5", "Theetuin,10"], "hp") == 0
+  expect printed_errands() == [
+    "12 Theetuin * errand 17:55-18:05 last chance 18:18",
+    "12 Oude Sluis * errand 18:22-18:27 last chance 18:45",
+    "home at 18:37 23 min to spare",
+  ]
+}
+
+test "a closing time turns the order of the errands round" {
+  expect run_errands(["Oude Sluis,5,08:00-18:15", "Theetuin,10"], "hp") == 0
+  expect printed_errands() == [
+    "12 Oude Sluis * errand 17:59-18:04 last chance 18:10",
+    "12 Theetuin * errand 18:21-18:31 last chance 18:33",
+    "home at 18:48 11 min to spare",
+  ]
+}
+
+test "a bad errand is refused, with the reason" {
+  (errands, reason) = each(
+    ("12,5", "12 could be 12 De Molen or 12 Theetuin or 12 Oude Sluis"),
+    ("Nergens,5", "the network has no junction Nergens"),
+    ("Station", "give JUNCTION,MINUTES"),
+    ("Station,17:00-18:00", "give JUNCTION,MINUTES"),
+    ("Station,", "from 1 to 240 minutes"),
+    ("Station,0", "from 1 to 240 minutes"),
+    ("Station,241", "from 1 to 240 minutes"),
+    ("Station,10,17:00", "opening hours are two times"),
+    ("Station,10,17:00-24:00", "opening hours are two times"),
+    ("Station,10,18:00-17:00", "close later than it opens"),
+    ("Station,10,17:00-17:00", "close later than it opens"),
+    ("Station,31,17:00-17:30", "isn't open for long enough"),
+    ("Station,5 23,10", "two errands at 23 Station"),
+    ("1,5 23,5 27,5 99,5", "up to three times"),
+  )
+
+  expect run_errands(errands.words().list()) == 2 and has_logged(reason)
+}
+
+test "an errand may fill its opening hours, and three may be given, at the start and home too" {
+  expect run_errands(each("Station,30,17:00-17:30", "1,5 23,5 99,5").words().list()) == 0
+}
+
 test "it says what's wrong with the network" {
   expect run_main(commute.replace("river", "other")) == 1 and has_logged("can't read the network")
   Fs.files["other.txt"] = copy "\npath a b 1".bytes
