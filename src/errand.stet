@@ -29,6 +29,10 @@ fn are_apart(errands: [Errand]) -> Bool {
   }
 }
 
+pub Hours is Shown {
+  fn text(self) -> Text { "{clock.text(@opens)}-{clock.text(@closes)}" }
+}
+
 // An errand as she wrote it, before its junction has been looked up.
 pub data Request { junction: Text, minutes: ErrandMinutes, hours: Hours? }
   where has_room(hours, minutes)

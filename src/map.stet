@@ -9,6 +9,7 @@ pub type Zoom = whole_ride | next_turns
 
 pub const ridden_style = Style { color: :green }
 pub const way_home_style = Style { color: :magenta }
+pub const errand_style = Style { color: :cyan }
 const turn_style = Style { color: :yellow, bold: true }
 const faint_style = Style { dim: true }
 const ferry_style = Style { color: :blue }

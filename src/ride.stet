@@ -1,5 +1,5 @@
 // A ride that's being built one junction at a time.
-import ./clock { Time }
+import ./clock { Time, minute }
 import ./latest { Latest }
 import ./search { quickest_way_home }
 import ./trip { Leg, Step, Stop, Trip, is_stranded, stop_after, time_passes }
@@ -12,13 +12,14 @@ pub type Ride {
   pub readonly legs: List<Leg>,
   pub readonly turns: List<Turn>,
   latest: Frozen<Latest>,
+  latest_if_open: Frozen<Latest>,
 }
   claim @trip.can_ride(@trip.first_stop(), @legs) and @trip.never_lingers(@trip.first_stop(), @legs)
 
   // The choices depend on nothing but where she is and when, so going back restores them.
   claim @turns == turns_from(@trip, last_stop(@trip, @legs))
 
-  claim @latest.is_right_for(@trip)
+  claim @latest.is_right_for(@trip) and @latest_if_open.is_right_for(@trip.always_open())
 
   // She's never stranded.
   claim last_stop(@trip, @legs).time <= @trip.deadline()
@@ -100,7 +101,9 @@ pub fn Ride.start(take trip: Trip) -> Ride? {
   turns = turns_from(trip, trip.first_stop())
   if turns.is_empty() and trip.first_stop().place != trip.goal() { return none }
   latest = Frozen.of(Latest.of(trip))
-  Ride { trip, legs: [], turns, latest }
+  has_hours = trip.errands.any(errand => errand.hours is not none)
+  latest_if_open = if has_hours { Frozen.of(Latest.of(trip.always_open())) } else { latest }
+  Ride { trip, legs: [], turns, latest, latest_if_open }
 }
 
 // The ride has the very steps that were kept, and stops short only at one that's no longer offered.
@@ -190,6 +193,12 @@ pub fn Ride.time_to_spare(self, turn: Turn) -> Int {
   proof time_passes(@trip, @trip.first_stop(), @legs, @legs.size)
   latest = @latest.at(turn.leg.to()) else panic("an offered turn has a way home")
   min(@time_left_at_home(turn), latest - turn.leg.arrives)
+}
+
+// Returns whether she could stop for a minute longer than is shown, were the errands always open.
+pub fn Ride.is_cut_by_hours(self, turn: Turn) -> Bool {
+  longer = (@time_to_spare(turn) / minute + 1) * minute
+  @latest_if_open.allows(Stop { place: turn.leg.to(), time: turn.leg.arrives + longer })
 }
 
 pub fn Ride.find_turn(self, step: Step) -> Size? {

@@ -3,11 +3,13 @@ import unicode
 import extra/term_ui as ui
 import extra/tui { Style }
 import ./clock
+import ./errand { Errand }
 import ./map
 import ./network { JunctionId, Mark }
 import ./planner { Planner }
 import ./ride { Ride, Turn }
 import ./strip { kilometres }
+import ./trip { Trip }
 import ./wind { Compass }
 
 // These are letters because a digit would be taken for a junction's number. The arrow keys reach
@@ -100,6 +102,22 @@ fn header(ride: Ride) {
   } else {
     ui.text("At {trip.junction(here.place.junction).label()} {progress}")
   }
+
+  if not trip.errands.is_empty() { ui.text(errands_left(ride), style: map.errand_style) }
+}
+
+fn errands_left(ride: Ride) -> Text {
+  var left = List<Text>()
+  for id, errand in ride.trip.errands {
+    if ride.here().place.left.has(id) { left.push(errand_text(ride.trip, errand)) }
+  }
+
+  if left.is_empty() { "Every errand is done." } else { "Errands left: {left.join(", ")}" }
+}
+
+fn errand_text(trip: Trip, errand: Errand) -> Text {
+  open = if errand.hours is some(hours) { ", open {hours}" } else { "" }
+  "{trip.junction(errand.junction).label()} ({clock.span_text(errand.minutes * clock.minute)}{open})"
 }
 
 fn ride_so_far(ride: Ride) {
@@ -195,9 +213,14 @@ fn outlook(ride: Ride, turn: Turn) -> Text {
     text.add("Another {next.sign()} is signposted here. ")
   }
 
-  if turn.way_home.is_empty() { return "{text}{next.label()} is home." }
+  if turn.way_home.all(leg => leg.is_errand()) {
+    text.add("{next.label()} is home")
+  } else {
+    text.add(
+      "From {next.label()} it's {kilometres(turn.way_home.sum(leg => leg.metres()))} km home"
+    )
+  }
 
-  text.add("From {next.label()} it's {kilometres(turn.way_home.sum(leg => leg.metres()))} km home")
   ferries = turn.way_home.filter(leg => leg.is_ferry())
   for leg in ferries.first_items(max_ferries_named) {
     text.add(
@@ -210,12 +233,22 @@ fn outlook(ride: Ride, turn: Turn) -> Text {
     text.add(", and {unnamed.with_noun("more ferry", "more ferries")}")
   }
 
-  "{text}.{ferry_warning(ride, turn)}"
+  "{text}.{errand_plan(trip, turn)}{cut_warning(ride, turn)}"
+}
+
+// This includes the turn's own errand, since a narrow list leaves out when that starts.
+fn errand_plan(trip: Trip, turn: Turn) -> Text {
+  errands = ([turn.leg] + turn.way_home).filter(leg => leg.is_errand())
+  if errands.is_empty() { return "" }
+  starts =
+    errands.map(leg => "{trip.junction(leg.from.junction).label()} from {clock.text(leg.departs)}")
+  " Errand at {starts.join(", then at ")}."
 }
 
 // A cut that doesn't show in whole minutes isn't mentioned.
-fn ferry_warning(ride: Ride, turn: Turn) -> Text {
+fn cut_warning(ride: Ride, turn: Turn) -> Text {
   uncut = ride.time_left_at_home(turn)
   if ride.time_to_spare(turn) / clock.minute == uncut / clock.minute { return "" }
-  " A ferry cuts the time to spare from {clock.span_text(uncut)}."
+  cause = if ride.is_cut_by_hours(turn) { "Opening hours cut" } else { "A ferry cuts" }
+  " {cause} the time to spare from {clock.span_text(uncut)}."
 }

@@ -3,8 +3,8 @@ import ./network_file
 import ./wind { Wind }
 import ./trip { Trip }
 import ./samples {
-  island_trip, river_trip, sunday_night_trip, trip_across, twelves, twelves_trip, two_ferries_trip,
-  wetering_trip,
+  both_ends_trip, errand_trip, island_trip, river_trip, sunday_night_trip, trip_across, twelves,
+  twelves_trip, two_ferries_trip, wetering_trip,
 }
 
 const down = "\x1b[B"
@@ -294,4 +294,130 @@ test "no junction can be named so as to read like another's row in the list" (ch
 
     ride.take_turn(choice % ride.turns.size)
   }
+}
+
+// Returns each turn's junction, time home and time to spare.
+fn turns_of(planner: Planner) -> List<Text> {
+  columns: List<Column> = [:junction, :home_by, :spare]
+  List.filled_by(
+    planner.ride.turns.size,
+    row => columns.map(column => cell(planner.ride, row, column)).join(" "),
+  )
+}
+
+fn station_errand() -> Planner {
+  planner_on(errand_trip("Wetering", 75, [("Station", 10, "")]))
+}
+
+test "a turn's times allow for the errand, which the screen names" {
+  var planner = station_errand()
+  expect turns_of(planner) == ["23 Station 17:46 22 min", "41 Oude Haven 18:06 6 min"]
+  (screen, _) = press(edit planner, "")
+  expect screen.contains("Errands left: 23 Station (10 min)")
+  expect screen.contains(
+    "Veerstoep. Errand at 23 Station from 17:08. A ferry cuts the time to spare from 29 min."
+  )
+}
+
+test "an errand is a turn of its own, and going back undoes only that" {
+  var planner = station_errand()
+  before = press(edit planner, "a")
+  expect before.1 == "a Errand here from 17:08 17:18 17:46 22 min"
+  expect turns_of(planner)[1..]
+    == ["01 Kantoorpark (again) 18:06 5 min", "44 Veerstoep 18:06 5 min"]
+
+  (screen, selected) = press(edit planner, "a")
+  expect screen.contains("At 23 Station at 17:18, after 2.500 km Every errand is done.")
+  expect screen.contains(" 01 - 23 ─") and not screen.contains("Errand")
+  expect selected.starts_with("a 44 Veerstoep") and selected.contains("17:46")
+  expect press(edit planner, left) == before
+}
+
+fn orchard_errand(hours: Str) -> Planner {
+  planner_on(errand_trip("Thuis", 120, [("Kersengaard", 10, hours)]))
+}
+
+test "a closing time cuts the time to spare, until she has done the errand" {
+  var planner = orchard_errand("09:00-17:30")
+  expect turns_of(planner) == ["23 Station 18:10 4 min", "05 Watertoren 18:12 2 min"]
+  (screen, _) = press(edit planner, "")
+  expect screen.contains("Errands left: 27 Kersengaard (10 min, open 09:00-17:30)")
+  expect screen.contains("Opening hours cut the time to spare from 50 min.")
+  expect press(edit planner, "aa").1 == "a Errand here from 17:16 17:26 18:10 50 min"
+  expect planner.ride.turns.size == 1
+  expect turns_of(orchard_errand("09:00-17:26")) == ["23 Station 18:10 0 min"]
+}
+
+// For the 17:50 ferry she has to start the errand by 17:30.
+test "opening hours are blamed only if she could stop a minute longer without them" {
+  (closes, spare, cause) = each(
+    ("17:39", 21, "Opening hours cut"),
+    ("17:40", 22, "A ferry cuts"),
+    ("18:00", 22, "A ferry cuts"),
+  )
+
+  var planner = planner_on(errand_trip("Wetering", 75, [("Station", 10, "09:00-{closes}")]))
+  (screen, selected) = press(edit planner, "")
+  expect selected.ends_with("{spare} min")
+  expect screen.contains("{cause} the time to spare from 29 min.")
+}
+
+test "the errands on the way home are named in order" {
+  (hours, plan) = each(
+    ("", "Errand at 12 Theetuin from 17:55, then at 12 Oude Sluis from 18:22."),
+    ("08:00-18:15", "Errand at 12 Oude Sluis from 17:59, then at 12 Theetuin from 18:21."),
+  )
+
+  var planner =
+    planner_on(errand_trip("Thuis", 120, [("Oude Sluis", 5, hours), ("Theetuin", 10, "")]))
+  expect press(edit planner, "").0.contains(plan)
+}
+
+// Takes the turn to each of these junctions.
+fn ride_by(edit planner: Planner, labels: [Str]) {
+  for label in labels {
+    planner.take_turn(
+      turns_of(planner).find_where(turn => turn.starts_with(label)) else panic("offered")
+    )
+  }
+}
+
+test "an errand that isn't open yet comes first among turns that get home at the same time" {
+  var planner = planner_on(errand_trip("Wetering", 90, [("Station", 5, "17:30-18:00")]))
+  ride_by(edit planner, ["23 Station"])
+  expect turns_of(planner).size == 4
+    and turns_of(planner).all(turn => turn.ends_with("18:06 24 min"))
+  expect press(edit planner, "").1 == "a Errand here from 17:30 17:35 18:06 24 min"
+
+  ride_by(edit planner, ["Errand here", "44 Veerstoep", "44 Veerhuis", "85 Wetering"])
+  printed = strip.text(planner.ride).replace("│", "").words().list().join(" ")
+  expect printed.contains("errand 17:30-17:35 last chance 17:55")
+  expect printed.contains("ferry 17:50 last chance 18:10") and printed.contains("24 min to spare")
+}
+
+test "she can't print at home while an errand is left" {
+  var planner = planner_on(errand_trip("Wetering", 120, [("Polderhoek", 10, "")]))
+  ride_by(edit planner, ["23 Station", "44 Veerstoep", "44 Veerhuis", "85 Wetering"])
+  (screen, _) = press(edit planner, "p")
+  expect screen.contains("Errands left: 92 Polderhoek") and not screen.contains("print")
+  expect not planner.wants_strip and turns_of(planner)[0].starts_with("05 Het Gemaal 18:39")
+
+  _ = press(edit planner, "hp")
+  printed = strip.text(planner.ride).replace("│", "").words().list().join(" ")
+  expect planner.wants_strip and printed.contains("errand 18:10-18:20 last chance 18:31")
+  expect printed.contains("20.930 km") and printed.contains("21 min to spare")
+}
+
+test "an errand comes after a turn that's quicker, and may be the last thing before printing" {
+  var planner = planner_on(both_ends_trip())
+  expect turns_of(planner)[..2] == ["23 Station (home) 00:26 17 min", "Errand here 00:28 22 min"]
+  expect cell(planner.ride, 1, :pace) == "from 00:10"
+  expect press(edit planner, "b").0.contains("23 Station is home. Errand at 23 Station from 00:23.")
+  expect press(edit planner, "ap").0.contains("At 23 Station") and not planner.wants_strip
+  expect press(edit planner, "ap").0.contains("Home at 00:28") and planner.wants_strip
+}
+
+test "an errand at home is a ride that can be printed" {
+  var planner = planner_on(errand_trip("Kantoorpark", 5, [("Kantoorpark", 5, "")]))
+  expect press(edit planner, "pap").0.contains("Home at 17:05") and planner.wants_strip
 }

@@ -2,7 +2,7 @@
 // here say which rides are possible, and the claims about searching and choosing are all worded in
 // them.
 import ./clock { Time, TimeOfWeek, hour, minute }
-import ./errand { ErrandId, ErrandSet, Errands }
+import ./errand { Errand, ErrandId, ErrandSet, Errands }
 import ./network { Junction, JunctionId, Link, Minutes, Network }
 import ./wind { CalmSpeed, Speed, Wind }
 
@@ -84,6 +84,11 @@ pub fn Trip.errand_at(self, junction: JunctionId) -> ErrandId? {
   }
 
   ErrandId(try @errands.find_where(errand => errand.junction == junction))
+}
+
+// The same trip without opening hours, which shows whether they're what's in her way.
+pub fn Trip.always_open(self) -> Trip {
+  Trip { ..self, errands: @errands.map(errand => Errand { ..errand, hours: none }) }
 }
 
 // An errand can only be done once, and at its own junction.
