@@ -45,30 +45,22 @@ pub fn draw(edit frame: Frame, ride: Ride, selected: read Turn?, zoom: Zoom) {
   }
 
   // Where there's no room for two signs, the one that's put up first stays.
-  var signs = Signs { viewport }
-  signs.put(edit frame, trip.junction(ride.here().place.junction), Style {
-    ..ridden_style,
-    reverse: true,
-  })
+  errands = ride.errands_left().map(errand => errand.junction)
+  var signs = Signs { viewport, network: trip.network, errands }
+  signs.put(edit frame, ride.here().place.junction, Style { ..ridden_style, reverse: true })
 
   if selected is some(turn) {
-    signs.put(edit frame, trip.junction(turn.leg.to().junction), Style {
-      ..turn_style,
-      reverse: true,
-    })
+    signs.put(edit frame, turn.leg.to().junction, Style { ..turn_style, reverse: true })
   }
 
-  signs.put(edit frame, trip.junction(trip.home), Style { ..way_home_style, reverse: true })
-  for turn in ride.turns {
-    signs.put(edit frame, trip.junction(turn.leg.to().junction), turn_style)
-  }
+  signs.put(edit frame, trip.home, Style { ..way_home_style, reverse: true })
+  for junction in errands { signs.put(edit frame, junction, errand_style) }
+  for turn in ride.turns { signs.put(edit frame, turn.leg.to().junction, turn_style) }
 
   if shows_network {
-    for leg in ride.legs {
-      signs.put(edit frame, trip.junction(leg.from.junction), ridden_style)
-    }
+    for leg in ride.legs { signs.put(edit frame, leg.from.junction, ridden_style) }
 
-    for junction in trip.network.junctions { signs.put(edit frame, junction, faint_style) }
+    for id: JunctionId, _ in trip.network.junctions { signs.put(edit frame, id, faint_style) }
   }
 }
 
@@ -168,20 +160,36 @@ fn Layer.draw(self, edit frame: Frame, style: Style) {
   }
 }
 
-type Signs { viewport: Viewport, taken: Set<(Int, Int)> = Set() }
+type Signs {
+  viewport: Viewport,
+  network: Frozen<Network>,
+  errands: List<JunctionId>,
+  taken: Set<(Int, Int)> = Set(),
+  shown: Set<JunctionId> = Set(),
+}
+
+// An errand's sign has a star, and moves by a row rather than be crowded out.
+fn Signs.put(edit self, edit frame: Frame, id: JunctionId, style: Style) {
+  junction = @network.junctions[id]
+  (x, y) = @viewport.dot(@viewport.point(junction.position)) else return
+  if @shown.has(id) { return }
+
+  is_errand = @errands.has(id)
+  sign = if is_errand { "{junction.sign()}*" } else { junction.sign() }
+  (first, row) = ((x + 1) / 2 - sign.size / 2, y / 4)
+  rows = [row, row - 1, row + 1]
+  free_row = rows[..if is_errand { 3 } else { 1 }].first_where(
+    each => @has_room(frame, first, each, sign.size)
+  ) else return
+  for column in first..first + sign.size { @taken.add((column, free_row)) }
+  @shown.add(id)
+  frame.put(first, free_row, sign, style)
+}
 
 // A sign is drawn whole and clear of the others, or not at all, since half of a number or two run
 // together would read as another number.
-fn Signs.put(edit self, edit frame: Frame, junction: Junction, style: Style) {
-  (x, y) = @viewport.dot(@viewport.point(junction.position)) else return
-  sign = junction.sign()
-  (first, row) = ((x + 1) / 2 - sign.size / 2, y / 4)
-  end = first + sign.size
-  if first < 0 or end > frame.columns { return }
-  for column in first - 1..=end {
-    if @taken.has((column, row)) { return }
-  }
-
-  for column in first..end { @taken.add((column, row)) }
-  frame.put(first, row, sign, style)
+fn Signs.has_room(self, frame: Frame, first: Int, row: Int, width: Size) -> Bool {
+  0 <= first <= frame.columns - width
+    and 0 <= row < frame.rows
+    and every column in first - 1..=first + width { not @taken.has((column, row)) }
 }

@@ -1,3 +1,4 @@
+import ./errand { Errand }
 import ./network_file
 import ./samples { river_trip, trip_across, twelves }
 
@@ -52,4 +53,30 @@ test "a crowded map keeps to the junctions that she's choosing between" {
   crowd = List.filled_by(100, n => "junction crowd{n} 50 52.005 5.{n.zero_pad(4)}\n").join("")
   network = network_file.parse("junction a 1 52.01 5\n{crowd}junction b 2 52 5\npath a b 1100")
   expect signs_on(drawn(trip_across(network, 60), :whole_ride)) == ["01", "02"]
+}
+
+test "an errand's junction has a star until it's done, and no other with its number does" {
+  trip = trip_across(network_file.parse(twelves), 60)
+  errand = Errand { junction: trip.network.find("Mill")[0], minutes: 5 }
+  var ride = Ride.start(Trip { ..trip, errands: [errand] }) else panic("there's a way home")
+  for stars in [1, 1, 0] {
+    var frame = Frame.new((60, 12))
+    draw(edit frame, ride, ride.turns.first(), :whole_ride)
+    map = frame.text()
+    expect map.count("12") == 3 and map.count("12*") == stars and map.count("*") == stars
+    ride.take_turn(0)
+  }
+}
+
+test "an errand isn't hidden by the sign of the junction where she is" {
+  network = network_file.parse("""
+    junction a 1 52 5
+    junction shop 7 52 5.0001
+    junction b 2 52 5.5
+    path a shop 10
+    path a b 900
+    """)
+  errand = Errand { junction: network.find("shop")[0], minutes: 5 }
+  map = drawn(Trip { ..trip_across(network, 60), errands: [errand] }, :whole_ride)
+  expect map.count("07*") == 1 and signs_on(map) == ["07", "01", "02"]
 }

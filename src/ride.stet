@@ -1,5 +1,6 @@
 // A ride that's being built one junction at a time.
 import ./clock { Time, minute }
+import ./errand { Errand }
 import ./latest { Latest }
 import ./search { quickest_way_home }
 import ./trip { Leg, Step, Stop, Trip, is_stranded, stop_after, time_passes }
@@ -165,6 +166,15 @@ pub fn Ride.is_finished(self) -> Bool {
   claim result == (@legs.last() is some(leg) and leg.to() == @trip.goal())
 
   @is_home() and not @legs.is_empty()
+}
+
+pub fn Ride.errands_left(self) -> List<Errand> {
+  var left = List<Errand>()
+  for id, errand in @trip.errands {
+    if @here().place.left.has(id) { left.push(errand) }
+  }
+
+  left
 }
 
 pub fn Ride.metres(self) -> Int { @legs.sum(leg => leg.metres()) }

@@ -107,11 +107,7 @@ fn header(ride: Ride) {
 }
 
 fn errands_left(ride: Ride) -> Text {
-  var left = List<Text>()
-  for id, errand in ride.trip.errands {
-    if ride.here().place.left.has(id) { left.push(errand_text(ride.trip, errand)) }
-  }
-
+  left = ride.errands_left().map(errand => errand_text(ride.trip, errand))
   if left.is_empty() { "Every errand is done." } else { "Errands left: {left.join(", ")}" }
 }
 
