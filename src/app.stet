@@ -15,7 +15,7 @@ pub data App {
   screen: Screen = :settings,
   field: Field,
   // The ride that she had built when she opened the settings.
-  steps_to_keep: List<Step> = [],
+  legs_to_keep: List<Leg> = [],
   // This is shown until the next key.
   notice: Text = "",
 }
@@ -29,7 +29,7 @@ pub fn App.accept_pick(edit self) {
   id = picker.matches.get(picker.selected) else return
   match picker.end {
     :start => {
-      if @form.start != id { @steps_to_keep.clear() }
+      if @form.start != id { @legs_to_keep.clear() }
       @form.start = id
     }
     :home => @form.home = id
@@ -40,7 +40,7 @@ pub fn App.accept_pick(edit self) {
 }
 
 pub fn App.open_settings(edit self) {
-  if @screen is :riding(planner) { @steps_to_keep = planner.ride.legs.map(leg => leg.step) }
+  if @screen is :riding(planner) { @legs_to_keep = planner.ride.legs }
   @screen = :settings
 }
 
@@ -48,7 +48,8 @@ pub fn App.open_settings(edit self) {
 pub fn App.start_riding(edit self) {
   claim identical(@form, old @form)
   claim if old @screen is :settings and @screen is :riding(planner) {
-    identical(some(planner.ride.trip), @form.trip()) and planner.ride.retraces(old @steps_to_keep)
+    identical(some(planner.ride.trip), @form.trip())
+      and planner.ride.retraces(steps_to_keep(planner.ride.trip, old @legs_to_keep))
   }
 
   // She's only kept off the road if nothing would get her home in time.
@@ -58,18 +59,31 @@ pub fn App.start_riding(edit self) {
 
   trip = @form.trip() else return @notice.add("Choose where you start and where home is.")
   var ride = Ride.start(trip) else return @notice.add(why_there_is_no_ride(trip))
-  ride.retake(@steps_to_keep)
-  if ride.legs.size < @steps_to_keep.size {
+  kept = steps_to_keep(trip, @legs_to_keep)
+  ride.retake(kept)
+  if ride.legs.size < kept.size {
     @notice = "The rest of your ride no longer gets you home in time."
   }
 
   @screen = :riding(Planner { ride })
 }
 
+// An errand is known by its junction, and drops out if the trip no longer has one there.
+fn steps_to_keep(trip: Trip, legs: [Leg]) -> List<Step> {
+  legs.filter_map(leg => match leg.step {
+    :link(_) => some(leg.step)
+    :errand(_) => trip.errand_at(leg.from.junction).map(id => Step.errand(id))
+  })
+}
+
 fn why_there_is_no_ride(trip: Trip) -> Text {
+  fits_if_open = trip.has_opening_hours()
+    and quickest_way_home(trip.always_open(), trip.first_stop()) is not none
+  blame = if fits_if_open { " It would fit but for the opening hours." } else { "" }
+
   all_day = Trip { ..trip, limit: max_minutes }
   way = quickest_way_home(all_day, trip.first_stop())
-    else return "There's no way home within a day."
+    else return "There's no way home within a day.{blame}"
   needed = (way[way.size - 1].arrives - trip.leaves).round_up(clock.minute)
-  "That isn't enough time. The quickest way home takes {clock.span_text(needed)}."
+  "That isn't enough time. The quickest way home takes {clock.span_text(needed)}.{blame}"
 }

@@ -102,8 +102,12 @@ pub fn Ride.start(take trip: Trip) -> Ride? {
   turns = turns_from(trip, trip.first_stop())
   if turns.is_empty() and trip.first_stop().place != trip.goal() { return none }
   latest = Frozen.of(Latest.of(trip))
-  has_hours = trip.errands.any(errand => errand.hours is not none)
-  latest_if_open = if has_hours { Frozen.of(Latest.of(trip.always_open())) } else { latest }
+  latest_if_open = if trip.has_opening_hours() {
+    Frozen.of(Latest.of(trip.always_open()))
+  } else {
+    latest
+  }
+
   Ride { trip, legs: [], turns, latest, latest_if_open }
 }
 

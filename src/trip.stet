@@ -86,6 +86,8 @@ pub fn Trip.errand_at(self, junction: JunctionId) -> ErrandId? {
   ErrandId(try @errands.find_where(errand => errand.junction == junction))
 }
 
+pub fn Trip.has_opening_hours(self) -> Bool { @errands.any(errand => errand.hours is not none) }
+
 // The same trip without opening hours, which shows whether they're what's in her way.
 pub fn Trip.always_open(self) -> Trip {
   Trip { ..self, errands: @errands.map(errand => Errand { ..errand, hours: none }) }

@@ -1,6 +1,8 @@
 import ./network { Minutes }
 import ./network_file
-import ./samples { island_trip, long_names_trip, river_trip, trip_across, twelves, twelves_trip }
+import ./samples {
+  errand_trip, island_trip, long_names_trip, river_trip, trip_across, twelves, twelves_trip,
+}
 import ./strip
 import ./trip { Leg, Trip }
 
@@ -18,6 +20,7 @@ fn form_for(trip: Trip) -> Form {
     limit: trip.limit,
     calm_speed: trip.calm_speed,
     wind: trip.wind,
+    errands: trip.errands,
   }
 }
 
@@ -79,6 +82,33 @@ test "on a day when no ferry sails, it says that there's no way home" {
   form = form_for(trip_across(network, 60))
   expect after("\r", form).contains("There's no way home within a day.")
   expect after("{down.repeat(4)}{left}\r", form).contains("ferry 17:30")
+}
+
+test "when nothing fits, it counts the errands, and says if their hours are to blame" {
+  (limit, hours, ending) = each(
+    (120, "09:00-17:25", "takes 16 h 54. It would fit but for the opening hours."),
+    (60, "09:00-17:30", "takes 1 h 10."),
+    (60, "09:00-17:25", "takes 16 h 54."),
+    (120, "17:00-17:25", "no way home within a day. It would fit but for the opening hours."),
+  )
+
+  form = form_for(errand_trip("Thuis", limit, [("Kersengaard", 10, hours)]))
+  expect after("\r", form).contains("{ending} enter ride")
+}
+
+test "an errand is kept by its junction, when one that was given before it is removed" {
+  var app = App.new(form_for(errand_trip("Wetering", 75, [("1", 1, ""), ("Station", 10, "")])))
+  _ = press(edit app, "\rhs")
+  app.form.errands = [app.form.errands[1]]
+  screen = press(edit app, "\r")
+  expect screen.contains("Home at 17:46") and not screen.contains("no longer")
+  expect strip_of(app).contains("01 Kantoorpark | 2.500 km E 23 Station * errand 17:08-17:18")
+}
+
+// Returns the strip without its frame's sides, with single spaces between its words.
+fn strip_of(app: App) -> Text {
+  :riding(planner) = app.screen else panic("there should be a ride")
+  strip.text(planner.ride).replace("│", "").words().list().join(" ")
 }
 
 test "new settings keep as much of the ride as still gets home in time" {
