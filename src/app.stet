@@ -1,8 +1,9 @@
 // Which screen is showing, and how the rider gets from one to another.
 import ./clock
-import ./form { Field, Form }
+import ./errand { ErrandId }
+import ./form { Form, Row }
 import ./network { max_minutes }
-import ./picker { End, Picker }
+import ./picker { Picker, Purpose }
 import ./planner { Planner }
 import ./ride { Ride }
 import ./search { quickest_way_home }
@@ -13,30 +14,45 @@ pub type Screen = settings | picking(Picker) | riding(Planner)
 pub data App {
   form: Form,
   screen: Screen = :settings,
-  field: Field,
+  row: Row,
   // The ride that she had built when she opened the settings.
   legs_to_keep: List<Leg> = [],
   // This is shown until the next key.
   notice: Text = "",
 }
 
-pub fn App.new(take form: Form) -> App { App { field: form.next_field(), form } }
+pub fn App.new(take form: Form) -> App { App { row: form.next_row(), form } }
 
-pub fn App.open_picker(edit self, end: End) { @screen = :picking(Picker.new(@form.network, end)) }
+pub fn App.open_picker(edit self, purpose: Purpose) {
+  @screen = :picking(Picker.new(@form.network, purpose))
+}
 
 pub fn App.accept_pick(edit self) {
   :picking(picker) = @screen else panic("only the picker has a pick to accept")
   id = picker.matches.get(picker.selected) else return
-  match picker.end {
+  match picker.purpose {
     :start => {
       if @form.start != id { @legs_to_keep.clear() }
       @form.start = id
     }
     :home => @form.home = id
+    :errand(errand) => if not @form.place_errand(errand, id) {
+      return @notice.add("There's already an errand at {@form.network.junctions[id].label()}.")
+    }
   }
 
-  @field = @form.next_field()
+  @row = if picker.purpose is :errand(errand) {
+    :errand(errand, :minutes)
+  } else {
+    @form.next_row()
+  }
+
   @screen = :settings
+}
+
+pub fn App.remove_errand(edit self, id: ErrandId) {
+  @form.remove_errand(id)
+  @row = @form.next_row()
 }
 
 pub fn App.open_settings(edit self) {

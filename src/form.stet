@@ -1,6 +1,6 @@
 // A trip that's being filled in.
-import ./clock { TimeOfWeek }
-import ./errand { Errands }
+import ./clock { TimeOfWeek, hour, minute }
+import ./errand { Errand, ErrandId, Errands, Hours, max_errand_minutes, max_errands }
 import ./network { JunctionId, Minutes, Network, max_minutes }
 import ./trip { Trip }
 import ./wind { CalmSpeed, Compass, Force, Wind }
@@ -28,6 +28,32 @@ pub table Field | title: Str      | stride: Int {
   leaves        | "Leaving at"    | 15
 }
 
+pub table ErrandField | title: Str  | stride: Int {
+  junction            | "Errand at" | 1
+  minutes             | "  Takes"   | 15
+  hours               | "  Hours"   | 1
+  opens               | "  Opens"   | 15
+  closes              | "  Closes"  | 15
+}
+
+// A row of the settings.
+pub type Row = trip(Field) | errand(ErrandId, ErrandField) | new_errand
+
+const suggested_errand_minutes = 10
+const suggested_hours = Hours { opens: 9 * hour, closes: 18 * hour }
+
+pub fn Form.rows(self) -> List<Row> {
+  var rows = Field.all.map(field => Row.trip(field))
+  for id, errand in @errands {
+    for field in ErrandField.all {
+      if errand.hours is not none or field is not :opens | :closes { rows.push(:errand(id, field)) }
+    }
+  }
+
+  if @errands.size < max_errands { rows.push(:new_errand) }
+  rows
+}
+
 pub fn Form.trip(self) -> Trip? {
   claim (result is none) == (@start is none or @home is none)
   claim if result is some(trip) {
@@ -53,9 +79,9 @@ pub fn Form.trip(self) -> Trip? {
   }
 }
 
-// Returns the field that she should look at next.
-pub fn Form.next_field(self) -> Field {
-  if @start is none { :start } else if @home is none { :home } else { :limit }
+// Returns the row that she should look at next.
+pub fn Form.next_row(self) -> Row {
+  :trip(if @start is none { :start } else if @home is none { :home } else { :limit })
 }
 
 // The clock and the compass go round, and the other fields stop at the ends of their ranges.
@@ -67,6 +93,59 @@ pub fn Form.adjust(edit self, field: Field, steps: Int) {
     :wind_force => @wind.force = Force.of(@wind.force + steps) else return
     :speed => @calm_speed = CalmSpeed.of(@calm_speed + steps) else return
     :day => @leaves = (@leaves + steps * clock.day).floor_mod(clock.week)
-    :leaves => @leaves = (@leaves + steps * clock.minute).floor_mod(clock.week)
+    :leaves => @leaves = (@leaves + steps * minute).floor_mod(clock.week)
+  }
+}
+
+// Moves this errand, or adds it if it's the next. Returns false if another is at that junction.
+pub fn Form.place_errand(edit self, id: ErrandId, junction: JunctionId) -> Bool {
+  require id <= @errands.size
+
+  if @errands.find_where(errand => errand.junction == junction) is some(there) {
+    return there == id
+  }
+
+  var errands: List<Errand> = @errands
+  if id < errands.size {
+    errands[id].junction = junction
+  } else {
+    errands.push(Errand { junction, minutes: suggested_errand_minutes })
+  }
+
+  @errands = errands
+  true
+}
+
+pub fn Form.remove_errand(edit self, id: ErrandId) {
+  @errands = @errands[..id] + @errands[id + 1..]
+}
+
+pub fn Form.adjust_errand(edit self, id: ErrandId, field: ErrandField, steps: Int) {
+  @errands[id] = adjusted(@errands[id], field, steps)
+}
+
+// The minutes and the hours stop where the errand would no longer fit between opening and closing.
+fn adjusted(errand: Errand, field: ErrandField, steps: Int) -> Errand {
+  takes = errand.minutes * minute
+  match (field, errand.hours) {
+    (:minutes, none) => Errand {
+      ..errand,
+      minutes: (errand.minutes + steps).clamp(1, max_errand_minutes),
+    }
+    (:minutes, some(hours)) => {
+      most = min(max_errand_minutes, (hours.closes - hours.opens) / minute)
+      Errand { ..errand, minutes: (errand.minutes + steps).clamp(1, most) }
+    }
+    (:hours, none) => Errand { ..errand, hours: suggested_hours }
+    (:hours, some(_)) => Errand { ..errand, hours: none }
+    (:opens, some(hours)) => {
+      opens = (hours.opens + steps * minute).clamp(0, hours.closes - takes)
+      Errand { ..errand, hours: Hours { ..hours, opens } }
+    }
+    (:closes, some(hours)) => {
+      closes = (hours.closes + steps * minute).clamp(hours.opens + takes, clock.day - minute)
+      Errand { ..errand, hours: Hours { ..hours, closes } }
+    }
+    (:junction, _) | (:opens | :closes, none) => errand
   }
 }

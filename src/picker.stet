@@ -1,12 +1,18 @@
-// Searching for the junction where the ride starts or ends.
+// Searching for the junction where the ride starts or ends, or where an errand is.
+import ./errand { ErrandId }
 import ./network { JunctionId, Network, appearance }
 
-pub type End = start | home
+pub type Purpose = start | home | errand(ErrandId)
 
-pub data Picker { end: End, query: Text = "", matches: List<JunctionId> = [], selected: Size = 0 }
+pub data Picker {
+  purpose: Purpose,
+  query: Text = "",
+  matches: List<JunctionId> = [],
+  selected: Size = 0,
+}
 
-pub fn Picker.new(network: Network, end: End) -> Picker {
-  var picker = Picker { end }
+pub fn Picker.new(network: Network, purpose: Purpose) -> Picker {
+  var picker = Picker { purpose }
   picker.search(network)
   picker
 }

@@ -7,7 +7,7 @@ fn found(query: Str) -> List<Text> {
     junction b 3 52 5 Viaduct A12
     junction c 12 52 5 Café De Sluis
     """)
-  var picker = Picker { end: :home, query }
+  var picker = Picker { purpose: :home, query }
   picker.search(network)
   picker.matches.map(id => network.junctions[id].label())
 }
@@ -23,7 +23,7 @@ test "every word has to match" {
 
 test "a name that was pasted with a soft hyphen is found by the letters that she sees" {
   network = network_file.parse("junction a 12 52 5 De Mo\u{ad}len")
-  var picker = Picker { end: :home, query: "molen" }
+  var picker = Picker { purpose: :home, query: "molen" }
   picker.search(network)
   expect picker.matches.size == 1
 }
@@ -38,7 +38,7 @@ test "--home and the picker find the junctions that she means, however either is
       for (number, name) in junctions {
         for prefix in ["", "{number} ", "{number.zero_pad(2)} ", " {number}\u{a0} "] {
           meant = junctions.filter(other => other.1 == name and (prefix == "" or other.0 == number))
-          var picker = Picker { end: :home, query: "{prefix}{typed.of(name)}" }
+          var picker = Picker { purpose: :home, query: "{prefix}{typed.of(name)}" }
           picker.search(network)
           expect picker.matches.map(id => junctions[Int(id)]) == meant
           expect network.find(picker.query).map(id => junctions[Int(id)]) == meant

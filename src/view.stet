@@ -4,9 +4,10 @@ import extra/term_ui as ui
 import extra/tui { Style }
 import ./app { App }
 import ./clock
-import ./form { Field, Form }
+import ./errand { Errand }
+import ./form { ErrandField, Field, Form, Row }
 import ./network { JunctionId, Network }
-import ./picker { Picker }
+import ./picker { Picker, Purpose }
 import ./ride_view
 import ./wind { Compass }
 
@@ -44,28 +45,69 @@ pub fn show(edit app: App) {
 fn settings(edit app: App) {
   ui.label("The Long Way Home", style: Style { bold: true })
   ui.separator()
-  selected = ui.list("fields", Field.all.size, Int(app.field), row => ui.row(() => {
-    ui.label(Field.all[row].title, width: :fixed(16))
-    ui.text(field_text(app.form, Field.all[row]), width: :fill)
+  rows = app.form.rows()
+  current = rows.find(app.row) else panic("the cursor is on a row of the settings")
+  selected = ui.list("fields", rows.size, current, at => ui.row(() => {
+    (title, text) = row_text(app.form, rows[at])
+    ui.label(title, width: :fixed(16))
+    ui.text(text, width: :fill)
   }))
 
-  app.field = Field.all[selected]
+  row = rows[selected]
+  app.row = row
 
-  match app.field {
-    :start => if ui.is_pressed(:enter, help: "choose") { app.open_picker(:start) }
-    :home => if ui.is_pressed(:enter, help: "choose") { app.open_picker(:home) }
-    else => adjusting_keys(edit app)
+  match row {
+    :trip(:start) => choosing_key(edit app, :start)
+    :trip(:home) => choosing_key(edit app, :home)
+    :trip(field) => if adjusting_keys(edit app, field.stride) is some(steps) {
+      app.form.adjust(field, steps)
+    }
+    :errand(id, :junction) => choosing_key(edit app, :errand(id))
+    :errand(id, field) => if adjusting_keys(edit app, field.stride) is some(steps) {
+      app.form.adjust_errand(id, field, steps)
+    }
+    :new_errand => choosing_key(edit app, :errand(app.form.errands.size))
+  }
+
+  if row is :errand(id, _)
+      and (ui.is_pressed(:char('x'), help: "remove") or ui.is_pressed(:delete)) {
+    app.remove_errand(id)
   }
 }
 
-fn adjusting_keys(edit app: App) {
-  field = app.field
+fn choosing_key(edit app: App, purpose: Purpose) {
+  if ui.is_pressed(:enter, help: "choose") { app.open_picker(purpose) }
+}
+
+// Returns by how many steps she has changed the setting, if she has.
+fn adjusting_keys(edit app: App, stride: Int) -> Int? {
+  var steps: Int? = none
   if ui.is_pressed(:enter, help: "ride") { app.start_riding() }
-  if ui.is_pressed(:left, help: "less") { app.form.adjust(field, -1) }
-  if ui.is_pressed(:right, help: "more") { app.form.adjust(field, 1) }
-  stride_help = if field.stride > 1 { "{field.stride} min" } else { "" }
-  if ui.is_pressed(:char('-'), help: stride_help) { app.form.adjust(field, -field.stride) }
-  if ui.is_pressed(:char('+'), help: stride_help) { app.form.adjust(field, field.stride) }
+  if ui.is_pressed(:left, help: "less") { steps = -1 }
+  if ui.is_pressed(:right, help: "more") { steps = 1 }
+  stride_help = if stride > 1 { "{stride} min" } else { "" }
+  if ui.is_pressed(:char('-'), help: stride_help) { steps = -stride }
+  if ui.is_pressed(:char('+'), help: stride_help) { steps = stride }
+  steps
+}
+
+fn row_text(form: Form, row: Row) -> (Text, Text) {
+  match row {
+    :trip(field) => (field.title, field_text(form, field))
+    :errand(id, field) => (field.title, errand_text(form, form.errands[id], field))
+    :new_errand => ("Add an errand", "")
+  }
+}
+
+fn errand_text(form: Form, errand: Errand, field: ErrandField) -> Text {
+  match (field, errand.hours) {
+    (:junction, _) => junction_text(form, errand.junction)
+    (:minutes, _) => clock.span_text(errand.minutes * clock.minute)
+    (_, none) => "always open"
+    (:hours, some(_)) => "the same every day"
+    (:opens, some(hours)) => clock.text(hours.opens)
+    (:closes, some(hours)) => clock.text(hours.closes)
+  }
 }
 
 fn field_text(form: Form, field: Field) -> Text {
@@ -92,9 +134,10 @@ fn junction_text(form: Form, chosen: JunctionId?) -> Text {
 
 // Returns true when she presses Enter.
 fn junction_list(edit picker: Picker, network: Network) -> Bool {
-  question = match picker.end {
+  question = match picker.purpose {
     :start => "Where do you start?"
     :home => "Where is home?"
+    :errand(_) => "Where is the errand?"
   }
 
   ui.label(question, style: Style { bold: true })

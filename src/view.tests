@@ -191,6 +191,80 @@ test "going back from a junction puts the cursor on it, and not on another with 
   expect after("\rb{left}\r", form).contains("At 12 Lock at 17:05")
 }
 
+// She has finished a ride with an errand, and has opened the settings at the errand's junction.
+fn after_station_errand() -> App {
+  var app = App.new(form_for(errand_trip("Wetering", 75, [("Station", 10, "")])))
+  expect press(edit app, "\rhs{down.repeat(6)}").contains("Errand at 23 Station Takes 10 min")
+  app
+}
+
+test "a longer errand is kept, and so is the ride after it, at their new times" {
+  var app = after_station_errand()
+  expect not press(edit app, "{down}{right.repeat(5)}\r").contains("no longer")
+  printed = strip_of(app)
+  expect printed.contains("errand 17:08-17:23 last chance 17:25")
+    and printed.contains("ferry 17:50")
+  expect printed.contains("home at 18:06 9 min to spare")
+}
+
+test "an errand that's removed drops out of the ride" {
+  var app = after_station_errand()
+  screen = press(edit app, "{each("x", "{down}\x1b[3~")}\r")
+  expect not screen.contains("no longer") and not screen.contains("rrand")
+  printed = strip_of(app)
+  expect printed.contains("ferry 17:30") and printed.contains("home at 17:46 29 min to spare")
+  expect not printed.contains("errand")
+}
+
+test "a new errand keeps the ride as far as it leaves time for that" {
+  var app = after_station_errand()
+  screen = press(edit app, "{down.repeat(3)}\rdijkhuis\r{left.repeat(5)}\r")
+  expect screen.contains("At 44 Veerhuis") and screen.contains("Errands left: 70 Dijkhuis (5 min)")
+  expect screen.contains("to spare a 70 Dijkhuis") and screen.contains("18:14 1 min From 70")
+  expect screen.contains("no longer")
+}
+
+test "an errand that's moved isn't done at its old junction, or at its new one for her" {
+  var app = after_station_errand()
+  screen = press(edit app, "\rwetering\r\r")
+  expect screen.contains("At 85 Wetering at 17:46") and screen.contains("Errands left: 85 Wetering")
+}
+
+test "an errand's hours can be set, changed and taken away" {
+  var app = after_station_errand()
+  screen = press(edit app, "{down}{down}{right}{down}+{left}{down}--{right}")
+  expect screen.contains("Hours the same every day Opens 09:14 Closes 17:31 Add an errand")
+  expect press(edit app, "\r").contains("Home at 17:46") and strip_of(app).contains("chance 17:21")
+  expect press(edit app, "s{up}{up}{left}").contains("Hours always open Add an errand")
+}
+
+test "an errand's settings stop at its bounds" {
+  (hours, row, key, expected) = each(
+    ("", 1, "-", "Takes 1 min"),
+    ("", 1, "+", "Takes 4 h 00"),
+    ("09:00-18:00", 1, "+", "Takes 4 h 00"),
+    ("17:00-17:31", 1, "+", "Takes 31 min"),
+    ("01:01-04:00", 3, "-", "Opens 00:00"),
+    ("01:01-04:00", 3, "+", "Opens 03:50"),
+    ("20:01-23:00", 4, "-", "Closes 20:11"),
+    ("20:01-23:00", 4, "+", "Closes 23:59"),
+  )
+
+  form = form_for(errand_trip("Wetering", 75, [("Station", 10, hours)]))
+  expect after("{down.repeat(6 + row)}{key.repeat(20)}", form).contains(expected)
+}
+
+test "there can't be two errands at one junction, or more than three" {
+  var app = after_station_errand()
+  expect press(edit app, "\rstation\r").contains("Errand at 23 Station")
+  expect press(edit app, "{down}{down}\rstation\r").contains("already an errand at 23 Station.")
+  _ = press(edit app, "\x1b")
+  screen = press(edit app, "\rtheetuin\r{down}{down}\rsluis\r")
+  expect screen.contains("Errand at 12 Theetuin") and screen.contains("Errand at 12 Oude Sluis")
+  expect not screen.contains("Add an errand")
+  expect press(edit app, "{up.repeat(4)}\rsluis\r").contains("already an errand at 12 Oude Sluis.")
+}
+
 type Action = first | second | head_home | back | print | revisit_settings | cut_limit
 type Actions = List<Action> where it.size <= 12
 
@@ -256,4 +330,22 @@ test "no keys make it panic, on a screen of any size" (choices: List<u8>, column
     river_form(60),
     (Int(columns), Int(rows)),
   )
+}
+
+test "no keys make it panic while she changes her errands" (choices: List<u8>) {
+  set_time_limit(120s)
+  keys = ["a", "h", "s", "x", "+", "-", "\r", "\r", up, down, down, "\x1b[F", left, right]
+  form = form_for(errand_trip("Wetering", 180, [("Station", 10, "17:00-17:40"), ("85", 1, "")]))
+  _ = after(down.repeat(7) + choices.map(choice => keys[choice % keys.size]).join(""), form)
+}
+
+test "a narrow screen cuts nothing short when there are errands" {
+  trip = errand_trip("Thuis", 400, [
+    ("Station", 10, "17:00-17:40"),
+    ("Theetuin", 240, ""),
+    ("Oude Sluis", 5, ""),
+  ])
+  var app = App.new(form_for(trip))
+  columns = each(30, 45, 80)
+  for keys in ["", "\r", "a", "a", "h"] { expect_nothing_cut(edit app, keys, columns) }
 }
