@@ -112,15 +112,16 @@ pub fn Form.place_errand(edit self, id: ErrandId, junction: JunctionId) -> Bool 
     errands.push(Errand { junction, minutes: suggested_errand_minutes })
   }
 
-  @errands = errands
+  @errands = errands  // allow(slow-guard): there are at most three.
   true
 }
 
 pub fn Form.remove_errand(edit self, id: ErrandId) {
-  @errands = @errands[..id] + @errands[id + 1..]
+  @errands = @errands[..id] + @errands[id + 1..]  // allow(slow-guard): there are at most three.
 }
 
 pub fn Form.adjust_errand(edit self, id: ErrandId, field: ErrandField, steps: Int) {
+  // allow(slow-guard): there are at most three.
   @errands[id] = adjusted(@errands[id], field, steps)
 }
 

@@ -2,10 +2,11 @@
 """Crosses a network of 22,500 junctions in a wind, with the longest limit that's allowed.
 
 The strip is checked against the network, and its arrival against a search of this script's own.
-Then each key is timed on that ride. Last, rivers force her onto ferries, to try the last chances
-and the times to spare.
+Then each key is timed on that ride. Next, rivers force her onto ferries, to try the last chances
+and the times to spare, and she's given three errands.
 """
 import heapq
+import itertools
 import math
 import random
 import re
@@ -134,7 +135,7 @@ assert checked_arrival(b"hp") == soonest((0, 0), (149, 149))
 assert checked_arrival(bytes(rng.choices(b"abcd", k=200)) + b"hp") <= DEADLINE
 
 
-def cpu_seconds(keys):
+def cpu_seconds(keys, run=run):
     before = resource.getrusage(resource.RUSAGE_CHILDREN).ru_utime
     run(keys + b"q")
     return resource.getrusage(resource.RUSAGE_CHILDREN).ru_utime - before
@@ -157,3 +158,78 @@ write_network(rivers=[30, 60, 90, 120])
 assert checked_arrival(b"hp") == soonest((0, 0), (149, 149))
 assert sum(count_cut_turns(start) for start in [(0, 0), (75, 20), (40, 130)]) > 0
 assert cpu_seconds(b"abhs\r") <= LIMIT, "the ferries freeze the screen"
+
+# Each has its minutes, and the hours when it opens and closes. She has to wait for the last.
+ERRANDS = {(70, 70): (10, 8, 23), (80, 90): (240, None, None), (100, 80): (5, 9, 12)}
+START, HOME = (75, 75), (149, 149)
+
+
+def errand_start(at, time):
+    minutes, opens, closes = ERRANDS[at]
+    time += -time % 60
+    while opens and not opens * 3600 <= time % 86400 <= closes * 3600 - minutes * 60:
+        time += 60
+    return time
+
+
+def errand_end(at, time):
+    return errand_start(at, time) + ERRANDS[at][0] * 60
+
+
+def soonest_in_order(order):
+    at, time = START, LEAVES
+    for to in order:
+        at, time = to, errand_end(to, soonest(at, to, time))
+    return soonest(at, HOME, time)
+
+
+def run_errands(keys):
+    options = arguments(START)
+    for (x, y), (minutes, opens, closes) in ERRANDS.items():
+        hours = f",{opens}:00-{closes}:00" if opens else ""
+        options += ["--errand", f"x{x}y{y},{minutes}{hours}"]
+    return printed_strip(options, keys)
+
+
+def clock(time):
+    return "{:02}:{:02}".format(*divmod(math.ceil(time / 60) % 1440, 60))
+
+
+def time_home(stops, time):
+    """A junction that's repeated stands for its errand."""
+    for at, to in zip(stops, stops[1:]):
+        time = errand_end(at, time) if at == to else arrival(at, to, time)
+    return time
+
+
+def checked_errands(keys):
+    strip, stops, printed = run_errands(keys), [], []
+    for x, y, times in re.findall(r"│ \d+ x(\d+)y(\d+)|\* errand (\S+ +│\n.*)", strip):
+        if times:
+            printed.append((len(stops) - 1, re.findall(r"\d\d:\d\d", times)))
+        stops.append(stops[-1] if times else (int(x), int(y)))
+    assert sorted(stops[index] for index, _ in printed) == sorted(ERRANDS), strip
+    assert stops[0] == START and stops[-1] == HOME, strip
+
+    reached = [time_home(stops[: count + 1], LEAVES) for count in range(len(stops))]
+    for index, times in printed:
+        start = errand_start(stops[index], reached[index])
+        chance = start
+        while time_home(stops[index:], chance + 60) <= DEADLINE:
+            chance += 60
+        assert times == [clock(start), clock(reached[index + 1]), clock(chance)], strip
+
+    def can_stop(span):
+        return all(time_home(stops[i:], time + span) <= DEADLINE for i, time in enumerate(reached))
+
+    spare = seconds(re.search(r"│ (.*) to spare", strip)[1])
+    assert can_stop(spare) and not can_stop(spare + 60), strip
+    assert f"home at {clock(reached[-1])}" in strip, strip
+    return reached[-1]
+
+
+assert checked_errands(b"hp") == min(map(soonest_in_order, itertools.permutations(ERRANDS)))
+assert checked_errands(b"bcdbhp") <= DEADLINE
+assert run_errands(b"hs\rp") == run_errands(b"hp")
+for keys in [b"a", b"h\x7f", b"hs\r", b"hs-\r", b"hs" + DOWN * 6 + b"x\r"]:
+    assert cpu_seconds(keys, run_errands) <= LIMIT, f"{keys} freezes the screen, with errands"
