@@ -1,9 +1,9 @@
 // A ride that's being built one junction at a time.
 import ./clock { Time, minute }
-import ./errand { Errand }
-import ./latest { Latest }
+import ./errand { Errand, ErrandSet }
+import ./latest { Latest, allowed_is_not_stranded }
 import ./search { quickest_way_home }
-import ./trip { Leg, Step, Stop, Trip, is_stranded, stop_after, time_passes }
+import ./trip { Leg, Step, Stop, Trip, is_stranded, no_errand_is_missed, stop_after, time_passes }
 
 // A next junction or an errand, with the quickest way home from there and the time when that ends.
 pub data Turn { leg: Leg, way_home: List<Leg>, home_by: Time }
@@ -51,7 +51,9 @@ fn turns_from(trip: Trip, from: Stop) -> List<Turn> {
 
   // Among those that get home at the same time, an errand comes first.
   claim every i in 1..result.size {
-    if result[i].leg.is_errand() { result[i - 1].home_by < result[i].home_by }
+    if result[i].leg.is_errand() and not result[i - 1].leg.is_errand() {
+      result[i - 1].home_by < result[i].home_by
+    }
   }
 
   // However she could get home in time, its first step is offered, and gets her home no later.
@@ -84,7 +86,7 @@ fn turns_from(trip: Trip, from: Stop) -> List<Turn> {
     turns.push(Turn { leg, way_home, home_by })
   }
 
-  turns.sorted_by(turn => turn.home_by)
+  turns.sorted_by(turn => (turn.home_by, not turn.leg.is_errand()))
 }
 
 spec fn is_offered(turns: [Turn], way: [Leg]) -> Bool {
@@ -127,6 +129,7 @@ pub fn Ride.retake(edit self, kept: [Step]) {
 
   legs = retimed(@trip, @latest, kept)
   if legs.is_empty() { return }
+  proof is_in_time_unless_stranded(@trip, last_stop(@trip, legs))
   @turns = turns_from(@trip, last_stop(@trip, legs))
   @legs = legs
 }
@@ -145,15 +148,49 @@ fn retimed(trip: Trip, latest: Latest, kept: [Step]) -> List<Leg> {
   }
 
   var legs = List<Leg>()
-  for step in kept {
+  for at, step in kept {
+    invariant legs.size == at and every i in 0..at { legs[i].step == kept[i] }
+    invariant trip.can_ride(trip.first_stop(), legs) and trip.never_lingers(trip.first_stop(), legs)
+    invariant legs.is_empty() or not is_stranded(trip, last_stop(trip, legs))
+
     here = last_stop(trip, legs)
     if not trip.steps_from(here.place).has(step) { return legs }
     leg = trip.leg(here, step)
-    if not latest.allows(leg.end()) { return legs }
+    proof time_passes(trip, trip.first_stop(), legs, legs.size)
+    if not latest.allows(leg.end()) {
+      proof stranding_leg_is_not_offered(trip, here, leg)
+      return legs
+    }
+
+    proof allowed_is_not_stranded(trip, latest, leg.end())
     legs.push(leg)
   }
 
   legs
+}
+
+proof fn is_in_time_unless_stranded(trip: Trip, stop: Stop) {
+  claim is_stranded(trip, stop) or stop.time <= trip.deadline()
+
+  prove every way: List<Leg> {
+    if trip.is_way_home(stop, way) { stop.time <= trip.deadline() }
+  } by {
+    time_passes(trip, stop, way, way.size)
+  }
+}
+
+// A turn by the same step would arrive no sooner, so its way home would do for this leg too.
+proof fn stranding_leg_is_not_offered(trip: Trip, from: Stop, leg: Leg) {
+  require leg.follows(from), trip.is_prompt(from, leg), is_stranded(trip, leg.end())
+  claim every turn: Turn {
+    if turn.gets_home(trip, from) { turn.leg.step != leg.step }
+  }
+
+  prove every turn: Turn {
+    if turn.gets_home(trip, from) and turn.leg.step == leg.step {
+      trip.is_way_home(leg.end(), turn.way_home)
+    }
+  }
 }
 
 pub fn Ride.here(self) -> Stop {
@@ -211,6 +248,15 @@ pub fn Ride.time_to_spare(self, turn: Turn) -> Int {
 
 // Returns whether she could stop for a minute longer than is shown, were the errands always open.
 pub fn Ride.is_cut_by_hours(self, turn: Turn) -> Bool {
+  claim every ready: Stop {
+    if @turns.has(turn)
+        and ready.place == turn.leg.to()
+        and ready.time == turn.leg.arrives + (@time_to_spare(turn) / 60 + 1) * 60 {
+      result == not is_stranded(@trip.always_open(), ready)
+    }
+  }
+
+  proof time_passes(@trip, @trip.first_stop(), @legs, @legs.size)
   longer = (@time_to_spare(turn) / minute + 1) * minute
   @latest_if_open.allows(Stop { place: turn.leg.to(), time: turn.leg.arrives + longer })
 }
@@ -265,4 +311,11 @@ pub fn Ride.go_back(edit self) -> Leg? {
 pub proof fn same_legs_give_same_choices(earlier: Ride, later: Ride) {
   require identical(earlier.trip, later.trip), earlier.legs == later.legs
   claim earlier.turns == later.turns
+}
+
+pub proof fn a_finished_ride_does_each_errand_once(ride: Ride) {
+  require ride.is_finished()
+  claim ride.trip.does_errands(ErrandSet.all_of(ride.trip.errands), ride.legs)
+
+  no_errand_is_missed(ride.trip, ride.trip.first_stop(), ride.legs)
 }

@@ -134,7 +134,14 @@ fn heading(trip: Trip) -> List<Text> {
 }
 
 fn directions(ride: Ride) -> List<Text> {
-  claim every leg in ride.legs { result.has(ride.trip.junction(leg.to().junction).label()) }
+  claim every leg in ride.legs {
+    if leg.step is :link(link) { result.has(ride.trip.junction(link.to).label()) }
+  }
+
+  claim every leg in ride.legs {
+    if leg.is_errand() { result.has(leg_line(leg)) }
+  }
+
   claim every leg in ride.legs {
     every other in lookalikes(ride.trip, leg) {
       result.has(" ! not {ride.trip.junction(other).label()}")

@@ -90,6 +90,12 @@ pub fn Trip.has_opening_hours(self) -> Bool { @errands.any(errand => errand.hour
 
 // The same trip without opening hours, which shows whether they're what's in her way.
 pub fn Trip.always_open(self) -> Trip {
+  claim identical(result, Trip { ..self, errands: result.errands })
+    and result.errands.size == @errands.size
+  claim every id in 0..@errands.size {
+    result.errands[id] == Errand { ..@errands[id], hours: none }
+  }
+
   Trip { ..self, errands: @errands.map(errand => Errand { ..errand, hours: none }) }
 }
 
@@ -102,7 +108,6 @@ pub spec fn Trip.has_step(self, from: Place, step: Step) -> Bool {
   }
 }
 
-// Any errand comes first.
 pub fn Trip.steps_from(self, from: Place) -> List<Step> {
   claim every step: Step { result.has(step) == @has_step(from, step) }
 
@@ -230,4 +235,47 @@ pub proof fn time_passes(trip: Trip, from: Stop, legs: [Leg], count: Int) {
   claim if trip.can_ride(from, legs) { stop_after(from, legs, count).time >= from.time + count }
 
   if count > 0 { time_passes(trip, from, legs, count - 1) }
+}
+
+// Along any legs that she can ride, an errand is either still left or has been done just once.
+proof fn errand_is_left_or_done(trip: Trip, from: Stop, legs: [Leg], id: ErrandId, count: Int) {
+  require 0 <= count <= legs.size, trip.can_ride(from, legs)
+
+  spec times_done = legs[..count].count(leg => leg.step == :errand(id))
+  spec is_left = stop_after(from, legs, count).place.left.has(id)
+  claim if is_left { from.place.left.has(id) }
+  claim times_done == if from.place.left.has(id) and not is_left { 1 } else { 0 }
+
+  if count > 0 { errand_is_left_or_done(trip, from, legs, id, count - 1) }
+}
+
+// This leg does that errand at its own junction, for its whole length and within its hours.
+pub spec fn Leg.does(self, errand: Errand) -> Bool {
+  @from.junction == errand.junction
+    and @to().junction == errand.junction
+    and @arrives - @departs == 60 * errand.minutes
+    and errand.can_start_at(@departs)
+}
+
+// Each errand that's left is done exactly once, and properly.
+pub spec fn Trip.does_errands(self, left: ErrandSet, legs: [Leg]) -> Bool {
+  every id: ErrandId {
+    if id < @errands.size {
+      legs.count(leg => leg.step == :errand(id)) == (if left.has(id) { 1 } else { 0 })
+        and every leg in legs {
+          if leg.step == :errand(id) { leg.does(@errands[id]) }
+        }
+    }
+  }
+}
+
+pub proof fn no_errand_is_missed(trip: Trip, from: Stop, way: [Leg]) {
+  require trip.is_way_home(from, way)
+  claim trip.does_errands(from.place.left, way)
+
+  prove every id: ErrandId {
+    way.count(leg => leg.step == :errand(id)) == if from.place.left.has(id) { 1 } else { 0 }
+  } by {
+    errand_is_left_or_done(trip, from, way, id, way.size)
+  }
 }
