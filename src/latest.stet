@@ -186,10 +186,4 @@ proof fn nothing_is_later(trip: Trip, latest: Latest, from: Stop, way: [Leg]) {
 pub proof fn allowed_is_not_stranded(trip: Trip, latest: Latest, stop: Stop) {
   require latest.is_right_for(trip), latest.allows(stop)
   claim not is_stranded(trip, stop)
-
-  if latest.at(stop.place) is some(time) {
-    prove every way: List<Leg> {
-      if trip.is_way_home(Stop { place: stop.place, time }, way) { trip.is_way_home(stop, way) }
-    }
-  }
 }

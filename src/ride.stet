@@ -185,12 +185,6 @@ proof fn stranding_leg_is_not_offered(trip: Trip, from: Stop, leg: Leg) {
   claim every turn: Turn {
     if turn.gets_home(trip, from) { turn.leg.step != leg.step }
   }
-
-  prove every turn: Turn {
-    if turn.gets_home(trip, from) and turn.leg.step == leg.step {
-      trip.is_way_home(leg.end(), turn.way_home)
-    }
-  }
 }
 
 pub fn Ride.here(self) -> Stop {
