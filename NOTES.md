@@ -30,8 +30,9 @@
 - There are up to three errands, at different junctions, of 1 to 240 minutes each. Opening hours hold every day, don't span midnight, and are long enough for the errand. Without them, an errand may run past midnight.
 - An errand starts on the first whole minute when she's there, it's open, and she'd finish by closing time. That may be the next day, and so may its last chance, which is printed without a day.
 - `--errand` is read from its end, so a junction's name may have commas in it.
-- In the settings, an errand's minutes and hours stop where they'd no longer fit each other, and a junction that has an errand is refused for another.
+- In the settings, an errand's minutes and hours stop where they'd no longer fit each other, and a junction that has an errand is refused for another. A new errand takes 10 minutes and is always open, and new hours are 09:00-18:00.
 - After the settings, an errand on the ride is known by its junction. If there's no longer one there, it drops out without a notice, and the ride after it is kept as far as it's offered.
+- On the map, an errand that's left has a star after its number. Its sign moves up or down a row if another is in the way, and is left out only if there's no room there either.
 - The lines under the list name every errand on the selected turn's way home, beginning with the turn itself if that's one.
 - The limit is from 1 minute to 24 hours, so that a time on the strip has one meaning. The speed in still air is from 4 to 60 km/h.
 - "Now" is the next whole minute when the program starts, and doesn't move while she plans.
