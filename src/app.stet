@@ -86,6 +86,10 @@ pub fn App.start_riding(edit self) {
 
 // An errand is known by its junction, and drops out if the trip no longer has one there.
 fn steps_to_keep(trip: Trip, legs: [Leg]) -> List<Step> {
+  // No link is lost, added or swapped for another.
+  claim result.filter(step => step is :link(_))
+    == legs.filter(leg => leg.step is :link(_)).map(leg => leg.step)
+
   legs.filter_map(leg => match leg.step {
     :link(_) => some(leg.step)
     :errand(_) => trip.errand_at(leg.from.junction).map(id => Step.errand(id))

@@ -268,6 +268,8 @@ pub fn Ride.take_turn(edit self, choice: Size) {
   require choice < @turns.size
   claim @legs == old @legs + [(old @turns)[choice].leg] and identical(@trip, old @trip)
 
+  // The turn has a way home, so it ends before the deadline.
+  proof is_in_time_unless_stranded(@trip, @turns[choice].leg.end())
   @legs.push(@turns[choice].leg)
   @turns = turns_from(@trip, last_stop(@trip, @legs))
 }

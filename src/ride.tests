@@ -8,9 +8,10 @@ import ./samples {
 fn started(take trip: Trip) -> Ride { Ride.start(trip) else panic("there should be a way home") }
 
 fn Ride.offers(self) -> List<Text> {
-  @turns.map(
-    turn => "{@trip.junction(turn.leg.to().junction).name} +{(@trip.deadline() - turn.home_by) / 60}"
-  )
+  @turns.map(turn => {
+    next = @trip.junction(turn.leg.to().junction)
+    "{next.name} +{(@trip.deadline() - turn.home_by) / 60}"
+  })
 }
 
 test "a turn is offered only while it leaves time to get home" {

@@ -113,7 +113,8 @@ fn errands_left(ride: Ride) -> Text {
 
 fn errand_text(trip: Trip, errand: Errand) -> Text {
   open = if errand.hours is some(hours) { ", open {hours}" } else { "" }
-  "{trip.junction(errand.junction).label()} ({clock.span_text(errand.minutes * clock.minute)}{open})"
+  takes = clock.span_text(errand.minutes * clock.minute)
+  "{trip.junction(errand.junction).label()} ({takes}{open})"
 }
 
 fn ride_so_far(ride: Ride) {

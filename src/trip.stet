@@ -31,6 +31,8 @@ pub data Leg { from: Place, step: Step, departs: Time, arrives: Time }
 
 // Only doing an errand takes it off her list.
 pub fn Place.after(self, step: Step) -> Place {
+  claim if step is :link(link) { result.junction == link.to and result.left == @left }
+
   match step {
     :link(link) => Place { junction: link.to, left: @left }
     :errand(id) => Place { junction: @junction, left: @left.without(id) }
@@ -44,6 +46,8 @@ pub fn Leg.start(self) -> Stop { Stop { place: @from, time: @departs } }
 pub fn Leg.end(self) -> Stop { Stop { place: @to(), time: @arrives } }
 
 pub fn Leg.metres(self) -> Int {
+  claim if @step is :link(link) { result == link.metres } else { result == 0 }
+
   if @step is :link(link) { link.metres } else { 0 }
 }
 
