@@ -1,9 +1,8 @@
 # Notes
 
 ## Open questions
-1. **May opening hours end at 24:00?** They're read like `--leave`, so the latest closing time is 23:59.
-2. **Is "the same time" home the same second?** I took it so, as for the rest of the list. An errand that gets her home a few seconds later than another turn comes after it, though both show the same minute.
-3. **Does a wait for the errand's own turn count as opening hours cutting its time to spare?** I took it that it doesn't. The stop begins at the time under "there", and only the errands after that are supposed to be always open.
+1. **Which junction does a number in `--ride` mean, where two at the fork have it?** From 88 Appeldijk, 12 is both Theetuin and Oude Sluis. Rule 5 forbids a guess, so the ride stops there with "From 88 Appeldijk, 12 could be 12 Theetuin or 12 Oude Sluis." That's so even if only one of them would get her home in time, or fits the rest of the string. If neither would get her home in time, the notice says that instead.
+2. **May a `*` touch a number, as in `23*`?** I took it that it needs a space or a dash like any number, so that's refused.
 
 ## Rules that must always hold
 1. **I'm never stranded.** Every junction that I'm offered leaves a way home within my limit, at the stated speeds and counting the waits for ferries. A way home does every errand that's left, within its hours.
@@ -16,6 +15,8 @@
 8. **So is the strip's.** If I stop at any one junction on my strip, before or after an errand, for the time to spare that it prints, the rest of the strip still gets me home in time.
 9. **A last chance is just that.** It really sails and gets me home in time by the strip, and no later sailing of that ferry does. An errand's is the latest start that keeps to its hours and gets me home in time by the strip. Both allow for the errands that come later.
 10. **No errand is missed.** A printed strip does each exactly once, at its own junction. Passing that junction doesn't do it.
+11. **A typed ride is an ordinary ride.** It has the same turns, times and strip as if I'd taken it by the keys.
+12. **If any of my string is dropped because it can't be followed, I'm told.**
 
 ## Other rules
 - A ferry is caught by reaching the bank at its departure time or before, and getting home exactly on the limit is in time. No time is allowed for boarding or traffic lights.
@@ -23,11 +24,11 @@
 - A ferry's crossing counts toward the distance.
 - A link's heading, for the wind, is the straight line between its junctions. Its time is rounded up to the second.
 - Arrivals are shown rounded up to the minute, and time to spare rounded down.
-- A turn's time to spare is the lesser of the limit less the quickest arrival home, and the longest stop at its junction that leaves any way home in time. If that shows as fewer minutes than the first alone would, the lines under the list end with the first, as in "A ferry cuts the time to spare from 42 min." They say "Opening hours cut" instead if she could stop a minute longer than the figure that's shown, were the errands always open.
-- Turns are listed with the soonest home first, even if that one has less to spare. An errand comes first among those that get home at the same time.
+- A turn's time to spare is the lesser of the limit less the quickest arrival home, and the longest stop at its junction that leaves any way home in time. If that shows as fewer minutes than the first alone would, the lines under the list end with the first, as in "A ferry cuts the time to spare from 42 min." They say "Opening hours cut" instead if she could stop a minute longer than the figure that's shown, were the errands always open. A wait for the turn's own errand to open isn't a cut.
+- Turns are listed with the soonest home first, even if that one has less to spare. An errand comes first among those that get home on the same second.
 - On the strip, only its own links count, and home is where it ends, even if it passes home before. Every ferry has its last chance directly under it, even if that's the sailing she's to take. The time to spare is the least of the limit less her arrival home, and each last chance less the time that she reaches that bank or that errand.
 - A ride may turn round, repeat junctions, go on past home, or start there. It can be printed once she's home with every errand done, and has taken at least one turn, which may be an errand at home.
-- There are up to three errands, at different junctions, of 1 to 240 minutes each. Opening hours hold every day, don't span midnight, and are long enough for the errand. Without them, an errand may run past midnight.
+- There are up to three errands, at different junctions, of 1 to 240 minutes each. Opening hours hold every day, end by 23:59, and are long enough for the errand. Without them, an errand may run past midnight.
 - An errand starts on the first whole minute when she's there, it's open, and she'd finish by closing time. That may be the next day, and so may its last chance, which is printed without a day.
 - `--errand` is read from its end, so a junction's name may have commas in it.
 - In the settings, an errand's minutes and hours stop where they'd no longer fit each other, and a junction that has an errand is refused for another. A new errand takes 10 minutes and is always open, and new hours are 09:00-18:00.
@@ -39,6 +40,9 @@
 - `--leave` without `--day` is on the day that the clock shows. If it's earlier than the minute that the clock shows, it's refused as a bad option, with "07:00 has passed today, so give --day as well". With `--day`, any time is taken.
 - `--from`, `--home`, `--errand` and the picker compare names by how they look, and a number may be typed without its leading zero.
 - `--from`, `--home` or `--errand` is refused if it matches several junctions, and the message lists them.
+- `--ride` is followed under the settings that she has when the ride screen first opens. Choosing another start before then drops it without a notice, even if she then chooses the old one again.
+- In `--ride`, any run of spaces and dashes (-) is one gap, and may come first or last. A number that no junction has isn't refused, but stops the ride, and the notice gives it at least two digits, as on the signs.
+- A `*` whose errand is left, but can't be done now and still get her home in time, stops the ride like any other turn that doesn't fit.
 - Two junctions with one number are refused if their names differ only in case, in their spaces' kind or length, by invisible characters, in a letter's form (Ĳ for IJ), or by a Cyrillic or Greek letter whose capital looks Latin. They're also refused if the only difference is "(home)" or "(again)", which the list of turns uses as marks.
 - The strip names every junction, and warns where two signs at one fork show the same number. A junction without a name goes by its id.
 - Long text wraps, and takes rows from the map. The ride so far keeps to one row, and leaves out its earliest junctions, each one whole. Anything else is cut short, with a …, only in a window that's under 30 columns wide or has too few rows for it, or if one name needs more than the ten rows of the list of turns.
