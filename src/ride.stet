@@ -1,5 +1,6 @@
 // A ride that's being built one junction at a time.
 import ./clock { Time, minute }
+import ./cue { Cue }
 import ./errand { Errand, ErrandSet }
 import ./latest { Latest, allowed_is_not_stranded }
 import ./search { quickest_way_home }
@@ -167,6 +168,40 @@ fn retimed(trip: Trip, latest: Latest, kept: [Step]) -> List<Leg> {
   }
 
   legs
+}
+
+// Takes the turns that she typed, and returns how many of the cues could be followed.
+pub fn Ride.follow(edit self, cues: [Cue]) -> Size {
+  require @legs.is_empty()
+
+  (legs, count) = cued_legs(@trip, @latest, cues)
+  if not legs.is_empty() { @turns = turns_from(@trip, last_stop(@trip, legs)) }
+  @legs = legs
+  count
+}
+
+fn cued_legs(trip: Trip, latest: Latest, cues: [Cue]) -> (List<Leg>, Size) {
+  var legs = List<Leg>()
+  for at, cue in cues {
+    here = last_stop(trip, legs)
+    steps = cue.steps(trip, here.place)
+    if cue is :errand and steps.is_empty() { continue }
+
+    // Even if only one of two junctions with that number is offered, she may have meant the other.
+    if cue.junctions(trip, here.place).size > 1 { return (legs, at) }
+    leg = first_offered(trip, latest, here, steps) else return (legs, at)
+    legs.push(leg)
+  }
+
+  (legs, cues.size)
+}
+
+// Returns the leg of the first turn in the list that takes one of these steps. Only the list's
+// order takes a search, so there's none unless several of them are offered.
+fn first_offered(trip: Trip, latest: Latest, from: Stop, steps: [Step]) -> Leg? {
+  offered = steps.map(step => trip.leg(from, step)).filter(leg => latest.allows(leg.end()))
+  if offered.size <= 1 { return offered.first() }
+  turns_from(trip, from).first_where(turn => steps.has(turn.leg.step))?.leg
 }
 
 proof fn is_in_time_unless_stranded(trip: Trip, stop: Stop) {

@@ -1,8 +1,9 @@
 import ./network { Minutes }
+import ./network_file
 import ./wind { Wind }
 import ./samples {
   ErrandSketch, FewMinutes, Sketch, errand_trip, river_trip, soonest_after, soonest_home,
-  with_errands,
+  trip_across, twelves_trip, with_errands,
 }
 
 fn started(take trip: Trip) -> Ride { Ride.start(trip) else panic("there should be a way home") }
@@ -152,4 +153,88 @@ test "a ride is retaken up to the last junction that leaves time to get home" {
     ride.retake(earlier.legs.map(leg => leg.step))
     expect ride.legs == earlier.legs[..2 * rounds]
   }
+}
+
+// Returns the names of the junctions that she's taken to, and how many cues were followed.
+fn typed(take trip: Trip, text: Str) -> (Text, Size) {
+  var ride = started(trip)
+  count = ride.follow(cue.parse(text))
+  (ride.legs.map(leg => ride.trip.junction(leg.to().junction).name).join(", "), count)
+}
+
+test "a typed number means the next junction that has it" {
+  expect typed(river_trip(60), "12 12 9") == ("North Bank, South Bank, Home", 3)
+  expect typed(river_trip(60), "12 12 12") == ("North Bank, South Bank, North Bank", 3)
+}
+
+test "a typed number that two junctions at the fork share isn't guessed at" {
+  // In 14 minutes, only the Mill is offered.
+  expect typed(Trip { ..twelves_trip(), limit: each(60, 14) }, "12 12") == ("", 0)
+}
+
+test "a star is skipped where no errand is left, and stops the ride where one doesn't fit yet" {
+  trip = errand_trip("Thuis", 120, [("Station", 5, "")])
+  expect typed(trip, "* 23 * * 27 *") == ("Station, Station, Kersengaard", 6)
+
+  // If she waited for the station's errand, the other would have closed.
+  hours = errand_trip("Thuis", 150, [("Station", 5, "17:40-18:00"), ("27", 5, "17:00-17:30")])
+  expect typed(hours, "23 * 27") == ("Station", 1)
+}
+
+test "of two links to a junction, the first in the list is taken, even if it's there later" {
+  // Both catch the only ferry, so they're listed in the network's order.
+  network = network_file.parse("""
+    junction a 1 52.00 5
+    junction b 2 52.01 5
+    junction c 3 52.02 5
+    path a b 3000
+    path a b 1500
+    ferry b c 200 5 17:30
+    """)
+  var ride = started(trip_across(network, 60))
+  expect ride.follow(cue.parse("2")) == 1 and ride.metres() == 3000
+}
+
+// A plain model, which looks for each cue in the list of turns. Returns false if it can't be
+// followed.
+fn Ride.follow_by_hand(edit self, number: Size?) -> Bool {
+  here = @here().place.junction
+  var choice = @turns.find_where(turn => turn.leg.is_errand())
+  if number is some(wanted) {
+    next = @trip.junction(here).exits.map(link => link.to)
+    signed = next.filter(id => @trip.junction(id).number == wanted)
+    if signed.is_empty() or signed.any(id => id != signed[0]) { return false }
+    choice = @turns.find_where(turn => turn.leg.to().junction == signed[0])
+  } else if not @errands_left().any(errand => errand.junction == here) {
+    return true
+  }
+
+  @take_turn(choice else return false)
+  true
+}
+
+test "typing a ride is the same as finding each of its turns in the list" (
+  sketch: Sketch,
+  errands: List<ErrandSketch>,
+  choices: List<u8>,
+) {
+  across = with_errands(sketch.trip(), each([], errands))
+  var ride = Ride.start(Trip { ..across, home: each(across.home, across.start) }) else return
+  var by_hand = copy ride, cues = List<Cue>(), count = 0
+  for at, choice in choices {
+    // Most cues are a number that's signposted where she is, so that the ride gets somewhere.
+    exits = across.junction(by_hand.here().place.junction).exits
+    number: Size? = match choice % 8 {
+      0 | 1 => none
+      2 => choice % 3
+      _ if exits.is_empty() => none
+      else => across.junction(exits[choice / 8 % exits.size].to).number
+    }
+
+    cues.push(if number is some(wanted) { :number("{wanted}") } else { :errand })
+    if count == at and by_hand.follow_by_hand(number) { count += 1 }
+  }
+
+  expect ride.follow(cues) == count
+  expect ride.legs == by_hand.legs and ride.turns == by_hand.turns
 }
