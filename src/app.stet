@@ -1,5 +1,6 @@
 // Which screen is showing, and how the rider gets from one to another.
 import ./clock
+import ./cue { Cue }
 import ./errand { ErrandId }
 import ./form { Form, Row }
 import ./network { max_minutes }
@@ -11,12 +12,18 @@ import ./trip { Leg, Step, Trip }
 
 pub type Screen = settings | picking(Picker) | riding(Planner)
 
+// The turns to take when the ride screen opens.
+pub type Plan =
+  | typed(List<Cue>)  // her string, until it's been used
+  | kept(List<Leg>)   // the ride that she had built when she opened the settings
+
+const too_late = "The rest of your ride no longer gets you home in time."
+
 pub data App {
   form: Form,
   screen: Screen = :settings,
   row: Row,
-  // The ride that she had built when she opened the settings.
-  legs_to_keep: List<Leg> = [],
+  plan: Plan = :kept([]),
   // This is shown until the next key.
   notice: Text = "",
 }
@@ -32,7 +39,7 @@ pub fn App.accept_pick(edit self) {
   id = picker.matches.get(picker.selected) else return
   match picker.purpose {
     :start => {
-      if @form.start != id { @legs_to_keep.clear() }
+      if @form.start != id { @plan = :kept([]) }
       @form.start = id
     }
     :home => @form.home = id
@@ -56,16 +63,18 @@ pub fn App.remove_errand(edit self, id: ErrandId) {
 }
 
 pub fn App.open_settings(edit self) {
-  if @screen is :riding(planner) { @legs_to_keep = planner.ride.legs }
+  if @screen is :riding(planner) { @plan = :kept(planner.ride.legs) }
   @screen = :settings
 }
 
-// The old ride's turns are taken again under the new settings, for as long as they're offered.
+// The plan's turns are taken under these settings, for as long as they're offered.
 pub fn App.start_riding(edit self) {
   claim identical(@form, old @form)
   claim if old @screen is :settings and @screen is :riding(planner) {
     identical(some(planner.ride.trip), @form.trip())
-      and planner.ride.retraces(steps_to_keep(planner.ride.trip, old @legs_to_keep))
+      and if old @plan is :kept(legs) {
+        planner.ride.retraces(steps_to_keep(planner.ride.trip, legs))
+      }
   }
 
   // She's only kept off the road if nothing would get her home in time.
@@ -75,10 +84,16 @@ pub fn App.start_riding(edit self) {
 
   trip = @form.trip() else return @notice.add("Choose where you start and where home is.")
   var ride = Ride.start(trip) else return @notice.add(why_there_is_no_ride(trip))
-  kept = steps_to_keep(trip, @legs_to_keep)
-  ride.retake(kept)
-  if ride.legs.size < kept.size {
-    @notice = "The rest of your ride no longer gets you home in time."
+  match @plan {
+    :typed(cues) => {
+      count = ride.follow(cues)
+      if count < cues.size { @notice = why_it_stops(ride, cues[count]) }
+    }
+    :kept(legs) => {
+      kept = steps_to_keep(trip, legs)
+      ride.retake(kept)
+      if ride.legs.size < kept.size { @notice = too_late }
+    }
   }
 
   @screen = :riding(Planner { ride })
@@ -94,6 +109,18 @@ fn steps_to_keep(trip: Trip, legs: [Leg]) -> List<Step> {
     :link(_) => some(leg.step)
     :errand(_) => trip.errand_at(leg.from.junction).map(id => Step.errand(id))
   })
+}
+
+// Says why this cue can't be followed from the end of the ride.
+fn why_it_stops(ride: Ride, cue: Cue) -> Text {
+  :number(sign) = cue else return too_late
+  trip = ride.trip
+  place = ride.here().place
+  here = trip.junction(place.junction).label()
+  labels = cue.junctions(trip, place).map(id => trip.junction(id).label())
+  if labels.is_empty() { return "No turn from {here} goes to {sign}." }
+  if cue.steps(trip, place).all(step => ride.find_turn(step) is none) { return too_late }
+  "From {here}, {sign} could be {labels.join(" or ")}."
 }
 
 fn why_there_is_no_ride(trip: Trip) -> Text {

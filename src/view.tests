@@ -1,3 +1,4 @@
+import ./cue
 import ./network { Minutes }
 import ./network_file
 import ./samples {
@@ -348,4 +349,131 @@ test "a narrow screen cuts nothing short when there are errands" {
   var app = App.new(form_for(trip))
   columns = each(30, 45, 80)
   for keys in ["", "\r", "a", "a", "h"] { expect_nothing_cut(edit app, keys, columns) }
+}
+
+// She has typed this string, and is at the settings.
+fn typing(text: Str, trip: Trip) -> App {
+  App { ..App.new(form_for(trip)), plan: :typed(cue.parse(text)) }
+}
+
+fn to_thuis(limit: Minutes) -> Trip { errand_trip("Thuis", limit, []) }
+
+fn turn_count(app: App) -> Size {
+  :riding(planner) = app.screen else panic("there should be a ride")
+  planner.ride.turns.size
+}
+
+const whole_ride = "23 27 47 52 74 88 99"
+const too_late = "The rest of your ride no longer gets you home in time."
+
+test "a whole ride that's typed opens at home, just as if she'd taken it by the keys" {
+  var app = typing(whole_ride, to_thuis(90)), by_keys = App.new(form_for(to_thuis(90)))
+  screen = press(edit app, "\r")
+  expect screen.contains("Home at 18:00, after 18.920 km") and app.notice.is_empty()
+  expect screen == press(edit by_keys, "\raaaaaaa") and strip_of(app) == strip_of(by_keys)
+  expect strip_of(app).contains("30 min to spare")
+}
+
+test "the start of a ride can be typed and undone, and isn't taken again after the settings" {
+  var app = typing("5-27", to_thuis(90))
+  screen = press(edit app, "\r")
+  expect screen.contains("At 27 Kersengaard at 17:18, after 6.340 km") and app.notice.is_empty()
+  expect screen.contains("a 47 Steenfabriek") and screen.contains("18:02 28 min b")
+  expect press(edit app, left).contains("At 05 Watertoren at 17:08")
+  expect press(edit app, "s\r").contains("At 05 Watertoren at 17:08")
+  expect press(edit app, "{left}s\r").contains("At 01 Kantoorpark at 17:00")
+}
+
+test "a typed ride that's too long for today stops where it last fits, and more time doesn't resume it" {
+  long_ride = "23 27 30 34 56 52 74 88 99"
+  var app = typing(long_ride, to_thuis(90))
+  expect press(edit app, "\r").contains("Home at 18:26, after 26.710 km") and app.notice.is_empty()
+
+  app = typing(long_ride, to_thuis(75))
+  screen = press(edit app, "\r")
+  expect screen.contains("At 30 Kerkebuurt at 17:25") and screen.contains(too_late)
+  expect turn_count(app) == 1
+    and screen.contains("a 52 Brug Noord")
+    and screen.contains("18:01 14 min")
+  expect press(edit app, "s+\r").contains("At 30 Kerkebuurt at 17:25") and app.notice.is_empty()
+}
+
+test "a typed ride stops at a number that no link leads to" {
+  (text, stop, notice) = each(
+    ("23 99 27", "At 23 Station at 17:08", "No turn from 23 Station goes to 99."),
+    ("1 23", "At 01 Kantoorpark at 17:00", "No turn from 01 Kantoorpark goes to 01."),
+    ("{whole_ride} 99", "Home at 18:00", "No turn from 99 Thuis goes to 99."),
+    ("23 99999999999999999999", "At 23 Station", "Station goes to 99999999999999999999."),
+  )
+
+  var app = typing(text, to_thuis(90))
+  screen = press(edit app, "\r")
+  expect screen.contains(stop) and screen.contains(notice)
+}
+
+test "a typed ride stops at a fork where two junctions have the number, and names them" {
+  // In 70 minutes only Oude Sluis is offered, and in 60 neither is.
+  could_be = "From 88 Appeldijk, 12 could be 12 Theetuin or 12 Oude Sluis."
+  (limit, notice) = each((120, could_be), (70, could_be), (60, too_late))
+  var app = typing("23 27 47 52 74 88 12 99", to_thuis(limit))
+  screen = press(edit app, "\r")
+  expect screen.contains("At 88 Appeldijk") and screen.contains(notice)
+  expect turn_count(app) == match limit {
+    120 => 4
+    70 => 2
+    else => 1
+  }
+}
+
+test "a star does the errand that's there, and is skipped if there's none" {
+  var app = typing("23 * 44 44 85", errand_trip("Wetering", 75, [("Station", 10, "")]))
+  _ = press(edit app, "\r")
+  lines = ["errand 17:08-17:18", "ferry 17:30", "home at 17:46 22 min to spare"]
+  expect lines.all(line => strip_of(app).contains(line)) and app.notice.is_empty()
+
+  app = typing("23 * 44 44 85", errand_trip("Wetering", 75, []))
+  _ = press(edit app, "\r")
+  expect strip_of(app).contains("ferry 17:30") and app.notice.is_empty()
+  expect strip_of(app).contains("home at 17:46 29 min to spare")
+}
+
+test "a typed ride that passes its errand stops while she can still go back for it" {
+  var app = typing("23 44 44 85", errand_trip("Wetering", 75, [("Station", 10, "")]))
+  screen = press(edit app, "\r")
+  expect screen.contains("At 44 Veerstoep at 17:17") and screen.contains(too_late)
+  expect turn_count(app) == 1 and screen.contains("a 23 Station") and screen.contains("18:06 5 min")
+}
+
+test "she's told if a star's errand doesn't fit yet" {
+  trip = errand_trip("Thuis", 150, [("Station", 5, "17:40-18:00"), ("27", 5, "17:00-17:30")])
+  var app = typing("23 *", trip)
+  screen = press(edit app, "\r")
+  expect screen.contains("At 23 Station at 17:08") and screen.contains(too_late)
+}
+
+test "a typed ride waits until the settings allow a ride" {
+  var app = typing(whole_ride, to_thuis(45)), at_once = typing(whole_ride, to_thuis(90))
+  expect press(edit app, "\r").contains("The quickest way home takes 1 h 00.")
+  expect press(edit app, "+++\r") == press(edit at_once, "\r")
+}
+
+test "only choosing another start drops a string that hasn't been used" {
+  (keys, stop) = each(
+    ("{up}{up}\rwatertoren\r", "At 05 Watertoren"),
+    ("{up}{up}\rwatertoren\r{up}{up}\rkantoorpark\r", "At 01 Kantoorpark"),
+    ("{up}{up}\rkantoorpark\r", "At 27 Kersengaard"),
+    ("{up}\rwetering\r", "At 27 Kersengaard"),
+    ("{up}{up}\r\x1b", "At 27 Kersengaard"),
+  )
+
+  var app = typing("23 27", to_thuis(90))
+  _ = press(edit app, keys)
+  app.row = :trip(:limit)
+  expect press(edit app, "\r").contains(stop) and app.notice.is_empty()
+}
+
+test "the notice about a typed ride is whole on a narrow screen" {
+  var app = typing("12", long_names_trip())
+  screen = press(edit app, "\r", each((30, 40), (45, 24), (80, 24)))
+  expect app.notice.ends_with("aan de Lek, oost.") and screen.contains(app.notice)
 }
