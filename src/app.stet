@@ -23,12 +23,14 @@ pub data App {
   form: Form,
   screen: Screen = :settings,
   row: Row,
-  plan: Plan = :kept([]),
+  plan: Plan,
   // This is shown until the next key.
   notice: Text = "",
 }
 
-pub fn App.new(take form: Form) -> App { App { row: form.next_row(), form } }
+pub fn App.new(take form: Form, take plan: Plan = :kept([])) -> App {
+  App { row: form.next_row(), form, plan }
+}
 
 pub fn App.open_picker(edit self, purpose: Purpose) {
   @screen = :picking(Picker.new(@form.network, purpose))

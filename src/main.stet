@@ -6,8 +6,9 @@ import system
 import terminal
 import zone
 import extra/term_ui as ui
-import ./app { App }
+import ./app { App, Plan }
 import ./clock { TimeOfDay, TimeOfWeek, Weekday }
+import ./cue
 import ./errand { Errand, Errands, max_errands }
 import ./form { Form }
 import ./network { JunctionId, Minutes, Network }
@@ -28,6 +29,7 @@ data Options {
   leave: Text?,           // now, if it's left out. A time that has passed today needs --day
   // up to three, as in Station,10 or, with opening hours, Station,10,09:00-17:30
   errands: List<Text>,
+  ride: Text?,  // the numbers after your start, as in "23 27 47", with * to do an errand
 }
 
 Options is cli.Cli {
@@ -37,7 +39,8 @@ Options is cli.Cli {
   wind as "--wind WIND",
   day as "--day",
   leave as "--leave HH:MM",
-  errands as "--errand JUNCTION,MINUTES"
+  errands as "--errand JUNCTION,MINUTES",
+  ride as "--ride NUMBERS"
 }
 
 // How long the program has to finish after a signal such as SIGTERM.
@@ -97,6 +100,12 @@ fn errands_from(network: Network, texts: [Text]) -> Errands {
   }
 
   errands
+}
+
+fn plan_from(options: Options) -> Plan {
+  text = options.ride else return :kept([])
+  if options.from is none { fail bad_option("--ride needs --from") }
+  :typed(cue.parse(text) catch e { fail bad_option("--ride \"{text}\": {e.message}") })
 }
 
 fn minute_shown(local: zone.Zone, now: Moment) -> (Weekday, TimeOfDay) {
@@ -206,7 +215,7 @@ fn run(options: Options) -> u8 {
     wind: options.wind else Wind {},
   }
 
-  var app = App.new(form)
+  var app = App.new(form, plan_from(options))
   if options.minutes is not none and options.wind is not none { app.start_riding() }
   if run_on_screen(edit app) is :interrupted { return 130 }  // as a shell reports Ctrl-C
   if app.screen is :riding(planner) and planner.wants_strip {

@@ -241,6 +241,53 @@ test "an errand may fill its opening hours, and three may be given, at the start
   expect run_errands(each("Station,30,17:00-17:30", "1,5 23,5 99,5").words().list()) == 0
 }
 
+fn run_typed(options: Str, ride: Str, keys: Str = "q") -> u8 {
+  Fs.files["sample.txt"] = copy samples.rivierenland.bytes
+  Env.arguments = options.words().map(word => "{word}")
+  Env.arguments.extend(["--ride", "{ride}"])
+  run_as_written()
+  Stdin.after(2s, keys)
+  main()
+}
+
+const to_thuis = "sample.txt --from 1 --home Thuis --wind SW4 --day mon --leave 17:00"
+
+test "a typed ride can be printed, at once or after the settings" {
+  (minutes, keys) = each(("--minutes 90", "p"), ("--minutes 45", "+++\rp"), ("", "++\rp"))
+  expect run_typed("{to_thuis} {minutes}", "23 27 47 52 74 88 99", keys) == 0
+  expect has_printed("=  18.920 km") and has_printed("home at 18:00")
+  expect has_printed("30 min to spare")
+}
+
+test "of two links to a typed junction, the one that's home sooner is taken" {
+  network = """
+    junction a 1 52.00 5.00 Noord
+    junction b 2 51.99 5.00 Zuid
+    path a b 6000
+    ferry a b 400 5 17:10 17:40
+    """
+  Fs.files["two.txt"] = copy network.bytes
+  (leave, home_at, total) = each(("17:00", "17:15", "0.400"), ("17:11", "17:31", "6.000"))
+  options = "two.txt --from 1 --home 2 --minutes 60 --wind SW0 --day mon --leave {leave}"
+  expect run_typed(options, "2", "p") == 0
+  expect has_printed("home at {home_at}") and has_printed("=   {total} km")
+}
+
+test "a bad string is refused, with the reason" {
+  (ride, reason) = each(
+    ("", "give the numbers after your start"),
+    ("-", "give the numbers after your start"),
+    ("23 x 27", "--ride \"23 x 27\": give only numbers and *"),
+  )
+
+  expect run_typed("{to_thuis} --minutes 90", ride) == 2 and has_logged(reason)
+}
+
+test "a string is refused without a start" {
+  expect run_typed(to_thuis.replace("--from 1", ""), "23") == 2
+    and has_logged("--ride needs --from")
+}
+
 test "it says what's wrong with the network" {
   expect run_main(commute.replace("river", "other")) == 1 and has_logged("can't read the network")
   Fs.files["other.txt"] = copy "\npath a b 1".bytes

@@ -352,9 +352,7 @@ test "a narrow screen cuts nothing short when there are errands" {
 }
 
 // She has typed this string, and is at the settings.
-fn typing(text: Str, trip: Trip) -> App {
-  App { ..App.new(form_for(trip)), plan: :typed(cue.parse(text)) }
-}
+fn typing(text: Str, trip: Trip) -> App { App.new(form_for(trip), :typed(cue.parse(text))) }
 
 fn to_thuis(limit: Minutes) -> Trip { errand_trip("Thuis", limit, []) }
 
