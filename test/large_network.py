@@ -3,7 +3,7 @@
 
 The strip is checked against the network, and its arrival against a search of this script's own.
 Then each key is timed on that ride. Next, rivers force her onto ferries, to try the last chances
-and the times to spare, and she's given three errands.
+and the times to spare, and she's given three errands. Last, she types that ride as a string.
 """
 import heapq
 import itertools
@@ -11,6 +11,7 @@ import math
 import random
 import re
 import resource
+from pathlib import Path
 
 from keyboard import first_screen_and_strip, printed_strip
 
@@ -183,12 +184,16 @@ def soonest_in_order(order):
     return soonest(at, HOME, time)
 
 
-def run_errands(keys):
+def errand_arguments():
     options = arguments(START)
     for (x, y), (minutes, opens, closes) in ERRANDS.items():
         hours = f",{opens}:00-{closes}:00" if opens else ""
         options += ["--errand", f"x{x}y{y},{minutes}{hours}"]
-    return printed_strip(options, keys)
+    return options
+
+
+def run_errands(keys):
+    return printed_strip(errand_arguments(), keys)
 
 
 def clock(time):
@@ -233,3 +238,30 @@ assert checked_errands(b"bcdbhp") <= DEADLINE
 assert run_errands(b"hs\rp") == run_errands(b"hp")
 for keys in [b"a", b"h\x7f", b"hs\r", b"hs-\r", b"hs" + DOWN * 6 + b"x\r"]:
     assert cpu_seconds(keys, run_errands) <= LIMIT, f"{keys} freezes the screen, with errands"
+
+
+def string_of(strip):
+    return " ".join(re.findall(r"│ +(\d+(?= x)|\*)", strip)[1:])
+
+
+def run_typed(string, keys):
+    return first_screen_and_strip([*errand_arguments(), "--ride", string], keys)
+
+
+# With random numbers, the string stops at the first fork that the strip warns of.
+strip = run_errands(b"hp")
+fork = re.findall(r"│ (\d+ x\d+y\d+)", strip[: strip.index("! not")])[-1]
+screen, _ = run_typed(string_of(strip), b"q")
+assert re.search(rf"From {fork}, \d+ could be", " ".join(screen.split())), screen
+
+# Once no fork has a number twice, it's followed to the end, without a search for each turn.
+renumbered = re.sub(
+    r"junction x(\d+)y(\d+) \d+",
+    lambda old: f"junction x{old[1]}y{old[2]} {(int(old[1]) + 10 * int(old[2])) % 99}",
+    Path("large.txt").read_text(),
+)
+Path("large.txt").write_text(renumbered)
+
+strip = run_errands(b"bcdbhp")
+assert run_typed(string_of(strip), b"pq")[1] == strip
+assert cpu_seconds(b"", lambda keys: run_typed(string_of(strip), keys)) <= LIMIT
