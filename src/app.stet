@@ -71,12 +71,19 @@ pub fn App.open_settings(edit self) {
 
 // The plan's turns are taken under these settings, for as long as they're offered.
 pub fn App.start_riding(edit self) {
-  claim identical(@form, old @form)
+  claim identical(@form, old @form) and @plan == old @plan
   claim if old @screen is :settings and @screen is :riding(planner) {
     identical(some(planner.ride.trip), @form.trip())
       and if old @plan is :kept(legs) {
         planner.ride.retraces(steps_to_keep(planner.ride.trip, legs))
       }
+  }
+
+  // Her string is followed as far as it can be, and she's told if that isn't to its end.
+  claim if old @screen is :settings and @screen is :riding(planner) and old @plan is :typed(cues) {
+    any count in 0..=cues.size {
+      planner.ride.follows(cues, count) and (count == cues.size or not @notice.is_empty())
+    }
   }
 
   // She's only kept off the road if nothing would get her home in time.

@@ -102,7 +102,17 @@ fn errands_from(network: Network, texts: [Text]) -> Errands {
   errands
 }
 
+spec fn is_plan_asked_for(options: Options, plan: Plan) -> Bool {
+  if options.ride is some(text) {
+    options.from is not none and cue.parse(text) returns cues and plan == :typed(cues)
+  } else {
+    plan is :kept(legs) and legs.is_empty()
+  }
+}
+
 fn plan_from(options: Options) -> Plan {
+  claim if succeeds { is_plan_asked_for(options, result) }
+
   text = options.ride else return :kept([])
   if options.from is none { fail bad_option("--ride needs --from") }
   :typed(cue.parse(text) catch e { fail bad_option("--ride \"{text}\": {e.message}") })
@@ -198,6 +208,7 @@ fn run(options: Options) -> u8 {
   // The first screen has all that she stated, and so does any ride that's on it.
   claim before run_on_screen(shown) {
     is_as_asked(options, shown.form)
+      and is_plan_asked_for(options, shown.plan)
       and if shown.screen is :riding(planner) {
         identical(some(planner.ride.trip), shown.form.trip())
       }

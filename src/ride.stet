@@ -47,6 +47,8 @@ fn turns_from(trip: Trip, from: Stop) -> List<Turn> {
     turn.gets_home(trip, from) and turn.never_lingers(trip, from)
   }
 
+  claim every turn in result { turn.leg == trip.leg(from, turn.leg.step) }
+
   // The turn that gets home soonest comes first.
   claim every i in 1..result.size { result[i - 1].home_by <= result[i].home_by }
 
@@ -170,26 +172,81 @@ fn retimed(trip: Trip, latest: Latest, kept: [Step]) -> List<Leg> {
   legs
 }
 
+// This leg is that of the first turn in the list that the cue means.
+spec fn is_first_in_list(trip: Trip, from: Stop, cue: Cue, leg: Leg) -> Bool {
+  if turns_from(trip, from) returns turns {
+    any choice in 0..turns.size {
+      turns[choice].leg == leg
+        and cue.means(trip, from.place, leg.step)
+        and every earlier in 0..choice { not cue.means(trip, from.place, turns[earlier].leg.step) }
+    }
+  }
+}
+
+// She'd get these very legs by finding each cue in the list of turns, and none could have meant
+// another junction.
+spec fn is_as_by_keys(trip: Trip, cues: [Cue], legs: [Leg]) -> Bool {
+  cue = cues.last() else return legs.is_empty()
+  earlier = cues[..cues.size - 1]
+  end = stop_after(trip.first_stop(), legs, legs.size)
+  before = stop_after(trip.first_stop(), legs, legs.size - 1)
+  (cue.is_skipped(trip, end.place) and is_as_by_keys(trip, earlier, legs))
+    or (legs.last() is some(leg)
+      and not cue.is_ambiguous(trip, before.place)
+      and is_first_in_list(trip, before, cue, leg)
+      and is_as_by_keys(trip, earlier, legs[..legs.size - 1]))
+}
+
+spec fn cannot_be_followed(trip: Trip, from: Stop, cue: Cue) -> Bool {
+  not cue.is_skipped(trip, from.place)
+    and (cue.is_ambiguous(trip, from.place)
+      or if turns_from(trip, from) returns turns {
+        every turn in turns { not cue.means(trip, from.place, turn.leg.step) }
+      })
+}
+
+// The ride has the turns of this many cues, and stops short only at one that can't be followed.
+pub spec fn Ride.follows(self, cues: [Cue], count: Int) -> Bool {
+  0 <= count <= cues.size
+    and is_as_by_keys(@trip, cues[..count], @legs)
+    and (count == cues.size or cannot_be_followed(@trip, last_stop(@trip, @legs), cues[count]))
+}
+
 // Takes the turns that she typed, and returns how many of the cues could be followed.
 pub fn Ride.follow(edit self, cues: [Cue]) -> Size {
   require @legs.is_empty()
+  claim @follows(cues, result) and identical(@trip, old @trip)
 
   (legs, count) = cued_legs(@trip, @latest, cues)
+  proof is_in_time_unless_stranded(@trip, last_stop(@trip, legs))
   if not legs.is_empty() { @turns = turns_from(@trip, last_stop(@trip, legs)) }
   @legs = legs
   count
 }
 
 fn cued_legs(trip: Trip, latest: Latest, cues: [Cue]) -> (List<Leg>, Size) {
+  proved require latest.is_right_for(trip)
+  claim trip.can_ride(trip.first_stop(), result.0)
+    and trip.never_lingers(trip.first_stop(), result.0)
+  claim result.0.is_empty() or not is_stranded(trip, last_stop(trip, result.0))
+  claim result.1 <= cues.size and is_as_by_keys(trip, cues[..result.1], result.0)
+  claim result.1 == cues.size or cannot_be_followed(trip, last_stop(trip, result.0), cues[result.1])
+
   var legs = List<Leg>()
   for at, cue in cues {
+    invariant trip.can_ride(trip.first_stop(), legs) and trip.never_lingers(trip.first_stop(), legs)
+    invariant legs.is_empty() or not is_stranded(trip, last_stop(trip, legs))
+    invariant is_as_by_keys(trip, cues[..at], legs)
+
     here = last_stop(trip, legs)
+    proof time_passes(trip, trip.first_stop(), legs, legs.size)
     steps = cue.steps(trip, here.place)
     if cue is :errand and steps.is_empty() { continue }
 
     // Even if only one of two junctions with that number is offered, she may have meant the other.
     if cue.junctions(trip, here.place).size > 1 { return (legs, at) }
     leg = first_offered(trip, latest, here, steps) else return (legs, at)
+    proof allowed_is_not_stranded(trip, latest, leg.end())
     legs.push(leg)
   }
 
@@ -199,9 +256,58 @@ fn cued_legs(trip: Trip, latest: Latest, cues: [Cue]) -> (List<Leg>, Size) {
 // Returns the leg of the first turn in the list that takes one of these steps. Only the list's
 // order takes a search, so there's none unless several of them are offered.
 fn first_offered(trip: Trip, latest: Latest, from: Stop, steps: [Step]) -> Leg? {
+  proved require latest.is_right_for(trip) and from.time >= trip.leaves
+  proved require every step in steps { trip.has_step(from.place, step) }
+  claim if result is some(leg) {
+    trip.is_possible(leg)
+      and leg.follows(from)
+      and trip.is_prompt(from, leg)
+      and latest.allows(leg.end())
+  }
+
+  claim if turns_from(trip, from) returns turns {
+    result == turns.first_where(turn => steps.has(turn.leg.step))?.leg
+  }
+
   offered = steps.map(step => trip.leg(from, step)).filter(leg => latest.allows(leg.end()))
-  if offered.size <= 1 { return offered.first() }
+  prove every turn in turns_from(trip, from) {
+    if steps.has(turn.leg.step) { offered.has(turn.leg) }
+  } by {
+    prove not is_stranded(trip, turn.leg.end())
+    prove latest.allows(turn.leg.end())
+  }
+
+  if offered.size <= 1 {
+    proof if offered is [leg] {
+      allowed_is_not_stranded(trip, latest, leg.end())
+      is_offered_unless_stranded(trip, from, turns_from(trip, from), leg)
+    }
+
+    return offered.first()
+  }
+
   turns_from(trip, from).first_where(turn => steps.has(turn.leg.step))?.leg
+}
+
+// A leg with a way home after it begins one, so the list has a turn by its step.
+proof fn is_offered_unless_stranded(trip: Trip, from: Stop, turns: [Turn], leg: Leg) {
+  require trip.is_possible(leg), leg.follows(from)
+  require every way: List<Leg> {
+    if way.size > 0 and trip.is_way_home(from, way) { is_offered(turns, way) }
+  }
+
+  spec end = stop_after(from, [leg], 1)
+  claim is_stranded(trip, end) or any turn in turns { turn.leg.step == leg.step }
+
+  prove every way: List<Leg> {
+    if trip.is_way_home(end, way) {
+      any turn in turns { turn.leg.step == leg.step }
+    }
+  } by {
+    prove trip.is_way_home(from, [leg] + way)
+    time_passes(trip, from, [leg] + way, way.size + 1)
+    prove is_offered(turns, [leg] + way)
+  }
 }
 
 proof fn is_in_time_unless_stranded(trip: Trip, stop: Stop) {
