@@ -17,10 +17,14 @@ pub fn show(edit app: App) {
     false
   })
 
+  is_cut_short = app.plan is :typed(_) and not app.notice.is_empty()
   ui.column(padding: (1, 0), () => {
     match edit app.screen {
       :settings => settings(edit app)
       :picking(picker) => if junction_list(edit picker, app.form.network) { app.accept_pick() }
+      // She has to see that her string was cut short, so the ride only gets the rows that are left.
+      :riding(planner) if is_cut_short =>
+        ui.with_size(height: :fill, (_, _) => ride_view.show(edit planner))
       :riding(planner) => ride_view.show(edit planner)
     }
 

@@ -470,8 +470,14 @@ test "only choosing another start drops a string that hasn't been used" {
   expect press(edit app, "\r").contains(stop) and app.notice.is_empty()
 }
 
-test "the notice about a typed ride is whole on a narrow screen" {
+test "the notice about a typed ride is whole on a narrow or a short screen" {
   var app = typing("12", long_names_trip())
-  screen = press(edit app, "\r", each((30, 40), (45, 24), (80, 24)))
+  screen = press(edit app, "\r", each((30, 40), (45, 24), (80, 24), (30, 12), (80, 12), (80, 4)))
   expect app.notice.ends_with("aan de Lek, oost.") and screen.contains(app.notice)
+}
+
+test "the key that clears the notice about a typed ride does its job too" {
+  var app = typing("23 99", to_thuis(90)), by_keys = App.new(form_for(to_thuis(90)))
+  keys = each(down, "{down}\r", "b", "h", left, "z", "s")
+  expect press(edit app, "\r{keys}") == press(edit by_keys, "\ra{keys}")
 }
