@@ -33,3 +33,32 @@ These are known gaps, or could be meant. "The sample" is networks/rivierenland.t
 8. **Should a network have to end with a newline?** With its last two bytes cut off, the sample's hourly ferry from 81 sails every 6 minutes, and she's offered one at 17:00 that doesn't exist.
 9. **Should a path that's listed from both ends count once?** With every path of the large network listed so, the typed ride above takes 10 s to open.
 10. **Are README.md's warnings enough** that "now" stands still while she plans, and that timetables know no holidays or clock changes? Either can cost her a ferry, and neither the screen nor the strip says so.
+
+## 2027-01-09, at 08e07ce
+I looked where the review above didn't, and found one more minor bug. No code has changed since that review, so its bug and its questions still stand.
+
+### What I tried
+All of it was on the built program, through a pseudo-terminal or tmux.
+- 150 random sessions of 250 actions on the sample, against a separate model of the interface. They used the mouse, pastes, the picker and every setting, and added, moved and removed errands during a ride. About 3,800 rides were kept through the settings, and 439 were cut. The settings, turns, times, times to spare and notices all agreed, and each session ended on the same screen when its keys were typed ahead. No panic was printed.
+- A fork with 16 turns, scrolled at widths from 30 to 100. Ctrl-Z with a resize, and the strip sent to a pipe, a full disk and a closed output.
+- Odd timetables, distances and positions, Latin-1 and UTF-16 files, escape codes in a network, a network from a pipe, and one ferry on two lines.
+- The picker, zooming, going back and three errands on 22,500 junctions, a way home of 19,999 links, and a typed ride of 20,000. Each opened in under a second, and the slowest key took a quarter of one.
+
+### Bug
+1. **A path between two junctions at the same position runs north in both directions, so it can have a tailwind both ways.** It's minor, since it takes a position that was copied by mistake, or rounded. But README.md's example has two decimals, at which junctions a kilometre apart can coincide.
+   ```bash
+   printf 'junction a 1 51.95 5.24 Dorp\njunction b 2 51.95 5.24 Dijk\npath a b 900\n' > same.txt
+   tmp/main same.txt --from 1 --home 1 --minutes 5 --wind S5  # then h, p
+   ```
+   - **Right:** the network is refused, or else no turn is offered. The way back is the opposite of the way out, so what the wind gives on one it takes on the other. There and back takes from 6 minutes (across the wind) to 8 (along it), as the program says once Dijk is moved by 0.0001°. Either is over her limit, against rule 1.
+   - **Seen:** she's offered the ride, at "↑ N" and 26 km/h both out and back. The strip has "0.900 km  N" twice, and has her home within the 5 minutes. With `--wind N5 --minutes 10` it's the other way round: the ride fits, but she's told "There's no time for another loop."
+
+### For the owner to decide
+These go on from the ten above.
+
+11. **Should two lines for one crossing be one ferry?** NOTES.md makes each line a link of its own, but it's natural to split a long timetable, and README.md doesn't warn against it.
+    - Take `ferry a b 400 5 mon-fri 07:00-19:00/20` and `ferry a b 400 5 sat,sun 09:00-18:00/30`, and cross at 17:00 on Friday with 60 minutes. Changing the day to Saturday drops the ride with "The rest of your ride no longer gets you home in time.", right under the same crossing at 17:00, with 55 min to spare.
+    - With `07:00-17:00/10` and `17:20-22:00/20` as the two timetables, the strip says "last chance 17:00" and "0 min to spare", although the 17:40 gets her home in time.
+12. **Should a link that's shorter than the straight line be refused?** With a digit lost from the sample's bridge (`path n52 z74 172`, between junctions 1.5 km apart), `--home Thuis --minutes 58` prints a strip with "5 min to spare" for a ride that takes an hour. Kilometres given as metres get through too: `path a b 12` covers 11 km within a minute.
+13. **Should a range have to end on a sailing?** `06:30-19:00/20` is accepted, and its last ferry is at 18:50. The one time that she copied as the last, 19:00, doesn't sail, and nothing says so. If the slip was in the first time or the interval, she's promised ferries that don't exist.
+14. **Should the picker open on the junction that's already chosen?** It opens on the lowest number. In the settings, Enter rides on most rows, but on "From" it opens the picker, and a second Enter changes the start. On the sample with `--from Station --home Thuis --minutes 90 --ride "27 47"`, pressing `s`, Home and Enter three times puts her at 01 Kantoorpark, with her ride gone for good and no notice. On "Home", the same keys make 01 her home.
