@@ -294,6 +294,27 @@ test "it says what's wrong with the network" {
   expect run_main(commute.replace("river", "other")) == 1 and has_logged("line 2 of the network")
 }
 
+fn run_on(network: Str) -> u8 {
+  Fs.files["own.txt"] = copy network.bytes
+  run_main("own.txt --from 1 --home 2 --minutes 60 --wind SW0 --day mon --leave 17:00")
+}
+
+test "a night sailing that's listed under the evening before is refused" {
+  times = each(
+    "mon-fri 23:30 00:15",
+    "mon-fri 07:00-23:30/30 00:15",
+    "sat 10:00 sun 23:30 00:15-01:15/30",
+  )
+
+  expect run_on(samples.crossing("ferry a b 1200 5 {times}")) == 1
+  expect has_logged("line 3 of the network")
+  expect has_logged("times go in order, with a sailing after midnight under the next day")
+}
+
+test "a time may fall within the range before it" {
+  expect run_on(samples.crossing("ferry a b 1200 5 mon-fri 07:00-19:00/20 12:05")) == 0
+}
+
 test "it says so if there's no terminal" {
   Terminal.attached = false
   expect run_main(commute) == 1 and has_logged("can't use the terminal")

@@ -82,6 +82,19 @@ pub fn both_ends_trip() -> Trip {
   Trip { ..trip, leaves: clock.week - 10 * clock.minute }
 }
 
+// Two junctions, with these links from line 3 on.
+pub fn crossing(links: Str) -> Text {
+  "junction a 1 52.00 5.00 Noord\njunction b 2 51.99 5.00 Zuid\n{links}"
+}
+
+// She has a calm hour to get from Noord to Zuid.
+pub fn crossing_trip(links: Str, day: clock.Weekday = :mon, leave: Str = "17:00") -> Trip {
+  Trip {
+    ..trip_across(network_file.parse(crossing(links)), 60),
+    leaves: clock.on(day, clock.parse(leave) else panic("that isn't a time")),
+  }
+}
+
 const werk_to_thuis = """
   junction a 1 52.00 5.00 Werk
   junction b 2 52.01 5.00 Kade

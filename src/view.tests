@@ -2,7 +2,8 @@ import ./cue
 import ./network { Minutes }
 import ./network_file
 import ./samples {
-  errand_trip, island_trip, long_names_trip, river_trip, trip_across, twelves, twelves_trip,
+  crossing_trip, errand_trip, island_trip, long_names_trip, river_trip, trip_across, twelves,
+  twelves_trip,
 }
 import ./strip
 import ./trip { Leg, Trip }
@@ -83,6 +84,21 @@ test "on a day when no ferry sails, it says that there's no way home" {
   form = form_for(trip_across(network, 60))
   expect after("\r", form).contains("There's no way home within a day.")
   expect after("{down.repeat(4)}{left}\r", form).contains("ferry 17:30")
+}
+
+test "a night sailing that's daily, or under the next day, is offered on the nights that it sails" {
+  weekdays = "ferry a b 1200 5 mon-fri 23:30 tue-sat 00:15"
+  daily = "ferry a b 1200 5 23:30 00:15"
+  for trip in [
+    crossing_trip(weekdays, :fri, "23:50"),
+    crossing_trip(daily, :fri, "23:50"),
+    crossing_trip(daily, :sun, "23:50"),
+  ] {
+    expect after("\r", form_for(trip)).contains("ferry 00:15 00:20 00:20 30 min")
+  }
+
+  on_sunday = form_for(crossing_trip(weekdays, :sun, "23:50"))
+  expect after("\r", on_sunday).contains("The quickest way home takes 23 h 45.")
 }
 
 test "when nothing fits, it counts the errands, and says if their hours are to blame" {
