@@ -56,6 +56,53 @@ test "a run has a departure at each interval, and at no other time" (
   expect read(run).departures.map(time => Int(time)) == expected
 }
 
+type HourOfDay = Int where 0 <= it < 24
+
+// One sailing on the hour, or one every hour from then until 23:00.
+data Entry { begins: HourOfDay, is_run: Bool }
+type Entries = List<Entry> where 1 <= it.size <= 4
+
+fn Entry.hours(self) -> List<Int> {
+  List.filled_by(if @is_run { 24 - @begins } else { 1 }, n => @begins + n)
+}
+
+fn Entry.word(self) -> Text {
+  if @hours().size > 1 { "{@begins}:00-23:00/60" } else { "{@begins}:00" }
+}
+
+// She reads a day's times as running forward, so where they drop back it's past midnight.
+test "a timetable is refused if a day runs past midnight, and otherwise sails as she reads it" (
+  daily: Entries?,
+  days: List<(Weekday, Entries)>,
+  last_day: (Weekday, Entries),
+) {
+  var words = List<Text>(), meant = Set<Int>(), passes_midnight = false
+  for entry in daily else [] {
+    words.push(entry.word())
+    for weekday in 0..7 { meant.extend(entry.hours().map(hour => weekday * 24 + hour)) }
+  }
+
+  for (weekday, entries) in days + [last_day] {
+    words.push(weekday.name)
+    var midnights = 0
+    for index, entry in entries {
+      words.push(entry.word())
+      if index > 0 and entry.begins < entries[index - 1].begins { midnights += 1 }
+      meant.extend(entry.hours().map(hour => (Int(weekday) + midnights) % 7 * 24 + hour))
+    }
+
+    if midnights > 0 { passes_midnight = true }
+  }
+
+  ferry = read(words.join(" ")) catch _ {
+    expect passes_midnight
+    return
+  }
+
+  expect ferry.departures.map(time => time / clock.hour) == meant.keys().sorted()
+  expect not passes_midnight
+}
+
 test "a timetable that may be a slip of the pen is refused" {
   expect read("") fails :no_departures
   expect read(each("07:00 sat", "sat sun 07:00")) fails :days_without_times("sat")
