@@ -21,6 +21,7 @@
 ## Other rules
 - A ferry is caught by reaching the bank at its departure time or before, and getting home exactly on the limit is in time. No time is allowed for boarding or traffic lights.
 - Each line of a network is a link of its own, so two lines between the same junctions are offered as two turns. A ferry's last chance comes from its own line's timetable.
+- Days that are named have their times in order even if they're the whole week, as in `mon-sun`. Two times may be equal.
 - A ferry's crossing counts toward the distance.
 - A link's heading, for the wind, is the straight line between its junctions. Its time is rounded up to the second.
 - Arrivals are shown rounded up to the minute, and time to spare rounded down.

@@ -115,6 +115,8 @@ fn read_ferry(minutes: Str, times: [Str]) -> Ferry {
       message: match problem {
         :no_departures => "the ferry has no departures"
         :days_without_times(days) => "no times follow {days}"
+        :out_of_order(word) =>
+          "{word} is too early: times go in order, with a sailing after midnight under the next day"
         :unreadable(word) => "expected something like mon-fri, 07:30 or 07:00-19:00/20, not {word}"
       },
     }

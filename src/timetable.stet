@@ -4,7 +4,7 @@ import ./clock { Time, TimeOfDay, TimeOfWeek, Weekday, minute, week }
 pub type Timetable { pub readonly departures: List<TimeOfWeek> }
   claim @departures.size > 0 and is_ascending(@departures)
 
-pub type Problem = no_departures | days_without_times(Text) | unreadable(Text)
+pub type Problem = no_departures | days_without_times(Text) | out_of_order(Text) | unreadable(Text)
 
 spec fn is_ascending(times: [TimeOfWeek]) -> Bool {
   every later in 0..times.size {
@@ -55,16 +55,24 @@ pub fn Timetable.last_departure(self, latest: Time) -> Time? {
 }
 
 // Reads words such as `mon-fri 07:00-19:00/20 21:30 sat,sun 12:00`. Days apply to the times that
-// follow them, and times that come before any days apply to every day.
+// follow them, and times that come before any days apply to every day. Under named days they have
+// to be in order, since a time that drops back could mean that morning or the next.
 pub fn parse(words: [Str]) -> Timetable {
   var departures = Set<TimeOfWeek>(), days: List<Weekday> = copy Weekday.all[..]
+  var earliest_allowed: TimeOfDay? = none  // Daily times may come in any order.
   for at, word in words {
     if parse_days(word) is some(named) {
       has_times = words.get(at + 1) is some(next) and parse_days(next) is none
       if not has_times { fail Problem.days_without_times(word) }
       days = named
+      earliest_allowed = 0
     } else {
       times = parse_times(word) else fail Problem.unreadable(word)
+      if earliest_allowed is some(earliest) {
+        if times[0] < earliest { fail Problem.out_of_order(word) }
+        earliest_allowed = times[0]
+      }
+
       for weekday in days {
         for time in times { departures.add(clock.on(weekday, time)) }
       }

@@ -12,7 +12,7 @@ test "a ferry is caught on the second, and missed a second later" {
 }
 
 test "days apply to the times that follow them" {
-  ferry = read("mon-thu,sat 18:00 09:00 sun 12:00")
+  ferry = read("mon-thu,sat 09:00 18:00 sun 12:00")
   expect ferry.next_departure(at(:thu, "10:00")) == at(:thu, "18:00")
   expect ferry.next_departure(at(:fri, "08:00")) == at(:sat, "09:00")
   expect ferry.next_departure(at(:sun, "08:00")) == at(:sun, "12:00")
