@@ -315,6 +315,13 @@ test "a time may fall within the range before it" {
   expect run_on(samples.crossing("ferry a b 1200 5 mon-fri 07:00-19:00/20 12:05")) == 0
 }
 
+test "a path between two junctions at the same position is refused, but a ferry isn't" {
+  position = each("51.95 5.24", "51.9500 5.240")
+  expect run_on(samples.dorp_and_dijk(position, each("path a b 900", "oneway a b 900"))) == 1
+  expect has_logged("line 3 of the network") and has_logged("same position")
+  expect run_on(samples.dorp_and_dijk(position, "ferry a b 200 5 17:10")) == 0
+}
+
 test "it says so if there's no terminal" {
   Terminal.attached = false
   expect run_main(commute) == 1 and has_logged("can't use the terminal")

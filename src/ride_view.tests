@@ -3,8 +3,8 @@ import ./network_file
 import ./wind { Wind }
 import ./trip { Trip }
 import ./samples {
-  both_ends_trip, errand_trip, island_trip, river_trip, sunday_night_trip, trip_across, twelves,
-  twelves_trip, two_ferries_trip, wetering_trip,
+  both_ends_trip, dorp_and_dijk, errand_trip, island_trip, river_trip, sunday_night_trip,
+  trip_across, twelves, twelves_trip, two_ferries_trip, wetering_trip,
 }
 
 const down = "\x1b[B"
@@ -303,6 +303,13 @@ fn turns_of(planner: Planner) -> List<Text> {
     planner.ride.turns.size,
     row => columns.map(column => cell(planner.ride, row, column)).join(" "),
   )
+}
+
+test "there and back has the wind behind her one way, and against her the other" {
+  (limit, turns) = each((5, ""), (10, "02 Dijk 17:08 2 min"))
+  trip = trip_across(network_file.parse(dorp_and_dijk("51.958 5.24", "path a b 900")), limit)
+  planner = planner_on(Trip { ..trip, home: trip.start, wind: Wind { from: :south, force: 5 } })
+  expect turns_of(planner).join(", ") == turns
 }
 
 fn station_errand() -> Planner {

@@ -95,6 +95,11 @@ pub fn crossing_trip(links: Str, day: clock.Weekday = :mon, leave: Str = "17:00"
   }
 }
 
+// Dijk is at this position, and the link is on line 3.
+pub fn dorp_and_dijk(position: Str, link: Str) -> Text {
+  "junction a 1 51.95 5.24 Dorp\njunction b 2 {position} Dijk\n{link}"
+}
+
 const werk_to_thuis = """
   junction a 1 52.00 5.00 Werk
   junction b 2 52.01 5.00 Kade
