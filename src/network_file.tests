@@ -1,5 +1,6 @@
 import ./clock
 import ./samples { Name, Sketch, Spelling }
+import ./wind { Compass, Wind }
 
 const two_twelves = "junction mill 12 52.0 5.0 De Molen\njunction lock 12 52.0 5.1\n"
 
@@ -16,6 +17,35 @@ test "links join the junctions that they name, whatever their numbers" {
 test "a bearing allows for the meridians being closer together than the parallels" {
   loaded = parse("junction a 1 60.00 5.00\njunction b 2 60.01 5.02\npath a b 1600")
   expect loaded.junctions.map(each => each.exits[0].bearing) == [45, 225]
+}
+
+// Returns false if the links are refused.
+fn loads_with_fair_winds(here: Str, there: Str, links: Str = "path a b 900") -> Bool {
+  loaded = parse("junction a 1 {here}\njunction b 2 {there}\n{links}") catch _ { return false }
+  for from in Compass.all {
+    storm = Wind { from, force: 12 }
+    gains = loaded.junctions.map(junction => storm.speed(40, junction.exits[0].bearing) - 40)
+    expect gains[0] * gains[1] <= 0
+  }
+
+  true
+}
+
+type Offset = Int where -300 <= it <= 300
+
+test "no path has a tailwind both ways, or a headwind both ways" (north: Offset, east: Offset) {
+  there = "{52.0 + F64(north) / 1e6} {5.0 + F64(east) / 1e6}"
+  expect loads_with_fair_winds("52 5", there) == (north != 0 or east != 0)
+}
+
+test "nor has a path between odd positions, however they're written" {
+  latitudes = ["0", "-0.0", "51.95", "51.9500", "70", "90", "-90"]
+  longitudes = ["0", "-0.0", "5e-324", "5.24", "180", "-180"]
+  positions = latitudes.flat_map(north => longitudes.map(east => "{north} {east}"))
+  links = each("path a b 900", "oneway a b 900\noneway b a 900")
+  for here in positions {
+    for there in positions { _ = loads_with_fair_winds(here, there, links) }
+  }
 }
 
 test "a ferry's line is for one direction" {
