@@ -20,7 +20,7 @@ test "a junction that's too far from home has no time" {
 }
 
 test "a one-way path only leads home in its own direction" {
-  text = "junction a 1 52 5\njunction b 2 52 5\njunction c 3 52 5\noneway a c 300\noneway c b 300"
+  text = "junction a 1 52 5\njunction b 2 52 6\njunction c 3 53 5\noneway a c 300\noneway c b 300"
   trip = trip_across(network_file.parse(text), 60)
   expect latest_at(trip, "a") == "17:59" and latest_at(trip, "b") is none
 }

@@ -336,7 +336,7 @@ test "now is the next whole minute on the local clock" {
 
 test "a junction is found by its number and name as the network's file has them" {
   Fs.files["fives.txt"] =
-    copy "junction a 5 52 5 Toren\njunction b 5 52 5 Gemaal\npath a b 300".bytes
+    copy "junction a 5 52 5 Toren\njunction b 5 52.01 5 Gemaal\npath a b 300".bytes
   Env.arguments = ["fives.txt", "--from", "5 Toren", "--home", "5 Gemaal"]
   run_as_written()
   Stdin.after(2s, "\rhp")

@@ -44,8 +44,9 @@ test "at any size, a map shows only whole numbers" (columns: u8, rows: u8, zoom:
 }
 
 test "junctions may be in one place, or at the ends of the earth" {
-  other = each("52 5", "-90 -180", "90 180")
-  network = network_file.parse("junction a 1 52 5\njunction b 2 {other}\npath a b 1")
+  (other, link) =
+    each(("52 5", "ferry a b 1 1 17:00"), ("-90 -180", "path a b 1"), ("90 180", "path a b 1"))
+  network = network_file.parse("junction a 1 52 5\njunction b 2 {other}\n{link}")
   expect signs_on(drawn(trip_across(network, 60), :whole_ride)).has("01")
 }
 

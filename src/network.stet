@@ -88,6 +88,9 @@ pub fn Position.offset_to(self, other: Position) -> (F64, F64) {
   ((other.longitude - @longitude) * squeeze, other.latitude - @latitude)
 }
 
+// There's no heading from one to the other.
+pub fn Position.is_same_as(self, other: Position) -> Bool { @offset_to(other) == (0.0, 0.0) }
+
 fn Position.bearing_to(self, other: Position) -> Bearing {
   (east, north) = @offset_to(other)
   degrees = east.atan2(north).to_degrees().round().to_int() else panic("positions are finite")

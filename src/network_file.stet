@@ -100,7 +100,15 @@ fn Reader.add_link(edit self, from: Str, to: Str, length: Str, take ferry: Froze
 
   metres = Metres.of(read_number(length))
     else fail BadLine { message: "a link can't be {length} metres long" }
-  @network.add_link(@look_up(from), @look_up(to), metres, ferry)
+  (start, end) = (@look_up(from), @look_up(to))
+  if ferry is none
+      and @network.junctions[start].position.is_same_as(@network.junctions[end].position) {
+    fail BadLine {
+      message: "{from} and {to} have the same position, so the path has no heading for the wind",
+    }
+  }
+
+  @network.add_link(start, end, metres, ferry)
 }
 
 fn Reader.look_up(self, id: Str) -> JunctionId {

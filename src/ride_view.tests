@@ -114,10 +114,10 @@ test "a later ferry, or one in the next week, can be what cuts the time to spare
 // She's at the bank at 17:01, and home at 17:11:05. So 18:55 is left, and she can stop for 18:00.
 test "a cut that doesn't show in whole minutes isn't mentioned" {
   network = network_file.parse("""
-    junction a 1 52 5
-    junction b 2 52 5
-    junction c 3 52 5
-    junction d 4 52 5
+    junction a 1 52.00 5
+    junction b 2 52.01 5
+    junction c 3 52.02 5
+    junction d 4 52.03 5
     path a b 300
     ferry b c 200 5 17:05 17:19
     path c d 325
@@ -259,7 +259,7 @@ test "a narrow screen has the whole distance when she's home" {
 
 test "ferries after the third are counted" {
   (ferries, ending) = each((3, "."), (4, ", and 1 more ferry."), (40, ", and 37 more ferries."))
-  var text = "junction j0 0 52 5\njunction j1 1 52 5\npath j0 j1 300\n"
+  var text = "junction j0 0 51.99 5\njunction j1 1 52 5\npath j0 j1 300\n"
   for at in 1..=ferries {
     text.add("junction j{at + 1} {at + 1} 52 5\nferry j{at} j{at + 1} 200 1 17:00-18:00/1\n")
   }
