@@ -146,6 +146,33 @@ test "a kept turn that no longer fits isn't swapped for another with its number"
   expect screen.contains("At 01 Office at 17:00") and screen.contains("no longer")
 }
 
+test "a ferry's last chance may be on another line of its timetable" {
+  links = "ferry a b 1200 5 07:00-17:00/10\nferry a b 1200 5 17:20-22:00/20"
+  var app = App.new(form_for(crossing_trip(links, :fri)))
+  _ = press(edit app, "\r")
+  expect turn_count(app) == 1
+  _ = press(edit app, "a")
+  expect strip_of(app).contains("ferry 17:00 last chance 17:40")
+  expect strip_of(app).contains("40 min to spare")
+}
+
+test "a crossing that takes longer is a ferry of its own" {
+  links = "ferry a b 1200 5 07:00-17:00/10\nferry a b 1200 8 17:20-22:00/20"
+  var app = App.new(form_for(crossing_trip(links, :fri)))
+  screen = press(edit app, "\r")
+  expect turn_count(app) == 2
+  expect screen.contains("ferry 17:00 17:05 17:05") and screen.contains("ferry 17:20 17:28 17:28")
+}
+
+test "a crossing is kept on a day that's on another line of its timetable" {
+  links = "ferry a b 1200 5 mon-fri 07:00-19:00/20\nferry a b 1200 5 sat,sun 09:00-18:00/30"
+  var app = App.new(form_for(crossing_trip(links, :fri)))
+  screen = press(edit app, "\ras{down.repeat(4)}{right}\r")
+  expect screen.contains("Home at 17:05") and app.notice.is_empty()
+  lines = ["Saturday 17:00", "last chance 17:30", "30 min to spare"]
+  expect lines.all(line => strip_of(app).contains(line))
+}
+
 fn blank_form() -> Form { Form { ..river_form(60), start: none, home: none } }
 
 test "a number lists every junction that has it, with its name and its neighbors" {
