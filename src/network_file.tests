@@ -1,4 +1,5 @@
 import ./clock
+import ./network { Link }
 import ./samples { Name, Sketch, Spelling }
 import ./wind { Compass, Wind }
 
@@ -58,6 +59,59 @@ test "a ferry's line is for one direction" {
 test "the longest link and the longest crossing are read as they are" {
   link = parse("{two_twelves}ferry mill lock 40000000 1440 12:00").junctions[0].exits[0]
   expect link.metres == 40_000_000 and link.ferry?.crossing == 1440
+}
+
+// There's little choice of anything, so that lines often agree in all or all but one of these.
+table Ends | from: Int | to: Int {
+  out      | 0         | 1
+  back     | 1         | 0
+  aside    | 0         | 2
+  across   | 2         | 1
+}
+
+type OneOrTwo = Int where 1 <= it <= 2
+data LinkKind { ends: Ends, metres: OneOrTwo, ferry_minutes: OneOrTwo? }
+
+// A ferry's line sails at this hour, on one day or daily.
+data LinkLine { kind: LinkKind, day: clock.Weekday?, hour: OneOrTwo }
+
+fn LinkLine.text(self) -> Text {
+  link = "j{@kind.ends.from} j{@kind.ends.to} {@kind.metres}"
+  minutes = @kind.ferry_minutes else return "oneway {link}"
+  "ferry {link} {minutes} {@day?.name else ""} {@hour}:00"
+}
+
+fn LinkLine.sailings(self) -> List<Int> {
+  clock.Weekday.all
+    .filter(day => @kind.ferry_minutes is not none and (@day is none or @day == day))
+    .map(day => (Int(day) * 24 + @hour) * 3600)
+}
+
+// Where a link goes, its metres, and any ferry's minutes and sailings.
+type LinkFacts = (Int, Int, Int?, List<Int>)
+
+fn facts_of(link: Link) -> LinkFacts {
+  ferry = link.ferry else return (Int(link.to), link.metres, none, [])
+  (Int(link.to), link.metres, ferry.crossing, ferry.timetable.departures.map(time => Int(time)))
+}
+
+// Her turns, times and strip depend on the file only through these links.
+test "a ferry is one link with all its sailings, however they're divided among lines" (
+  lines: List<LinkLine>,
+) {
+  var expected: List<List<LinkFacts>> = [[], [], []]
+  for at, line in lines {
+    kind = line.kind
+    if kind.ferry_minutes is not none and lines[..at].any(other => other.kind == kind) { continue }
+    sailings = lines.filter(other => other.kind == kind).flat_map(other => other.sailings())
+    expected[kind.ends.from].push(
+      (kind.ends.to, kind.metres, kind.ferry_minutes, Set.of(sailings).keys().sorted())
+    )
+  }
+
+  junctions = "junction j0 1 52 5\njunction j1 1 52 6\njunction j2 1 53 5\n"
+  loaded = parse(junctions + lines.map(line => line.text()).join("\n"))
+  expect loaded.junctions.map(junction => junction.exits.map(link => facts_of(link))) == expected
 }
 
 fn written(network: Network) -> Text {
