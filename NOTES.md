@@ -18,17 +18,18 @@
 11. **A typed ride is an ordinary ride.** It has the same turns, times and strip as if I'd taken it by the keys.
 12. **If any of my string is dropped because it can't be followed, I'm told.**
 13. **No path has a tailwind both ways, or a headwind both ways.**
+14. **A ferry gives the same turns, times and strip, however its timetable is divided among lines.**
 
 ## Other rules
 - A ferry is caught by reaching the bank at its departure time or before, and getting home exactly on the limit is in time. No time is allowed for boarding or traffic lights.
-- Each line of a network is a link of its own, so two lines between the same junctions are offered as two turns. A ferry's last chance comes from its own line's timetable.
+- Two links between the same junctions are offered as two turns. A ferry's last chance comes from its own timetable, and not from that of another with different metres or minutes.
 - Days that are named have their times in order even if they're the whole week, as in `mon-sun`. Two times may be equal.
 - A ferry's crossing counts toward the distance.
 - A link's heading, for the wind, is the straight line between its junctions. Its time is rounded up to the second.
 - Positions are compared as numbers, so 51.95 is the same as 51.9500, but a longitude of 180 isn't the same as -180.
 - Arrivals are shown rounded up to the minute, and time to spare rounded down.
 - A turn's time to spare is the lesser of the limit less the quickest arrival home, and the longest stop at its junction that leaves any way home in time. If that shows as fewer minutes than the first alone would, the lines under the list end with the first, as in "A ferry cuts the time to spare from 42 min." They say "Opening hours cut" instead if she could stop a minute longer than the figure that's shown, were the errands always open. A wait for the turn's own errand to open isn't a cut.
-- Turns are listed with the soonest home first, even if that one has less to spare. An errand comes first among those that get home on the same second.
+- Turns are listed with the soonest home first, even if that one has less to spare. Among those that get home on the same second, an errand comes first, and links keep the file's order, in which a ferry stands at its first line.
 - On the strip, only its own links count, and home is where it ends, even if it passes home before. Every ferry has its last chance directly under it, even if that's the sailing she's to take. The time to spare is the least of the limit less her arrival home, and each last chance less the time that she reaches that bank or that errand.
 - A ride may turn round, repeat junctions, go on past home, or start there. It can be printed once she's home with every errand done, and has taken at least one turn, which may be an errand at home.
 - There are up to three errands, at different junctions, of 1 to 240 minutes each. Opening hours hold every day, end by 23:59, and are long enough for the errand. Without them, an errand may run past midnight.

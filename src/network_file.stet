@@ -1,4 +1,5 @@
 // Reads a network from its text. README.md describes the format.
+import ./clock { TimeOfWeek }
 import ./network {
   Ferry, Junction, JunctionId, Mark, Metres, Minutes, Network, Position, appearance,
 }
@@ -8,10 +9,18 @@ pub data Mistake { line: Int, message: Text }
 
 type BadLine { message: Text }
 
+// Ferry lines that agree in all of these are one ferry.
+type FerryKey { from: JunctionId, to: JunctionId, metres: Metres, crossing: Minutes }
+
+// A ferry's first line adds its link, at this place among the junction's exits. The departures of
+// its other lines are added at the end, so that the timetable isn't sorted again for each line.
+type FerryLines { exit: Size, more_departures: List<TimeOfWeek> = [] }
+
 type Reader {
   network: Network = Network {},
   ids: Map<Text, JunctionId> = Map(),
   labels: Set<Text> = Set(),
+  ferries: Map<FerryKey, FerryLines> = Map(),
 }
   claim every junction in @network.junctions { @labels.has(label_key(junction.label())) }
   claim has_distinct_labels(@network)
@@ -46,6 +55,7 @@ pub fn parse(text: Str) -> Network {
     fail Mistake { line: 1, message: "the network has no junctions" }
   }
 
+  reader.complete_timetables()
   reader.network
 }
 
@@ -108,7 +118,26 @@ fn Reader.add_link(edit self, from: Str, to: Str, length: Str, take ferry: Froze
     }
   }
 
+  if ferry is some(line) {
+    key = FerryKey { from: start, to: end, metres, crossing: line.crossing }
+    if edit @ferries.get(key) is some(lines) {
+      return lines.more_departures.extend(line.timetable.departures)
+    }
+
+    @ferries[key] = FerryLines { exit: @network.junctions[start].exits.size }
+  }
+
   @network.add_link(start, end, metres, ferry)
+}
+
+fn Reader.complete_timetables(edit self) {
+  for key, lines in @ferries {
+    if lines.more_departures.is_empty() { continue }
+    edit link = @network.junctions[key.from].exits[lines.exit]
+    first = link.ferry else panic("a ferry's first line added its link")
+    whole = first.timetable.with_departures(lines.more_departures)
+    link.ferry = Frozen.of(Ferry { crossing: key.crossing, timetable: whole })
+  }
 }
 
 fn Reader.look_up(self, id: Str) -> JunctionId {

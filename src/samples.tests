@@ -171,6 +171,13 @@ pub type ShortLength = Int where 1 <= it <= 4000
 // A link that has departures, in minutes after 17:00, is a ferry.
 pub data LinkSketch { from: Corner, to: Corner, metres: ShortLength, departures: List<FewMinutes>? }
 
+// Every sketched crossing takes two minutes, so only its ends and its metres tell it from another.
+fn LinkSketch.is_same_ferry(self, other: LinkSketch) -> Bool {
+  (@from, @to, @metres) == (other.from, other.to, other.metres)
+    and @departures?.first() is not none
+    and other.departures?.first() is not none
+}
+
 // An errand may open some minutes after 16:50, and then leaves some minutes' choice of when to
 // start.
 pub type QuickErrand = Int where 1 <= it <= 8
@@ -186,10 +193,15 @@ pub fn Sketch.trip(self) -> Trip {
     position: Position { latitude: F64(corner / 3) / 100.0, longitude: F64(corner % 3) / 100.0 },
   }))
 
-  for link in @links {
-    if link.from == link.to { continue }
+  for at, link in @links {
+    if link.from == link.to or @links[..at].any(other => other.is_same_ferry(link)) { continue }
     var times = List<clock.TimeOfWeek>()
-    for minutes in link.departures else [] { times.push(17 * clock.hour + minutes * clock.minute) }
+    for line in @links.filter(other => other.is_same_ferry(link)) {
+      for minutes in line.departures else [] {
+        times.push(17 * clock.hour + minutes * clock.minute)
+      }
+    }
+
     ferry = Timetable.of(times).map(timetable => Frozen.of(Ferry { crossing: 2, timetable }))
     network.add_link(ids[link.from], ids[link.to], link.metres, ferry)
   }

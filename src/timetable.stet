@@ -22,6 +22,14 @@ pub fn Timetable.of(departures: [TimeOfWeek]) -> Timetable? {
 
 pub spec fn Timetable.sails_at(self, time: Int) -> Bool { @departures.has(time % week) }
 
+pub fn Timetable.with_departures(self, more: [TimeOfWeek]) -> Timetable {
+  claim every time: Time {
+    result.sails_at(time) == (@sails_at(time) or more.has(time % week))
+  }
+
+  Timetable { departures: Set.of(@departures + more).keys().sorted() }
+}
+
 // Returns the first departure that a rider who reaches the bank at `ready` can catch.
 pub fn Timetable.next_departure(self, ready: Time) -> Time {
   claim result >= ready and @sails_at(result)
