@@ -207,6 +207,38 @@ test "a narrow screen names the junctions in full wherever she chooses or checks
   expect after("\rb", form, narrow).contains("At {oost} at 17:05")
 }
 
+// Returns the list's rows for each turn, with single spaces between their words.
+fn listed_turns(screen: Str) -> List<Text> {
+  (_, some(below)) = screen.cut_text("to spare\n") else panic("the list has a heading")
+  var turns = List<Text>()
+  for line in below.lines() {
+    if line.starts_with("   ") {
+      turns[turns.size - 1].add(line)
+    } else if line.get(2) == ' ' {
+      turns.push(line)
+    } else {
+      break
+    }
+  }
+
+  turns.map(turn => turn.words().list().join(" "))
+}
+
+test "a narrow list says which turn is the ferry, whichever is selected" {
+  var app = App.new(form_for(crossing_trip("path a b 6000\nferry a b 1200 5 17:10 17:40")))
+  turns = listed_turns(drawn(edit app, each("\r", "\r{down}"), (each(30, 40, 60, 73), 24)))
+  expect turns.size == 2 and turns[1] == "b 02 Zuid (home) 40 min"
+  expect ["a 02 Zuid (home)", "ferry 17:10", "45 min"].all(part => turns[0].contains(part))
+}
+
+test "a narrow list shows a sailing only for the turn that's a ferry" {
+  trip = errand_trip("Wetering", 90, [])
+  var app = App.new(form_for(Trip { ..trip, start: trip.network.find("Veerstoep")[0] }))
+  turns = listed_turns(drawn(edit app, "\r", (60, 24)))
+  expect turns.size > 1 and turns.count(turn => turn.contains("ferry")) == 1
+  expect turns[0].starts_with("a 44 Veerhuis ferry 17:10")
+}
+
 test "both ends can be chosen on the screen" {
   screen = after("\r12{down}\r\rOFF\r\r", blank_form())
   expect screen.contains("To 01 Office") and screen.contains("At 12 South Bank")
