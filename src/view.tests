@@ -391,6 +391,48 @@ test "no screen leaves anything out, except whole junctions early in the ride so
   for keys in ["h", "s", "{up}\r"] { expect_nothing_cut(edit app, keys, columns) }
 }
 
+type Letters = Int where 1 <= it <= 24
+data Spoke { letters: Letters, is_ferry: Bool }
+type Spokes = List<Spoke> where 1 <= it.size <= 3
+
+// Each spoke leads home, and later than the one before it.
+fn fork_form(spokes: [Spoke]) -> Form {
+  var text = "junction start 1 52 5\n", links = ""
+  for at, spoke in spokes {
+    text.add("junction j{at} 2{at} 52.01 5 {"J".repeat(spoke.letters)}\n")
+    links.add(
+      if spoke.is_ferry {
+        "ferry start j{at} 200 1 17:1{at}\n"
+      } else {
+        "path start j{at} {300 * (11 + at)}\n"
+      }
+    )
+
+    links.add("oneway j{at} home 300\n")
+  }
+
+  form_for(trip_across(network_file.parse("{text}junction home 2 52.02 5\n{links}"), 60))
+}
+
+test "at any width, each turn shows its whole name, and its sailing if it's a ferry" (
+  spokes: Spokes,
+  columns: Width,
+) {
+  set_time_limit(120s)
+  var app = App.new(fork_form(spokes))
+  for selected in 0..spokes.size {
+    screen = drawn(edit app, if selected == 0 { "\r" } else { down }, (columns, 30))
+    turns = listed_turns(screen)
+    expect turns.size == spokes.size
+    for at, spoke in spokes {
+      sailing = "ferry 17:1{at}"
+      expect turns[at].count("J") == spoke.letters
+      expect turns[at].count("ferry") == if spoke.is_ferry { 1 } else { 0 }
+      expect not spoke.is_ferry or (turns[at].contains(sailing) and screen.contains(sailing))
+    }
+  }
+}
+
 test "the warning about a ferry is whole at any width, after three ferries with long names" {
   size = each((30, 40), (45, 24), (60, 24), (80, 24), (100, 24))
   screen = after("\r", form_for(Trip { ..island_trip(), limit: 190 }), size)
