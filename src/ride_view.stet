@@ -16,7 +16,8 @@ import ./wind { Compass }
 // any turns beyond them.
 const turn_keys: List<Char> = "abcdefg".char_list()
 
-// A list that's narrower than this drops its details, to leave room for the junctions' names.
+// A list that's narrower than this drops its details, to leave room for the junctions' names. It
+// still shows when a ferry sails.
 const full_width = 72
 
 // The list's rows, with its heading. It takes more of them from the map when names wrap.
@@ -146,15 +147,43 @@ fn turn_list(edit planner: Planner, width: Size) {
     align: column.align,
   })
 
+  // A sailing may take a row of its own, which mustn't push a turn out of view.
+  in_view = planner.ride.turns.first_items(max_list_height - 1)
+  sailing_rows = if width < full_width { in_view.count(turn => turn.leg.is_ferry()) } else { 0 }
+
   // Cells wrap, since a name that was cut short could be another junction's.
   planner.selected = ui.table_list(
     "turns",
     headings,
     planner.ride.turns.size,
     planner.selected,
-    height: :at_most(max_list_height),
-    (row, at) => ui.text(cell(planner.ride, row, columns[at]), align: columns[at].align),
+    height: :at_most(max_list_height + sailing_rows),
+    (row, at) => {
+      text = cell(planner.ride, row, columns[at])
+      if columns[at] is :junction
+          and width < full_width
+          and planner.ride.turns[row].leg.is_ferry() {
+        name_with_sailing(text, cell(planner.ride, row, :pace))
+      } else {
+        ui.text(text, align: columns[at].align)
+      }
+    },
   )
+}
+
+// The sailing is never split, and keeps to the right so that it isn't read as a part of the name.
+fn name_with_sailing(name: Str, sailing: Str) {
+  ui.with_size(height: :fit, (width, _) => {
+    if unicode.display_width("{name} {sailing}") <= width {
+      ui.row(() => {
+        ui.text(name, width: :fill)
+        ui.label(sailing)
+      })
+    } else {
+      ui.text(name)
+      ui.label(sailing, align: :right)
+    }
+  })
 }
 
 fn cell(ride: Ride, row: Size, column: Column) -> Text {

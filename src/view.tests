@@ -433,6 +433,12 @@ test "at any width, each turn shows its whole name, and its sailing if it's a fe
   }
 }
 
+test "sailings on rows of their own don't push turns out of a narrow list" {
+  var app = App.new(fork_form(List.filled(7, Spoke { letters: 10, is_ferry: true })))
+  turns = listed_turns(drawn(edit app, "\r", (30, 30)))
+  expect turns.size == 7 and turns.all(turn => turn.contains("ferry 17:1"))
+}
+
 test "the warning about a ferry is whole at any width, after three ferries with long names" {
   size = each((30, 40), (45, 24), (60, 24), (80, 24), (100, 24))
   screen = after("\r", form_for(Trip { ..island_trip(), limit: 190 }), size)
