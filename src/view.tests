@@ -604,3 +604,33 @@ test "the key that clears the notice about a typed ride does its job too" {
   keys = each(down, "{down}\r", "b", "h", left, "z", "s")
   expect press(edit app, "\r{keys}") == press(edit by_keys, "\ra{keys}")
 }
+
+// Returns the selected row, after each of these bursts of keys has been drawn in one window.
+fn selected_after(edit app: App, bursts: [Text], size: (Int, Int)) -> Text {
+  var session = ui.Session.new(size), selected = ""
+  for keys in bursts {
+    session.send_keys(keys)
+    frame = session.render((edit provider) => with ui.View = edit provider { show(edit app) })
+    selected = ui.highlighted_text(frame).words().list().join(" ")
+  }
+
+  selected
+}
+
+const to_top = "\x1b[H"
+
+test "Enter twice on a junction in the settings leaves it, and her ride, alone" {
+  trip = errand_trip("Thuis", 90, [("Oude Sluis", 5, "")])
+  var app = typing("27 47", Trip { ..trip, start: trip.network.find("Station")[0] })
+  size = (80, 16)
+  _ = press(edit app, "\rs", size)
+  for (row, label) in [(0, "23 Station"), (1, "99 Thuis"), (8, "12 Oude Sluis")] {
+    opened = selected_after(edit app, ["{to_top}{down.repeat(row)}\r"], size)
+    expect opened.starts_with("{label} leads to")
+    _ = press(edit app, "\r", size)
+  }
+
+  screen = press(edit app, "\r", size)
+  expect screen.contains("At 47 Steenfabriek at 17:17") and app.notice.is_empty()
+  expect screen.contains("a 52 Brug Noord") and screen.contains("18:07 23 min")
+}
