@@ -3,7 +3,7 @@ import ./clock
 import ./cue { Cue }
 import ./errand { ErrandId }
 import ./form { Form, Row }
-import ./network { max_minutes }
+import ./network { JunctionId, max_minutes }
 import ./picker { Picker, Purpose }
 import ./planner { Planner }
 import ./ride { Ride }
@@ -32,11 +32,33 @@ pub fn App.new(take form: Form, take plan: Plan = :kept([])) -> App {
   App { row: form.next_row(), form, plan }
 }
 
+// There's none until she has chosen it, or for a new errand.
+spec fn junction_for(form: Form, purpose: Purpose) -> JunctionId? {
+  match purpose {
+    :start => form.start
+    :home => form.home
+    :errand(id) => form.errands.get(id)?.junction
+  }
+}
+
 pub fn App.open_picker(edit self, purpose: Purpose) {
+  claim identical(@form, old @form) and @plan == old @plan
+  claim if junction_for(@form, purpose) is some(id) and Int(id) < @form.network.junctions.size {
+    @screen is :picking(picker)
+      and picker.purpose == purpose
+      and picker.matches.get(picker.selected) == id
+  }
+
   @screen = :picking(Picker.new(@form.network, purpose))
 }
 
 pub fn App.accept_pick(edit self) {
+  // Picking the junction that she had already changes neither her settings nor her ride.
+  claim if old @screen is :picking(shown)
+      and shown.matches.get(shown.selected) == junction_for(old @form, shown.purpose) {
+    identical(@form, old @form) and @plan == old @plan
+  }
+
   :picking(picker) = @screen else panic("only the picker has a pick to accept")
   id = picker.matches.get(picker.selected) else return
   match picker.purpose {

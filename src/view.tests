@@ -634,3 +634,35 @@ test "Enter twice on a junction in the settings leaves it, and her ride, alone" 
   expect screen.contains("At 47 Steenfabriek at 17:17") and app.notice.is_empty()
   expect screen.contains("a 52 Brug Noord") and screen.contains("18:07 23 min")
 }
+
+type SampleJunction = Int where 0 <= it < 32
+type Height = Int where 6 <= it <= 30
+
+// She may have searched just before, and the keys may come faster than the screen is drawn.
+test "any picker opens on her junction, in view, and Enter leaves the settings and her ride alone" (
+  start: SampleJunction,
+  home: SampleJunction,
+  errand_at: SampleJunction,
+  size: (Width, Height),
+  has_searched: Bool,
+) {
+  set_time_limit(120s)
+  var form = form_for(to_thuis(600))
+  ids = [start, home, errand_at].map(at => JunctionId.at(form.network.junctions, at))
+  (form.start, form.home) = (ids[0], ids[1])
+  expect form.place_errand(0, ids[2])
+  var app = App.new(form)
+  _ = press(edit app, "\rbas", size)
+  plan = app.plan
+
+  for at, row in [0, 1, 8] {
+    label = form.network.junctions[ids[at]].label()
+    opening = "{to_top}{down.repeat(row)}\r"
+    bursts: List<Text> = if has_searched { [opening + label, "\r{opening}"] } else { [opening] }
+    expect selected_after(edit app, bursts, size).starts_with(label)
+    _ = press(edit app, "\r", size)
+    expect app.screen is :settings and app.notice.is_empty() and app.plan == plan
+    expect (app.form.start, app.form.home, app.form.errands)
+      == (form.start, form.home, form.errands)
+  }
+}
