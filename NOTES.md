@@ -19,6 +19,7 @@
 12. **If any of my string is dropped because it can't be followed, I'm told.**
 13. **No path has a tailwind both ways, or a headwind both ways.**
 14. **A ferry gives the same turns, times and strip, however its timetable is divided among lines.**
+15. **Opening a picker and pressing Enter leaves a junction that I'd chosen, and my ride, as they were.**
 
 ## Other rules
 - A ferry is caught by reaching the bank at its departure time or before, and getting home exactly on the limit is in time. No time is allowed for boarding or traffic lights.
@@ -43,6 +44,7 @@
 - "Now" is the next whole minute when the program starts, and doesn't move while she plans.
 - `--leave` without `--day` is on the day that the clock shows. If it's earlier than the minute that the clock shows, it's refused as a bad option, with "07:00 has passed today, so give --day as well". With `--day`, any time is taken.
 - `--from`, `--home`, `--errand` and the picker compare names by how they look, and a number may be typed without its leading zero.
+- Each change to what she has typed in the picker selects the first match, even if she has deleted it all.
 - `--from`, `--home` or `--errand` is refused if it matches several junctions, and the message lists them.
 - `--ride` is followed under the settings that she has when the ride screen first opens. Choosing another start before then drops it without a notice, even if she then chooses the old one again.
 - In `--ride`, any run of spaces and dashes (-) is one gap, and may come first or last. A number that no junction has isn't refused, but stops the ride, and the notice gives it at least two digits, as on the signs.

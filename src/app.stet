@@ -33,7 +33,7 @@ pub fn App.new(take form: Form, take plan: Plan = :kept([])) -> App {
 }
 
 // There's none until she has chosen it, or for a new errand.
-spec fn junction_for(form: Form, purpose: Purpose) -> JunctionId? {
+fn junction_for(form: Form, purpose: Purpose) -> JunctionId? {
   match purpose {
     :start => form.start
     :home => form.home
@@ -43,13 +43,13 @@ spec fn junction_for(form: Form, purpose: Purpose) -> JunctionId? {
 
 pub fn App.open_picker(edit self, purpose: Purpose) {
   claim identical(@form, old @form) and @plan == old @plan
-  claim if junction_for(@form, purpose) is some(id) and Int(id) < @form.network.junctions.size {
+  claim if junction_for(@form, purpose) is some(id) {
     @screen is :picking(picker)
       and picker.purpose == purpose
       and picker.matches.get(picker.selected) == id
   }
 
-  @screen = :picking(Picker.new(@form.network, purpose))
+  @screen = :picking(Picker.new(@form.network, purpose, junction_for(@form, purpose)))
 }
 
 pub fn App.accept_pick(edit self) {

@@ -11,9 +11,14 @@ pub data Picker {
   selected: Size = 0,
 }
 
-pub fn Picker.new(network: Network, purpose: Purpose) -> Picker {
+// It lists every junction, and opens on the one that she has chosen, if she has.
+pub fn Picker.new(network: Network, purpose: Purpose, chosen: JunctionId?) -> Picker {
   var picker = Picker { purpose }
   picker.search(network)
+  if chosen is some(id) {
+    picker.selected = picker.matches.find(id) else panic("an empty query matches every junction")
+  }
+
   picker
 }
 

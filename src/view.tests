@@ -635,6 +635,13 @@ test "Enter twice on a junction in the settings leaves it, and her ride, alone" 
   expect screen.contains("a 52 Brug Noord") and screen.contains("18:07 23 min")
 }
 
+test "the first match is selected once she types, and for a new errand" {
+  (keys, first) = each(("{up}\rs", "12 Oude Sluis"), ("{down.repeat(6)}\r", "01 Kantoorpark"))
+
+  var app = App.new(form_for(to_thuis(90)))
+  expect selected_after(edit app, [keys], (80, 24)).starts_with(first)
+}
+
 type SampleJunction = Int where 0 <= it < 32
 type Height = Int where 6 <= it <= 30
 
