@@ -605,6 +605,12 @@ test "the key that clears the notice about a typed ride does its job too" {
   expect press(edit app, "\r{keys}") == press(edit by_keys, "\ra{keys}")
 }
 
+test "the notice that a shorter limit cut her ride is whole in a short window" {
+  var app = typing("23 27 30 34 56 52 74 88 99", to_thuis(90))
+  expect press(edit app, "\rs-\r", each((80, 11), (40, 14), (30, 17), (30, 6))).contains(too_late)
+  expect press(edit app, "").contains("At 30 Kerkebuurt at 17:25")
+}
+
 // Returns the selected row, after each of these bursts of keys has been drawn in one window.
 fn selected_after(edit app: App, bursts: [Text], size: (Int, Int)) -> Text {
   var session = ui.Session.new(size), selected = ""
