@@ -679,3 +679,30 @@ test "any picker opens on her junction, in view, and Enter leaves the settings a
       == (form.start, form.home, form.errands)
   }
 }
+
+// The settings and keys that bring up each notice that there is.
+fn ways_to_a_notice() -> List<(App, Text)> {
+  errands = errand_trip("Thuis", 150, [("Station", 10, ""), ("Theetuin", 5, ""), ("88", 5, "")])
+  [
+    (typing("23 99", to_thuis(90)), "\r"),
+    (typing("23 27 47 52 74 88 12", to_thuis(120)), "\r"),
+    (typing("23 27 30 34 56", to_thuis(75)), "\r"),
+    (typing("23 27 30 34 56", to_thuis(90)), "\rs-\r"),
+    (typing("23 * 27 30 34 56", errands), "\rs--\r"),
+    (App.new(blank_form()), "{down}{down}\r"),
+    (App.new(form_for(to_thuis(45))), "\r"),
+    (App.new(form_for(errand_trip("Thuis", 120, [("27", 10, "09:00-17:25")]))), "\r"),
+    (App.new(form_for(errand_trip("Thuis", 120, [("27", 10, "17:00-17:25")]))), "\r"),
+    (App.new(form_for(errands)), "{down.repeat(6)}\rtheetuin\r"),
+  ]
+}
+
+test "every notice is whole, in any window from 30 by 6 up" (size: (Width, Height)) {
+  set_time_limit(120s)
+  for (start, keys) in ways_to_a_notice() {
+    var app = copy start
+    _ = press(edit app, keys)
+    expect not app.notice.is_empty()
+    for window in [size, (30, 6)] { expect press(edit app, "", window).contains(app.notice) }
+  }
+}
