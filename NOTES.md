@@ -52,6 +52,7 @@
 - Two junctions with one number are refused if their names differ only in case, in their spaces' kind or length, by invisible characters, in a letter's form (Ĳ for IJ), or by a Cyrillic or Greek letter whose capital looks Latin. They're also refused if the only difference is "(home)" or "(again)", which the list of turns uses as marks.
 - The strip names every junction, and warns where two signs at one fork show the same number. A junction without a name goes by its id.
 - Long text wraps, and takes rows from the map. The ride so far keeps to one row, and leaves out its earliest junctions, each one whole. Anything else is cut short, with a …, only in a window that's under 30 columns wide or has too few rows for it, or if one name needs more than the ten rows of the list of turns.
+- While there's a notice, the ride, the settings or the picker gets only the rows that the notice and the keys leave, which may be none.
 - In a narrow list, a ferry's sailing is to the right of its junction if both fit on one row, and otherwise under it. The list takes up to ten more rows for those. If it still has to scroll, a turn at its edge may be partly out of view until it's selected.
 - The lines under the list of turns name the first three ferries of the way home, and count the rest.
 - If no turn fits the limit, the settings say how long the quickest way home takes, errands included, or that there's none within a day. If one would fit with the errands always open, they add "It would fit but for the opening hours."

@@ -17,15 +17,12 @@ pub fn show(edit app: App) {
     false
   })
 
-  is_cut_short = app.plan is :typed(_) and not app.notice.is_empty()
   ui.column(padding: (1, 0), () => {
-    match edit app.screen {
-      :settings => settings(edit app)
-      :picking(picker) => if junction_list(edit picker, app.form.network) { app.accept_pick() }
-      // She has to see that her string was cut short, so the ride only gets the rows that are left.
-      :riding(planner) if is_cut_short =>
-        ui.with_size(height: :fill, (_, _) => ride_view.show(edit planner))
-      :riding(planner) => ride_view.show(edit planner)
+    // She has to see a notice, so the screen then only gets the rows that are left.
+    if app.notice.is_empty() {
+      current_screen(edit app)
+    } else {
+      ui.with_size(height: :fill, (_, _) => current_screen(edit app))
     }
 
     if app.screen is :riding(_) and ui.is_pressed(:char('s'), help: "settings") {
@@ -44,6 +41,14 @@ pub fn show(edit app: App) {
 
     ui.key_help()
   })
+}
+
+fn current_screen(edit app: App) {
+  match edit app.screen {
+    :settings => settings(edit app)
+    :picking(picker) => if junction_list(edit picker, app.form.network) { app.accept_pick() }
+    :riding(planner) => ride_view.show(edit planner)
+  }
 }
 
 fn settings(edit app: App) {

@@ -706,3 +706,15 @@ test "every notice is whole, in any window from 30 by 6 up" (size: (Width, Heigh
     for window in [size, (30, 6)] { expect press(edit app, "", window).contains(app.notice) }
   }
 }
+
+test "the key that clears any notice does its job too, even where the notice fills the window" {
+  (key, size) = (each(down, "\r", left, "+", "a"), each((80, 24), (30, 6)))
+  for (start, keys) in ways_to_a_notice() {
+    var app = copy start, unnoticed = copy start
+    _ = press(edit unnoticed, keys, size)
+    unnoticed.notice.clear()
+    _ = press(edit unnoticed, key, size)
+    _ = press(edit app, keys + key, size)
+    expect press(edit app, "") == press(edit unnoticed, "") and app.row == unnoticed.row
+  }
+}
