@@ -1,8 +1,7 @@
 # Notes
 
 ## Open questions
-1. **Which junction does a number in `--ride` mean, where two at the fork have it?** From 88 Appeldijk, 12 is both Theetuin and Oude Sluis. Rule 5 forbids a guess, so the ride stops there with "From 88 Appeldijk, 12 could be 12 Theetuin or 12 Oude Sluis." That's so even if only one of them would get her home in time, or fits the rest of the string. If neither would get her home in time, the notice says that instead.
-2. **May a `*` touch a number, as in `23*`?** I took it that it needs a space or a dash like any number, so that's refused.
+None.
 
 ## Rules that must always hold
 1. **I'm never stranded.** Every junction that I'm offered leaves a way home within my limit, at the stated speeds and counting the waits for ferries. A way home does every errand that's left, within its hours.
@@ -48,6 +47,8 @@
 - `--from`, `--home` or `--errand` is refused if it matches several junctions, and the message lists them.
 - `--ride` is followed under the settings that she has when the ride screen first opens. Choosing another start before then drops it without a notice, even if she then chooses the old one again.
 - In `--ride`, any run of spaces and dashes (-) is one gap, and may come first or last. A number that no junction has isn't refused, but stops the ride, and the notice gives it at least two digits, as on the signs.
+- In `--ride`, a `*` needs a space or a dash like any number, so `23*` is refused.
+- A typed number that two junctions at the fork have stops the ride, even if only one of them fits the rest of the string. If neither would get her home in time, the notice says that instead of naming them.
 - A `*` whose errand is left, but can't be done now and still get her home in time, stops the ride like any other turn that doesn't fit.
 - Two junctions with one number are refused if their names differ only in case, in their spaces' kind or length, by invisible characters, in a letter's form (Ĳ for IJ), or by a Cyrillic or Greek letter whose capital looks Latin. They're also refused if the only difference is "(home)" or "(again)", which the list of turns uses as marks.
 - The strip names every junction, and warns where two signs at one fork show the same number. A junction without a name goes by its id.
