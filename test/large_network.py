@@ -3,7 +3,8 @@
 
 The strip is checked against the network, and its arrival against a search of this script's own.
 Then each key is timed on that ride. Next, rivers force her onto ferries, to try the last chances
-and the times to spare, and she's given three errands. Last, she types that ride as a string.
+and the times to spare, and she's given three errands. Then she types that ride as a string.
+Last, she opens each picker, and the ferries' timetables are divided among many lines.
 """
 import heapq
 import itertools
@@ -265,3 +266,18 @@ Path("large.txt").write_text(renumbered)
 strip = run_errands(b"bcdbhp")
 assert run_typed(string_of(strip), b"pq")[1] == strip
 assert cpu_seconds(b"", lambda keys: run_typed(string_of(strip), keys)) <= LIMIT
+
+# With her ride behind her, Enter twice on the start, home and an errand changes nothing.
+TOP = b"\x1b[H"
+pickers = b"hs" + b"".join(TOP + DOWN * row + b"\r\r" for row in (0, 1, 8)) + b"\r"
+assert run_errands(pickers + b"p") == run_errands(b"hp")
+assert cpu_seconds(pickers, run_errands) <= LIMIT, "the picker freezes the screen"
+
+# Each sailing gets a line of its own, at the end of the file, and the strip stays the same.
+whole = Path("large.txt").read_text()
+ferries = re.findall(r"^(ferry .*) 00:00-23:40/20$", whole, re.MULTILINE)
+sailings = list(range(0, 24 * 3600, FERRY_INTERVAL))
+later_lines = [f"{ferry} {clock(time)}\n" for time in reversed(sailings[1:]) for ferry in ferries]
+Path("large.txt").write_text(whole.replace("00:00-23:40/20", "00:00") + "".join(later_lines))
+assert run_errands(b"bcdbhp") == strip
+assert cpu_seconds(b"", run_errands) <= LIMIT, "the ferries' lines are slow to load"
