@@ -53,6 +53,10 @@ pub fn App.open_picker(edit self, purpose: Purpose) {
 }
 
 pub fn App.accept_pick(edit self) {
+  claim if old @screen is :picking(shown) and @screen is :settings {
+    junction_for(@form, shown.purpose) == some(shown.matches[shown.selected])
+  }
+
   // Picking the junction that she had already changes neither her settings nor her ride.
   claim if old @screen is :picking(shown)
       and shown.matches.get(shown.selected) == junction_for(old @form, shown.purpose) {
