@@ -21,40 +21,43 @@ None.
 15. **Opening a picker and pressing Enter leaves a junction that I'd chosen, and my ride, as they were.**
 
 ## Other rules
+These are the ones that neither SPEC.md nor README.md gives.
+
+**Times and distances**
+- The limit is from 1 minute to 24 hours, so that a time on the strip has one meaning. The speed in still air is from 4 to 60 km/h.
 - A ferry is caught by reaching the bank at its departure time or before, and getting home exactly on the limit is in time. No time is allowed for boarding or traffic lights.
-- Two links between the same junctions are offered as two turns. A ferry's last chance comes from its own timetable, and not from that of another with different metres or minutes.
-- Days that are named have their times in order even if they're the whole week, as in `mon-sun`. Two times may be equal.
-- A ferry's crossing counts toward the distance.
-- A link's heading, for the wind, is the straight line between its junctions. Its time is rounded up to the second.
-- Positions are compared as numbers, so 51.95 is the same as 51.9500, but a longitude of 180 isn't the same as -180.
-- Arrivals are shown rounded up to the minute, and time to spare rounded down.
-- A turn's time to spare is the lesser of the limit less the quickest arrival home, and the longest stop at its junction that leaves any way home in time. If that shows as fewer minutes than the first alone would, the lines under the list end with the first, as in "A ferry cuts the time to spare from 42 min." They say "Opening hours cut" instead if she could stop a minute longer than the figure that's shown, were the errands always open. A wait for the turn's own errand to open isn't a cut.
-- Turns are listed with the soonest home first, even if that one has less to spare. Among those that get home on the same second, an errand comes first, and links keep the file's order, in which a ferry stands at its first line.
-- On the strip, only its own links count, and home is where it ends, even if it passes home before. Every ferry has its last chance directly under it, even if that's the sailing she's to take. The time to spare is the least of the limit less her arrival home, and each last chance less the time that she reaches that bank or that errand.
-- A ride may turn round, repeat junctions, go on past home, or start there. It can be printed once she's home with every errand done, and has taken at least one turn, which may be an errand at home.
-- There are up to three errands, at different junctions, of 1 to 240 minutes each. Opening hours hold every day, end by 23:59, and are long enough for the errand. Without them, an errand may run past midnight.
-- An errand starts on the first whole minute when she's there, it's open, and she'd finish by closing time. That may be the next day, and so may its last chance, which is printed without a day.
-- `--errand` is read from its end, so a junction's name may have commas in it.
+- A link's time is rounded up to the second. Arrivals are shown rounded up to the minute, and time to spare rounded down.
+- "Now" is the next whole minute when the program starts. But `--leave` without `--day` goes by the day and the minute that the clock shows, and is refused as a bad option only if it's earlier. With `--day`, any time is taken.
+
+**Turns and the strip**
+- A ride may turn round, repeat junctions, go on past home, or start there. It can't be printed until she has taken a turn, which may be an errand at home.
+- Each link is a turn of its own, even if another joins the same junctions. Links that get home on the same second keep the file's order, in which a ferry stands at its first line.
+- The lines under the list name the first three ferries of the way home, and count the rest. They mention a cut in the time to spare only if it shows in whole minutes, and a wait for the turn's own errand to open isn't a cut.
+- On the strip, home is where the ride ends, even if it passes home before, and a ferry's crossing counts toward the distance. A ferry's last chance comes from its own timetable, and is printed even if it's the sailing that she's to take.
+- If no turn fits the limit, the settings say how long the quickest way home takes, errands included, or that there's none within a day. If one would fit with the errands always open, they add "It would fit but for the opening hours."
+
+**Errands**
+- Opening hours end by 23:59, and are long enough for the errand. She may have to wait for the next day's. An errand without hours may run past midnight.
 - In the settings, an errand's minutes and hours stop where they'd no longer fit each other, and a junction that has an errand is refused for another. A new errand takes 10 minutes and is always open, and new hours are 09:00-18:00.
 - After the settings, an errand on the ride is known by its junction. If there's no longer one there, it drops out without a notice, and the ride after it is kept as far as it's offered.
-- On the map, an errand that's left has a star after its number. Its sign moves up or down a row if another is in the way, and is left out only if there's no room there either.
-- The lines under the list name every errand on the selected turn's way home, beginning with the turn itself if that's one.
-- The limit is from 1 minute to 24 hours, so that a time on the strip has one meaning. The speed in still air is from 4 to 60 km/h.
-- "Now" is the next whole minute when the program starts, and doesn't move while she plans.
-- `--leave` without `--day` is on the day that the clock shows. If it's earlier than the minute that the clock shows, it's refused as a bad option, with "07:00 has passed today, so give --day as well". With `--day`, any time is taken.
-- `--from`, `--home`, `--errand` and the picker compare names by how they look, and a number may be typed without its leading zero.
+
+**What she types**
+- `--from`, `--home`, `--errand` and the picker compare names by how they look, and a number needs no leading zero. An option that matches several junctions is refused with a list of them. `--errand` is read from its end, so a name may have commas in it.
 - Each change to what she has typed in the picker selects the first match, even if she has deleted it all.
-- `--from`, `--home` or `--errand` is refused if it matches several junctions, and the message lists them.
-- `--ride` is followed under the settings that she has when the ride screen first opens. Choosing another start before then drops it without a notice, even if she then chooses the old one again.
-- In `--ride`, any run of spaces and dashes (-) is one gap, and may come first or last. A number that no junction has isn't refused, but stops the ride, and the notice gives it at least two digits, as on the signs.
-- In `--ride`, a `*` needs a space or a dash like any number, so `23*` is refused.
-- A typed number that two junctions at the fork have stops the ride, even if only one of them fits the rest of the string. If neither would get her home in time, the notice says that instead of naming them.
-- A `*` whose errand is left, but can't be done now and still get her home in time, stops the ride like any other turn that doesn't fit.
-- Two junctions with one number are refused if their names differ only in case, in their spaces' kind or length, by invisible characters, in a letter's form (Ĳ for IJ), or by a Cyrillic or Greek letter whose capital looks Latin. They're also refused if the only difference is "(home)" or "(again)", which the list of turns uses as marks.
-- The strip names every junction, and warns where two signs at one fork show the same number. A junction without a name goes by its id.
+- In `--ride`, any run of spaces and dashes (-) is one gap, and may come first or last. A `*` needs a gap like any number, so `23*` is refused.
+- `--ride` is followed under the settings that she has when the ride screen first opens. If another start has dropped it, there's no notice, and choosing the old start again doesn't bring it back.
+- A typed number that no junction has isn't refused, but stops the ride, and the notice gives it at least two digits. The notice that the rest no longer gets her home in time is also the one for a `*` whose errand doesn't fit yet, and for a number that could mean two junctions if neither fits.
+
+**Networks**
+- A junction without a name goes by its id. Two junctions with one number are refused if their names differ only in case, in their spaces' kind or length, by invisible characters, in a letter's form (Ĳ for IJ), by a Cyrillic or Greek letter whose capital looks Latin, or by the list's marks "(home)" and "(again)".
+- A link's heading is the straight line between its junctions. Positions are compared as numbers, so 51.95 is the same as 51.9500, but a longitude of 180 isn't the same as -180.
+- `mon-sun` counts as named days, so its times have to be in order.
+
+**The screen**
 - Long text wraps, and takes rows from the map. The ride so far keeps to one row, and leaves out its earliest junctions, each one whole. Anything else is cut short, with a …, only in a window that's under 30 columns wide or has too few rows for it, or if one name needs more than the ten rows of the list of turns.
+- In a narrow list, a ferry's sailing is to the right of its junction if both fit on one row, and otherwise under it. The list takes up to ten more rows for those. In a list that has to scroll, a turn at the edge may be partly out of view.
 - While there's a notice, the ride, the settings or the picker gets only the rows that the notice and the keys leave, which may be none.
-- In a narrow list, a ferry's sailing is to the right of its junction if both fit on one row, and otherwise under it. The list takes up to ten more rows for those. If it still has to scroll, a turn at its edge may be partly out of view until it's selected.
-- The lines under the list of turns name the first three ferries of the way home, and count the rest.
-- If no turn fits the limit, the settings say how long the quickest way home takes, errands included, or that there's none within a day. If one would fit with the errands always open, they add "It would fit but for the opening hours."
+- On the map, an errand's sign moves up or down a row if another is in the way, and is left out only if there's no room there either.
+
+**Exiting**
 - The exit code is 1 for a bad network, no terminal, an unknown time zone or a strip that can't be written, 2 for a bad option, and 130 after Ctrl-C.
