@@ -1,5 +1,7 @@
 import ./clock { minute }
-import ./samples { ErrandSketch, Sketch, river_trip, soonest_after, with_errands }
+import ./models { soonest_after }
+import ./samples { river_trip }
+import ./sketches { ErrandSketch, Sketch, with_errands }
 import ./trip { Trip }
 
 // A plain model, which follows the ride's steps from this one on, each as soon as it can.

@@ -1,7 +1,9 @@
 import ./clock
 import ./errand { ErrandSet }
 import ./network_file
-import ./samples { ErrandSketch, Sketch, river_trip, soonest_home, trip_across, with_errands }
+import ./models { soonest_home }
+import ./samples { river_trip, trip_across }
+import ./sketches { ErrandSketch, Sketch, with_errands }
 
 fn latest_at(trip: Trip, name: Str) -> Text? {
   Latest.of(trip)

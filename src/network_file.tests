@@ -1,6 +1,7 @@
 import ./clock
 import ./network { Link }
-import ./samples { Name, Sketch, Spelling }
+import ./samples { Name, Spelling }
+import ./sketches { Sketch }
 import ./wind { Compass, Wind }
 
 const two_twelves = "junction mill 12 52.0 5.0 De Molen\njunction lock 12 52.0 5.1\n"

@@ -1,10 +1,9 @@
 import ./network { Minutes }
 import ./network_file
 import ./wind { Wind }
-import ./samples {
-  ErrandSketch, FewMinutes, Sketch, errand_trip, river_trip, soonest_after, soonest_home,
-  trip_across, twelves_trip, with_errands,
-}
+import ./models { soonest_after, soonest_home }
+import ./samples { errand_trip, river_trip, trip_across, twelves_trip }
+import ./sketches { ErrandSketch, FewMinutes, Sketch, with_errands }
 
 fn started(take trip: Trip) -> Ride { Ride.start(trip) else panic("there should be a way home") }
 

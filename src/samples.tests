@@ -1,10 +1,9 @@
-// Trips that several modules' tests share.
+// Networks, trips and names that several modules' tests share.
 import ./clock
-import ./errand { Errand, ErrandMinutes, ErrandSet, Hours }
-import ./network { Ferry, Junction, JunctionId, Link, Minutes, Network, Position }
+import ./errand { Errand, ErrandMinutes, Hours }
+import ./network { JunctionId, Minutes, Network }
 import ./network_file
-import ./timetable { Timetable }
-import ./trip { Place, Step, Trip }
+import ./trip { Trip }
 import ./wind { Wind }
 
 // At 18 km/h, 300 metres take a minute. The ferry's two banks are both junction 12.
@@ -161,129 +160,6 @@ pub fn island_trip() -> Trip {
     ferry holm home 200 5 17:50-23:50/20
     """
   trip_across(network_file.parse(text), 180)
-}
-
-// Generated networks are small and share two numbers, so that routes and numbers often collide.
-pub type Corner = Int where 0 <= it < 6
-pub type FewMinutes = Int where 1 <= it <= 60
-pub type ShortLength = Int where 1 <= it <= 4000
-
-// A link that has departures, in minutes after 17:00, is a ferry.
-pub data LinkSketch { from: Corner, to: Corner, metres: ShortLength, departures: List<FewMinutes>? }
-
-// Every sketched crossing takes two minutes, so only its ends and its metres tell it from another.
-fn LinkSketch.is_same_ferry(self, other: LinkSketch) -> Bool {
-  (@from, @to, @metres) == (other.from, other.to, other.metres)
-    and @departures?.first() is not none
-    and other.departures?.first() is not none
-}
-
-// An errand may open some minutes after 16:50, and then leaves some minutes' choice of when to
-// start.
-pub type QuickErrand = Int where 1 <= it <= 8
-pub data ErrandSketch { at: Corner, minutes: QuickErrand, hours: (FewMinutes, FewMinutes)? }
-
-pub data Sketch { links: List<LinkSketch>, limit: FewMinutes, wind: Wind }
-
-pub fn Sketch.trip(self) -> Trip {
-  var network = Network {}
-  ids = List.filled_by(6, corner => network.add_junction(Junction {
-    number: corner % 2,
-    name: "corner {corner}",
-    position: Position { latitude: F64(corner / 3) / 100.0, longitude: F64(corner % 3) / 100.0 },
-  }))
-
-  for at, link in @links {
-    if link.from == link.to or @links[..at].any(other => other.is_same_ferry(link)) { continue }
-    var times = List<clock.TimeOfWeek>()
-    for line in @links.filter(other => other.is_same_ferry(link)) {
-      for minutes in line.departures else [] {
-        times.push(17 * clock.hour + minutes * clock.minute)
-      }
-    }
-
-    ferry = Timetable.of(times).map(timetable => Frozen.of(Ferry { crossing: 2, timetable }))
-    network.add_link(ids[link.from], ids[link.to], link.metres, ferry)
-  }
-
-  Trip { ..trip_across(network, @limit), wind: @wind }
-}
-
-// Gives her the first three of these errands that are at different corners.
-pub fn with_errands(trip: Trip, sketches: [ErrandSketch]) -> Trip {
-  var errands = List<Errand>()
-  for sketch in sketches {
-    junction = JunctionId.at(trip.network.junctions, sketch.at)
-    if errands.size == 3 or errands.any(other => other.junction == junction) { continue }
-    hours = sketch.hours.map(((after, choice)) => {
-      opens = 17 * clock.hour + (after - 10) * clock.minute
-      Hours { opens, closes: opens + (sketch.minutes + choice - 1) * clock.minute }
-    })
-
-    errands.push(Errand { junction, minutes: sketch.minutes, hours })
-  }
-
-  Trip { ..trip, errands }
-}
-
-// A plain model of the search, which tries each errand that's left as the next one.
-pub fn soonest_home(trip: Trip, from: Place, ready: Int) -> Int? {
-  if from.left.bits == 0 { return soonest_at(trip, from.junction, trip.home, ready) }
-
-  var times = List<Int>()
-  for id, errand in trip.errands {
-    if not from.left.has(id) { continue }
-    there = soonest_at(trip, from.junction, errand.junction, ready) else continue
-    next = Place { junction: errand.junction, left: ErrandSet { bits: from.left.bits - (1 << id) } }
-    if soonest_home(trip, next, soonest_done(errand, there)) is some(time) { times.push(time) }
-  }
-
-  times.min()
-}
-
-// This lets the clock tick, and notes everywhere that she could be.
-fn soonest_at(trip: Trip, from: JunctionId, to: JunctionId, ready: Int) -> Int? {
-  var reached = List.filled(trip.network.junctions.size, Int.max_value())
-  reached[Int(from)] = ready
-  for now in ready..=trip.leaves + trip.limit * 60 {
-    if reached[Int(to)] <= now { return now }
-    for at, junction in trip.network.junctions {
-      if reached[at] != now { continue }
-      for link in junction.exits {
-        reached[Int(link.to)] = min(reached[Int(link.to)], soonest_across(trip, link, now))
-      }
-    }
-  }
-
-  none
-}
-
-pub fn soonest_after(trip: Trip, step: Step, ready: Int) -> Int {
-  match step {
-    :link(link) => soonest_across(trip, link, ready)
-    :errand(id) => soonest_done(trip.errands[id], ready)
-  }
-}
-
-fn soonest_done(errand: Errand, ready: Int) -> Int {
-  var start = ready
-  while start % 60 != 0 { start += 1 }
-  if errand.hours is some(hours) {
-    while not hours.opens <= start % clock.day <= hours.closes - errand.minutes * 60 { start += 60 }
-  }
-
-  start + errand.minutes * 60
-}
-
-fn soonest_across(trip: Trip, link: Link, ready: Int) -> Int {
-  if link.ferry is some(ferry) {
-    waits = ferry.timetable.departures.map(time => (time - ready).floor_mod(clock.week))
-    return ready + (waits.min() else panic("a ferry has departures")) + ferry.crossing * 60
-  }
-
-  var seconds = 0
-  while seconds * trip.speed_on(link) * 1000 < link.metres * 3600 { seconds += 1 }
-  ready + seconds
 }
 
 // What a junction is called, and the ways of writing it that a reader takes for the same.

@@ -1,6 +1,8 @@
 import ./clock
 import ./network_file
-import ./samples { ErrandSketch, Sketch, river_trip, soonest_home, trip_across, with_errands }
+import ./models { soonest_home }
+import ./samples { river_trip, trip_across }
+import ./sketches { ErrandSketch, Sketch, with_errands }
 
 fn way(trip: Trip) -> Text? {
   legs = try quickest_way_home(trip, trip.first_stop())

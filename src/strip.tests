@@ -1,9 +1,10 @@
 import ./network_file
 import ./wind { Wind }
 import ./samples {
-  Sketch, both_ends_trip, errand_trip, long_names_trip, river_trip, sunday_night_trip, trip_across,
+  both_ends_trip, errand_trip, long_names_trip, river_trip, sunday_night_trip, trip_across,
   twelves_trip, two_ferries_trip, wetering_trip,
 }
+import ./sketches { Sketch }
 
 fn ridden(take trip: Trip, choice: Size) -> Ride {
   var ride = Ride.start(trip) else panic("there should be a way home")
