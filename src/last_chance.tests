@@ -1,7 +1,8 @@
 import ./clock { minute }
 import ./models { soonest_after }
+import ./rides { ridden_home, wander }
 import ./samples { river_trip }
-import ./sketches { ErrandSketch, Sketch, with_errands }
+import ./sketches { ErrandSketch, Sketch }
 import ./trip { Trip }
 
 // A plain model, which follows the ride's steps from this one on, each as soon as it can.
@@ -13,17 +14,14 @@ fn is_home_in_time(ride: Ride, first: Size, ready: Int) -> Bool {
 
 test "a sailing that gets her home on the limit is a chance, and one a minute after it isn't" {
   (limit, last_chance, spare) = each((19, "17:10", 0), (48, "17:10", 5), (49, "17:40", 30))
-  var ride = Ride.start(river_trip(limit)) else panic("there should be a way home")
-  ride.head_home(0)
+  ride = ridden_home(river_trip(limit))
   expect clock.text(last_departures(ride)[1]) == last_chance
   expect time_to_spare(ride) == spare * minute
 }
 
 test "a ferry that she takes twice has a last chance for each crossing, even past home" {
   trip = river_trip(60)
-  var ride = Ride.start(Trip { ..trip, home: trip.network.find("South Bank")[0] })
-    else panic("there should be a way home")
-  ride.head_home(0)
+  var ride = ridden_home(Trip { ..trip, home: trip.network.find("South Bank")[0] })
   ride.head_home(ride.turns.find_where(turn => turn.leg.is_ferry()) else panic("none"))
   expect last_departures(ride).map(time => clock.text(time)) == ["17:05", "17:10", "17:15", "17:40"]
   expect time_to_spare(ride) == minute
@@ -34,12 +32,8 @@ test "a plain model gets home from each last chance, and after any one stop, but
   errands: List<ErrandSketch>,
   choices: List<u8>,
 ) {
-  across = with_errands(sketch.trip(), each([], errands))
-  var ride = Ride.start(Trip { ..across, home: each(across.home, across.start) }) else return
-  for choice in choices {
-    if not ride.turns.is_empty() { ride.take_turn(choice % ride.turns.size) }
-  }
-
+  var ride = Ride.start(sketch.each_trip(errands)) else return
+  wander(edit ride, choices)
   if not ride.is_home() { ride.head_home(0) }
   for at, time in last_departures(ride) {
     expect is_home_in_time(ride, at, time) and not is_home_in_time(ride, at, time + 1)

@@ -3,7 +3,7 @@ import ./errand { ErrandSet }
 import ./network_file
 import ./models { soonest_home }
 import ./samples { river_trip, trip_across }
-import ./sketches { ErrandSketch, Sketch, with_errands }
+import ./sketches { ErrandSketch, Sketch }
 
 fn latest_at(trip: Trip, name: Str) -> Text? {
   Latest.of(trip)
@@ -31,7 +31,7 @@ test "a plain model gets home from each junction at its time, and not a second l
   sketch: Sketch,
   errands: List<ErrandSketch>,
 ) {
-  trip = with_errands(sketch.trip(), each([], errands))
+  trip = sketch.trip_with(each([], errands))
   latest = Latest.of(trip)
   for junction: JunctionId, _ in trip.network.junctions {
     for bits in 0..1 << trip.errands.size {

@@ -1,9 +1,10 @@
 import ./errand { Errand }
 import ./network_file
+import ./rides { started }
 import ./samples { river_trip, trip_across, twelves }
 
 fn drawn(take trip: Trip, zoom: Zoom, size: (Int, Int) = (60, 12)) -> Text {
-  ride = Ride.start(trip) else panic("there should be a way home")
+  ride = started(trip)
   var frame = Frame.new(size)
   draw(edit frame, ride, ride.turns.first(), zoom)
   frame.text()
@@ -21,7 +22,7 @@ test "north is up and east is right" {
 }
 
 fn colored(network: Str, choice: Size) -> List<(Text, Style)> {
-  ride = Ride.start(trip_across(network_file.parse(network), 60)) else panic("there's a way home")
+  ride = started(trip_across(network_file.parse(network), 60))
   var frame = Frame.new((60, 12))
   draw(edit frame, ride, ride.turns[choice], :whole_ride)
   frame.runs().join([]).map(run => (run.text.replace("13", "12").replace("14", "12"), run.style))
@@ -59,7 +60,7 @@ test "a crowded map keeps to the junctions that she's choosing between" {
 test "an errand's junction has a star until it's done, and no other with its number does" {
   trip = trip_across(network_file.parse(twelves), 60)
   errand = Errand { junction: trip.network.find("Mill")[0], minutes: 5 }
-  var ride = Ride.start(Trip { ..trip, errands: [errand] }) else panic("there's a way home")
+  var ride = started(Trip { ..trip, errands: [errand] })
   for stars in [1, 1, 0] {
     var frame = Frame.new((60, 12))
     draw(edit frame, ride, ride.turns.first(), :whole_ride)

@@ -2,10 +2,9 @@ import ./network { Minutes }
 import ./network_file
 import ./wind { Wind }
 import ./models { soonest_after, soonest_home }
-import ./samples { errand_trip, river_trip, trip_across, twelves_trip }
-import ./sketches { ErrandSketch, FewMinutes, Sketch, with_errands }
-
-fn started(take trip: Trip) -> Ride { Ride.start(trip) else panic("there should be a way home") }
+import ./rides { started, wander }
+import ./samples { river_trip, trip_across, trip_to, twelves_trip }
+import ./sketches { ErrandSketch, FewMinutes, Sketch }
 
 fn Ride.offers(self) -> List<Text> {
   @turns.map(turn => {
@@ -51,7 +50,7 @@ test "she can ride on past home, or make a round trip from it" {
 }
 
 test "passing a junction doesn't do its errand, and home isn't the end while one is left" {
-  var ride = started(errand_trip("Station", 60, [("Station", 5, "")]))
+  var ride = started(trip_to("Station", 60, [("Station", 5, "")]))
   ride.take_turn(0)
   expect ride.here().place.junction == ride.trip.home and not ride.is_finished()
   expect ride.turns[0].leg.is_errand()
@@ -64,9 +63,7 @@ test "all along a ride, the turns are a plain model's, and going back restores t
   errands: List<ErrandSketch>,
   choices: List<u8>,
 ) {
-  // A round trip can often start, so few generated networks are wasted.
-  across = with_errands(sketch.trip(), each([], errands))
-  trip = Trip { ..across, home: each(across.home, across.start) }
+  trip = sketch.each_trip(errands)
   var ride = Ride.start(trip) else return
   var earlier = List<List<Turn>>()
   for choice in choices {
@@ -97,8 +94,7 @@ test "a plain model gets home after a turn's time to spare, and a second more on
   errands: List<ErrandSketch>,
   choices: List<u8>,
 ) {
-  across = with_errands(sketch.trip(), each([], errands))
-  trip = Trip { ..across, home: each(across.home, across.start) }
+  trip = sketch.each_trip(errands)
   var ride = Ride.start(trip) else return
   for choice in choices {
     if ride.turns.is_empty() { break }
@@ -127,14 +123,11 @@ test "retaking a ride is the same as taking its turns one by one" (
   limit: FewMinutes,
   wind: Wind,
 ) {
-  across = with_errands(sketch.trip(), each([], errands))
-  var earlier = Ride.start(Trip { ..across, home: across.start, limit: 120 }) else return
-  for choice in choices {
-    if not earlier.turns.is_empty() { earlier.take_turn(choice % earlier.turns.size) }
-  }
+  trip = sketch.each_trip(errands)
+  var earlier = Ride.start(Trip { ..trip, home: trip.start, limit: 120 }) else return
+  wander(edit earlier, choices)
 
-  trip = Trip { ..across, home: each(across.home, across.start), limit, wind }
-  var retaken = Ride.start(trip) else return
+  var retaken = Ride.start(Trip { ..trip, limit, wind }) else return
   var by_hand = copy retaken
   for leg in earlier.legs { by_hand.take_turn(by_hand.find_turn(leg.step) else break) }
   retaken.retake(earlier.legs.map(leg => leg.step))
@@ -172,11 +165,11 @@ test "a typed number that two junctions at the fork share isn't guessed at" {
 }
 
 test "a star is skipped where no errand is left, and stops the ride where one doesn't fit yet" {
-  trip = errand_trip("Thuis", 120, [("Station", 5, "")])
+  trip = trip_to("Thuis", 120, [("Station", 5, "")])
   expect typed(trip, "* 23 * * 27 *") == ("Station, Station, Kersengaard", 6)
 
   // If she waited for the station's errand, the other would have closed.
-  hours = errand_trip("Thuis", 150, [("Station", 5, "17:40-18:00"), ("27", 5, "17:00-17:30")])
+  hours = trip_to("Thuis", 150, [("Station", 5, "17:40-18:00"), ("27", 5, "17:00-17:30")])
   expect typed(hours, "23 * 27") == ("Station", 1)
 }
 
@@ -217,17 +210,17 @@ test "typing a ride is the same as finding each of its turns in the list" (
   errands: List<ErrandSketch>,
   choices: List<u8>,
 ) {
-  across = with_errands(sketch.trip(), each([], errands))
-  var ride = Ride.start(Trip { ..across, home: each(across.home, across.start) }) else return
+  trip = sketch.each_trip(errands)
+  var ride = Ride.start(trip) else return
   var by_hand = copy ride, cues = List<Cue>(), count = 0
   for at, choice in choices {
     // Most cues are a number that's signposted where she is, so that the ride gets somewhere.
-    exits = across.junction(by_hand.here().place.junction).exits
+    exits = trip.junction(by_hand.here().place.junction).exits
     number: Size? = match choice % 8 {
       0 | 1 => none
       2 => choice % 3
       _ if exits.is_empty() => none
-      else => across.junction(exits[choice / 8 % exits.size].to).number
+      else => trip.junction(exits[choice / 8 % exits.size].to).number
     }
 
     cues.push(if number is some(wanted) { :number("{wanted}") } else { :errand })

@@ -2,18 +2,17 @@ import ./network { Minutes }
 import ./network_file
 import ./wind { Wind }
 import ./trip { Trip }
+import ./rides { started }
 import ./samples {
-  both_ends_trip, dorp_and_dijk, errand_trip, island_trip, river_trip, sunday_night_trip,
-  trip_across, twelves, twelves_trip, two_ferries_trip, wetering_trip,
+  both_ends_trip, dorp_and_dijk, island_trip, river_trip, sunday_night_trip, trip_across, trip_to,
+  twelves, twelves_trip, two_ferries_trip,
 }
 
 const down = "\x1b[B"
 const left = "\x1b[D"
 const backspace = "\x7f"
 
-fn planner_on(take trip: Trip) -> Planner {
-  Planner { ride: Ride.start(trip) else panic("there should be a way home") }
-}
+fn planner_on(take trip: Trip) -> Planner { Planner { ride: started(trip) } }
 
 fn planner_for(limit: Minutes) -> Planner { planner_on(river_trip(limit)) }
 
@@ -77,7 +76,7 @@ fn spare_times(ride: Ride) -> List<Text> {
 }
 
 test "the day's last ferry leaves no time to spare, until she's on it" {
-  var planner = planner_on(wetering_trip("18:53", 75))
+  var planner = planner_on(trip_to("Wetering", 75, leave: "18:53"))
   expect spare_times(planner.ride) == ["23 Station 0 min, from 42 min."]
   expect press(edit planner, "").1.ends_with("19:01 19:26 0 min")
   _ = press(edit planner, "aa")
@@ -85,12 +84,12 @@ test "the day's last ferry leaves no time to spare, until she's on it" {
 }
 
 test "a detour by the bridge counts toward the time to spare" {
-  expect spare_times(planner_on(wetering_trip("18:53", 100)).ride)
+  expect spare_times(planner_on(trip_to("Wetering", 100, leave: "18:53")).ride)
     == ["23 Station 23 min, from 1 h 07.", "05 Watertoren 20 min", "41 Oude Haven 19 min"]
 }
 
 test "the soonest home comes first, even with less to spare" {
-  var planner = planner_on(wetering_trip("17:00", 75))
+  var planner = planner_on(trip_to("Wetering", 75))
   expect spare_times(planner.ride)
     == ["23 Station 29 min", "41 Oude Haven 29 min", "05 Watertoren 9 min"]
   _ = press(edit planner, "aaa")
@@ -103,7 +102,7 @@ test "the soonest home comes first, even with less to spare" {
 }
 
 test "a wait for a ferry adds nothing to the time to spare" {
-  expect spare_times(planner_on(wetering_trip("17:00", 50)).ride)[0] == "23 Station 4 min"
+  expect spare_times(planner_on(trip_to("Wetering", 50)).ride)[0] == "23 Station 4 min"
 }
 
 test "a later ferry, or one in the next week, can be what cuts the time to spare" {
@@ -312,9 +311,7 @@ test "there and back has the wind behind her one way, and against her the other"
   expect turns_of(planner).join(", ") == turns
 }
 
-fn station_errand() -> Planner {
-  planner_on(errand_trip("Wetering", 75, [("Station", 10, "")]))
-}
+fn station_errand() -> Planner { planner_on(trip_to("Wetering", 75, [("Station", 10, "")])) }
 
 test "a turn's times allow for the errand, which the screen names" {
   var planner = station_errand()
@@ -341,7 +338,7 @@ test "an errand is a turn of its own, and going back undoes only that" {
 }
 
 fn orchard_errand(hours: Str) -> Planner {
-  planner_on(errand_trip("Thuis", 120, [("Kersengaard", 10, hours)]))
+  planner_on(trip_to("Thuis", 120, [("Kersengaard", 10, hours)]))
 }
 
 test "a closing time cuts the time to spare, until she has done the errand" {
@@ -363,7 +360,7 @@ test "opening hours are blamed only if she could stop a minute longer without th
     ("18:00", 22, "A ferry cuts"),
   )
 
-  var planner = planner_on(errand_trip("Wetering", 75, [("Station", 10, "09:00-{closes}")]))
+  var planner = planner_on(trip_to("Wetering", 75, [("Station", 10, "09:00-{closes}")]))
   (screen, selected) = press(edit planner, "")
   expect selected.ends_with("{spare} min")
   expect screen.contains("{cause} the time to spare from 29 min.")
@@ -375,8 +372,7 @@ test "the errands on the way home are named in order" {
     ("08:00-18:15", "Errand at 12 Oude Sluis from 17:59, then at 12 Theetuin from 18:21."),
   )
 
-  var planner =
-    planner_on(errand_trip("Thuis", 120, [("Oude Sluis", 5, hours), ("Theetuin", 10, "")]))
+  var planner = planner_on(trip_to("Thuis", 120, [("Oude Sluis", 5, hours), ("Theetuin", 10, "")]))
   expect press(edit planner, "").0.contains(plan)
 }
 
@@ -390,7 +386,7 @@ fn ride_by(edit planner: Planner, labels: [Str]) {
 }
 
 test "an errand that isn't open yet comes first among turns that get home at the same time" {
-  var planner = planner_on(errand_trip("Wetering", 90, [("Station", 5, "17:30-18:00")]))
+  var planner = planner_on(trip_to("Wetering", 90, [("Station", 5, "17:30-18:00")]))
   ride_by(edit planner, ["23 Station"])
   expect turns_of(planner).size == 4
     and turns_of(planner).all(turn => turn.ends_with("18:06 24 min"))
@@ -403,7 +399,7 @@ test "an errand that isn't open yet comes first among turns that get home at the
 }
 
 test "she can't print at home while an errand is left" {
-  var planner = planner_on(errand_trip("Wetering", 120, [("Polderhoek", 10, "")]))
+  var planner = planner_on(trip_to("Wetering", 120, [("Polderhoek", 10, "")]))
   ride_by(edit planner, ["23 Station", "44 Veerstoep", "44 Veerhuis", "85 Wetering"])
   (screen, _) = press(edit planner, "p")
   expect screen.contains("Errands left: 92 Polderhoek") and not screen.contains("print")
@@ -425,6 +421,6 @@ test "an errand comes after a turn that's quicker, and may be the last thing bef
 }
 
 test "an errand at home is a ride that can be printed" {
-  var planner = planner_on(errand_trip("Kantoorpark", 5, [("Kantoorpark", 5, "")]))
+  var planner = planner_on(trip_to("Kantoorpark", 5, [("Kantoorpark", 5, "")]))
   expect press(edit planner, "pap").0.contains("Home at 17:05") and planner.wants_strip
 }

@@ -44,29 +44,30 @@ pub fn river_trip(limit: Minutes) -> Trip { trip_across(network_file.parse(river
 
 pub const rivierenland: Str = embed "../networks/rivierenland.txt"
 
-// From Kantoorpark to Wetering on a Monday. The day's last ferry is at 19:10, and the bridge is
-// far.
-pub fn wetering_trip(leave: Str, limit: Minutes) -> Trip {
-  trip = trip_across(network_file.parse(rivierenland), limit)
+// A trip through the sample network on a Monday, in a south-west wind of force 4. Each errand is a
+// name, its minutes and any opening hours. On the way to Wetering, the day's last ferry is at
+// 19:10, and the bridge is far.
+pub fn trip_to(
+  home: Str,
+  limit: Minutes,
+  errands: [(Str, ErrandMinutes, Str)] = [],
+  from: Str = "Kantoorpark",
+  leave: Str = "17:00",
+) -> Trip {
+  network = network_file.parse(rivierenland)
   Trip {
-    ..trip,
-    home: trip.network.find("Wetering")[0],
-    leaves: clock.parse(leave) else panic("that isn't a time"),
-    wind: Wind { from: :south_west, force: 4 },
-  }
-}
-
-// From Kantoorpark on a Monday at 17:00. Each errand is a name, its minutes and any opening hours.
-pub fn errand_trip(home: Str, limit: Minutes, errands: [(Str, ErrandMinutes, Str)]) -> Trip {
-  trip = wetering_trip("17:00", limit)
-  Trip {
-    ..trip,
-    home: trip.network.find(home)[0],
+    start: network.find(from)[0],
+    home: network.find(home)[0],
     errands: errands.map(((name, minutes, hours)) => Errand {
-      junction: trip.network.find(name)[0],
+      junction: network.find(name)[0],
       minutes,
       hours: hours_of(hours),
     }),
+    network: Frozen.of(network),
+    leaves: clock.parse(leave) else panic("that isn't a time"),
+    limit,
+    calm_speed: 18,
+    wind: Wind { from: :south_west, force: 4 },
   }
 }
 
@@ -77,7 +78,7 @@ fn hours_of(text: Str) -> Hours? {
 
 // She leaves late on Sunday, with an errand at each end of the ride.
 pub fn both_ends_trip() -> Trip {
-  trip = errand_trip("Station", 60, [("Kantoorpark", 5, "00:10-00:30"), ("Station", 5, "")])
+  trip = trip_to("Station", 60, [("Kantoorpark", 5, "00:10-00:30"), ("Station", 5, "")])
   Trip { ..trip, leaves: clock.week - 10 * clock.minute }
 }
 

@@ -2,7 +2,7 @@ import ./clock
 import ./network_file
 import ./models { soonest_home }
 import ./samples { river_trip, trip_across }
-import ./sketches { ErrandSketch, Sketch, with_errands }
+import ./sketches { ErrandSketch, Sketch }
 
 fn way(trip: Trip) -> Text? {
   legs = try quickest_way_home(trip, trip.first_stop())
@@ -32,7 +32,7 @@ test "a ride late on Sunday catches Monday's ferry" {
 }
 
 test "it agrees with a plain model" (sketch: Sketch, errands: List<ErrandSketch>) {
-  trip = with_errands(sketch.trip(), each([], errands))
+  trip = sketch.trip_with(each([], errands))
   found = quickest_way_home(trip, trip.first_stop()).map(legs => Int(legs[legs.size - 1].arrives))
   expect found == soonest_home(trip, trip.first_stop().place, trip.leaves)
 }

@@ -54,7 +54,8 @@ pub fn Sketch.trip(self) -> Trip {
 }
 
 // Gives her the first three of these errands that are at different corners.
-pub fn with_errands(trip: Trip, sketches: [ErrandSketch]) -> Trip {
+pub fn Sketch.trip_with(self, sketches: [ErrandSketch]) -> Trip {
+  trip = @trip()
   var errands = List<Errand>()
   for sketch in sketches {
     junction = JunctionId.at(trip.network.junctions, sketch.at)
@@ -68,4 +69,11 @@ pub fn with_errands(trip: Trip, sketches: [ErrandSketch]) -> Trip {
   }
 
   Trip { ..trip, errands }
+}
+
+// The test is run with and without the errands, and both across the network and back to the start.
+// A round trip can often start, so few generated networks are wasted.
+pub fn Sketch.each_trip(self, errands: List<ErrandSketch>) -> Trip {
+  across = @trip_with(each([], errands))
+  Trip { ..across, home: each(across.home, across.start) }
 }

@@ -2,7 +2,7 @@ import ./cue
 import ./network { Minutes }
 import ./network_file
 import ./samples {
-  crossing_trip, errand_trip, island_trip, long_names_trip, river_trip, trip_across, twelves,
+  crossing_trip, island_trip, long_names_trip, river_trip, trip_across, trip_to, twelves,
   twelves_trip,
 }
 import ./strip
@@ -109,12 +109,12 @@ test "when nothing fits, it counts the errands, and says if their hours are to b
     (120, "17:00-17:25", "no way home within a day. It would fit but for the opening hours."),
   )
 
-  form = form_for(errand_trip("Thuis", limit, [("Kersengaard", 10, hours)]))
+  form = form_for(trip_to("Thuis", limit, [("Kersengaard", 10, hours)]))
   expect after("\r", form).contains("{ending} enter ride")
 }
 
 test "an errand is kept by its junction, when one that was given before it is removed" {
-  var app = App.new(form_for(errand_trip("Wetering", 75, [("1", 1, ""), ("Station", 10, "")])))
+  var app = App.new(form_for(trip_to("Wetering", 75, [("1", 1, ""), ("Station", 10, "")])))
   _ = press(edit app, "\rhs")
   app.form.errands = [app.form.errands[1]]
   screen = press(edit app, "\r")
@@ -232,8 +232,7 @@ test "a narrow list says which turn is the ferry, whichever is selected" {
 }
 
 test "a narrow list shows a sailing only for the turn that's a ferry" {
-  trip = errand_trip("Wetering", 90, [])
-  var app = App.new(form_for(Trip { ..trip, start: trip.network.find("Veerstoep")[0] }))
+  var app = App.new(form_for(trip_to("Wetering", 90, from: "Veerstoep")))
   turns = listed_turns(drawn(edit app, "\r", (60, 24)))
   expect turns.size > 1 and turns.count(turn => turn.contains("ferry")) == 1
   expect turns[0].starts_with("a 44 Veerhuis ferry 17:10")
@@ -269,7 +268,7 @@ test "going back from a junction puts the cursor on it, and not on another with 
 
 // She has finished a ride with an errand, and has opened the settings at the errand's junction.
 fn after_station_errand() -> App {
-  var app = App.new(form_for(errand_trip("Wetering", 75, [("Station", 10, "")])))
+  var app = App.new(form_for(trip_to("Wetering", 75, [("Station", 10, "")])))
   expect press(edit app, "\rhs{down.repeat(6)}").contains("Errand at 23 Station Takes 10 min")
   app
 }
@@ -326,7 +325,7 @@ test "an errand's settings stop at its bounds" {
     ("20:01-23:00", 4, "+", "Closes 23:59"),
   )
 
-  form = form_for(errand_trip("Wetering", 75, [("Station", 10, hours)]))
+  form = form_for(trip_to("Wetering", 75, [("Station", 10, hours)]))
   expect after("{down.repeat(6 + row)}{key.repeat(20)}", form).contains(expected)
 }
 
@@ -459,12 +458,12 @@ test "no keys make it panic, on a screen of any size" (choices: List<u8>, column
 test "no keys make it panic while she changes her errands" (choices: List<u8>) {
   set_time_limit(120s)
   keys = ["a", "h", "s", "x", "+", "-", "\r", "\r", up, down, down, "\x1b[F", left, right]
-  form = form_for(errand_trip("Wetering", 180, [("Station", 10, "17:00-17:40"), ("85", 1, "")]))
+  form = form_for(trip_to("Wetering", 180, [("Station", 10, "17:00-17:40"), ("85", 1, "")]))
   _ = after(down.repeat(7) + choices.map(choice => keys[choice % keys.size]).join(""), form)
 }
 
 test "a narrow screen cuts nothing short when there are errands" {
-  trip = errand_trip("Thuis", 400, [
+  trip = trip_to("Thuis", 400, [
     ("Station", 10, "17:00-17:40"),
     ("Theetuin", 240, ""),
     ("Oude Sluis", 5, ""),
@@ -477,8 +476,6 @@ test "a narrow screen cuts nothing short when there are errands" {
 // She has typed this string, and is at the settings.
 fn typing(text: Str, trip: Trip) -> App { App.new(form_for(trip), :typed(cue.parse(text))) }
 
-fn to_thuis(limit: Minutes) -> Trip { errand_trip("Thuis", limit, []) }
-
 fn turn_count(app: App) -> Size {
   :riding(planner) = app.screen else panic("there should be a ride")
   planner.ride.turns.size
@@ -488,7 +485,8 @@ const whole_ride = "23 27 47 52 74 88 99"
 const too_late = "The rest of your ride no longer gets you home in time."
 
 test "a whole ride that's typed opens at home, just as if she'd taken it by the keys" {
-  var app = typing(whole_ride, to_thuis(90)), by_keys = App.new(form_for(to_thuis(90)))
+  var app = typing(whole_ride, trip_to("Thuis", 90))
+  var by_keys = App.new(form_for(trip_to("Thuis", 90)))
   screen = press(edit app, "\r")
   expect screen.contains("Home at 18:00, after 18.920 km") and app.notice.is_empty()
   expect screen == press(edit by_keys, "\raaaaaaa") and strip_of(app) == strip_of(by_keys)
@@ -496,7 +494,7 @@ test "a whole ride that's typed opens at home, just as if she'd taken it by the 
 }
 
 test "the start of a ride can be typed and undone, and isn't taken again after the settings" {
-  var app = typing("5-27", to_thuis(90))
+  var app = typing("5-27", trip_to("Thuis", 90))
   screen = press(edit app, "\r")
   expect screen.contains("At 27 Kersengaard at 17:18, after 6.340 km") and app.notice.is_empty()
   expect screen.contains("a 47 Steenfabriek") and screen.contains("18:02 28 min b")
@@ -507,10 +505,10 @@ test "the start of a ride can be typed and undone, and isn't taken again after t
 
 test "a typed ride that's too long for today stops where it last fits, and more time doesn't resume it" {
   long_ride = "23 27 30 34 56 52 74 88 99"
-  var app = typing(long_ride, to_thuis(90))
+  var app = typing(long_ride, trip_to("Thuis", 90))
   expect press(edit app, "\r").contains("Home at 18:26, after 26.710 km") and app.notice.is_empty()
 
-  app = typing(long_ride, to_thuis(75))
+  app = typing(long_ride, trip_to("Thuis", 75))
   screen = press(edit app, "\r")
   expect screen.contains("At 30 Kerkebuurt at 17:25") and screen.contains(too_late)
   expect turn_count(app) == 1
@@ -527,7 +525,7 @@ test "a typed ride stops at a number that no link leads to" {
     ("23 99999999999999999999", "At 23 Station", "Station goes to 99999999999999999999."),
   )
 
-  var app = typing(text, to_thuis(90))
+  var app = typing(text, trip_to("Thuis", 90))
   screen = press(edit app, "\r")
   expect screen.contains(stop) and screen.contains(notice)
 }
@@ -536,7 +534,7 @@ test "a typed ride stops at a fork where two junctions have the number, and name
   // In 70 minutes only Oude Sluis is offered, and in 60 neither is.
   could_be = "From 88 Appeldijk, 12 could be 12 Theetuin or 12 Oude Sluis."
   (limit, notice) = each((120, could_be), (70, could_be), (60, too_late))
-  var app = typing("23 27 47 52 74 88 12 99", to_thuis(limit))
+  var app = typing("23 27 47 52 74 88 12 99", trip_to("Thuis", limit))
   screen = press(edit app, "\r")
   expect screen.contains("At 88 Appeldijk") and screen.contains(notice)
   expect turn_count(app) == match limit {
@@ -547,33 +545,34 @@ test "a typed ride stops at a fork where two junctions have the number, and name
 }
 
 test "a star does the errand that's there, and is skipped if there's none" {
-  var app = typing("23 * 44 44 85", errand_trip("Wetering", 75, [("Station", 10, "")]))
+  var app = typing("23 * 44 44 85", trip_to("Wetering", 75, [("Station", 10, "")]))
   _ = press(edit app, "\r")
   lines = ["errand 17:08-17:18", "ferry 17:30", "home at 17:46 22 min to spare"]
   expect lines.all(line => strip_of(app).contains(line)) and app.notice.is_empty()
 
-  app = typing("23 * 44 44 85", errand_trip("Wetering", 75, []))
+  app = typing("23 * 44 44 85", trip_to("Wetering", 75))
   _ = press(edit app, "\r")
   expect strip_of(app).contains("ferry 17:30") and app.notice.is_empty()
   expect strip_of(app).contains("home at 17:46 29 min to spare")
 }
 
 test "a typed ride that passes its errand stops while she can still go back for it" {
-  var app = typing("23 44 44 85", errand_trip("Wetering", 75, [("Station", 10, "")]))
+  var app = typing("23 44 44 85", trip_to("Wetering", 75, [("Station", 10, "")]))
   screen = press(edit app, "\r")
   expect screen.contains("At 44 Veerstoep at 17:17") and screen.contains(too_late)
   expect turn_count(app) == 1 and screen.contains("a 23 Station") and screen.contains("18:06 5 min")
 }
 
 test "she's told if a star's errand doesn't fit yet" {
-  trip = errand_trip("Thuis", 150, [("Station", 5, "17:40-18:00"), ("27", 5, "17:00-17:30")])
+  trip = trip_to("Thuis", 150, [("Station", 5, "17:40-18:00"), ("27", 5, "17:00-17:30")])
   var app = typing("23 *", trip)
   screen = press(edit app, "\r")
   expect screen.contains("At 23 Station at 17:08") and screen.contains(too_late)
 }
 
 test "a typed ride waits until the settings allow a ride" {
-  var app = typing(whole_ride, to_thuis(45)), at_once = typing(whole_ride, to_thuis(90))
+  var app = typing(whole_ride, trip_to("Thuis", 45))
+  var at_once = typing(whole_ride, trip_to("Thuis", 90))
   expect press(edit app, "\r").contains("The quickest way home takes 1 h 00.")
   expect press(edit app, "+++\r") == press(edit at_once, "\r")
 }
@@ -587,7 +586,7 @@ test "only choosing another start drops a string that hasn't been used" {
     ("{up}{up}\r\x1b", "At 27 Kersengaard"),
   )
 
-  var app = typing("23 27", to_thuis(90))
+  var app = typing("23 27", trip_to("Thuis", 90))
   _ = press(edit app, keys)
   app.row = :trip(:limit)
   expect press(edit app, "\r").contains(stop) and app.notice.is_empty()
@@ -600,13 +599,13 @@ test "the notice about a typed ride is whole on a narrow or a short screen" {
 }
 
 test "the key that clears the notice about a typed ride does its job too" {
-  var app = typing("23 99", to_thuis(90)), by_keys = App.new(form_for(to_thuis(90)))
+  var app = typing("23 99", trip_to("Thuis", 90)), by_keys = App.new(form_for(trip_to("Thuis", 90)))
   keys = each(down, "{down}\r", "b", "h", left, "z", "s")
   expect press(edit app, "\r{keys}") == press(edit by_keys, "\ra{keys}")
 }
 
 test "the notice that a shorter limit cut her ride is whole in a short window" {
-  var app = typing("23 27 30 34 56 52 74 88 99", to_thuis(90))
+  var app = typing("23 27 30 34 56 52 74 88 99", trip_to("Thuis", 90))
   expect press(edit app, "\rs-\r", each((80, 11), (40, 14), (30, 17), (30, 6))).contains(too_late)
   expect press(edit app, "").contains("At 30 Kerkebuurt at 17:25")
 }
@@ -626,8 +625,7 @@ fn selected_after(edit app: App, bursts: [Text], size: (Int, Int)) -> Text {
 const to_top = "\x1b[H"
 
 test "Enter twice on a junction in the settings leaves it, and her ride, alone" {
-  trip = errand_trip("Thuis", 90, [("Oude Sluis", 5, "")])
-  var app = typing("27 47", Trip { ..trip, start: trip.network.find("Station")[0] })
+  var app = typing("27 47", trip_to("Thuis", 90, [("Oude Sluis", 5, "")], from: "Station"))
   size = (80, 16)
   _ = press(edit app, "\rs", size)
   for (row, label) in [(0, "23 Station"), (1, "99 Thuis"), (8, "12 Oude Sluis")] {
@@ -644,7 +642,7 @@ test "Enter twice on a junction in the settings leaves it, and her ride, alone" 
 test "the first match is selected once she types, and for a new errand" {
   (keys, first) = each(("{up}\rs", "12 Oude Sluis"), ("{down.repeat(6)}\r", "01 Kantoorpark"))
 
-  var app = App.new(form_for(to_thuis(90)))
+  var app = App.new(form_for(trip_to("Thuis", 90)))
   expect selected_after(edit app, [keys], (80, 24)).starts_with(first)
 }
 
@@ -660,7 +658,7 @@ test "any picker opens on her junction, in view, and Enter leaves the settings a
   has_searched: Bool,
 ) {
   set_time_limit(120s)
-  var form = form_for(to_thuis(600))
+  var form = form_for(trip_to("Thuis", 600))
   ids = [start, home, errand_at].map(at => JunctionId.at(form.network.junctions, at))
   (form.start, form.home) = (ids[0], ids[1])
   expect form.place_errand(0, ids[2])
@@ -682,17 +680,17 @@ test "any picker opens on her junction, in view, and Enter leaves the settings a
 
 // The settings and keys that bring up each notice that there is.
 fn ways_to_a_notice() -> List<(App, Text)> {
-  errands = errand_trip("Thuis", 150, [("Station", 10, ""), ("Theetuin", 5, ""), ("88", 5, "")])
+  errands = trip_to("Thuis", 150, [("Station", 10, ""), ("Theetuin", 5, ""), ("88", 5, "")])
   [
-    (typing("23 99", to_thuis(90)), "\r"),
-    (typing("23 27 47 52 74 88 12", to_thuis(120)), "\r"),
-    (typing("23 27 30 34 56", to_thuis(75)), "\r"),
-    (typing("23 27 30 34 56", to_thuis(90)), "\rs-\r"),
+    (typing("23 99", trip_to("Thuis", 90)), "\r"),
+    (typing("23 27 47 52 74 88 12", trip_to("Thuis", 120)), "\r"),
+    (typing("23 27 30 34 56", trip_to("Thuis", 75)), "\r"),
+    (typing("23 27 30 34 56", trip_to("Thuis", 90)), "\rs-\r"),
     (typing("23 * 27 30 34 56", errands), "\rs--\r"),
     (App.new(blank_form()), "{down}{down}\r"),
-    (App.new(form_for(to_thuis(45))), "\r"),
-    (App.new(form_for(errand_trip("Thuis", 120, [("27", 10, "09:00-17:25")]))), "\r"),
-    (App.new(form_for(errand_trip("Thuis", 120, [("27", 10, "17:00-17:25")]))), "\r"),
+    (App.new(form_for(trip_to("Thuis", 45))), "\r"),
+    (App.new(form_for(trip_to("Thuis", 120, [("27", 10, "09:00-17:25")]))), "\r"),
+    (App.new(form_for(trip_to("Thuis", 120, [("27", 10, "17:00-17:25")]))), "\r"),
     (App.new(form_for(errands)), "{down.repeat(6)}\rtheetuin\r"),
   ]
 }
