@@ -1,89 +1,59 @@
-import ./cue
-import ./network { Minutes }
 import ./network_file
 import ./samples {
   crossing_trip, island_trip, long_names_trip, river_trip, trip_across, trip_to, twelves,
   twelves_trip,
 }
+import ./screens {
+  Height, Snapshot, Width, after, at_blank_settings, at_settings, delete, down, escape, left, press,
+  press_in_bursts, ride_of, right, single_spaced, strip_of, to_bottom, to_top, too_late, typing, up,
+}
 import ./strip
 import ./trip { Leg, Trip }
 
-const up = "\x1b[A"
-const down = "\x1b[B"
-const right = "\x1b[C"
-const left = "\x1b[D"
-
-fn form_for(trip: Trip) -> Form {
-  Form {
-    network: trip.network,
-    start: trip.start,
-    home: trip.home,
-    leaves: trip.leaves,
-    limit: trip.limit,
-    calm_speed: trip.calm_speed,
-    wind: trip.wind,
-    errands: trip.errands,
-  }
-}
-
-fn river_form(limit: Minutes) -> Form { form_for(river_trip(limit)) }
-
-// Returns the screen, with single spaces between its words.
-fn press(edit app: App, keys: Str, size: (Int, Int) = (80, 24)) -> Text {
-  drawn(edit app, keys, size).words().list().join(" ")
-}
-
-fn drawn(edit app: App, keys: Str, size: (Int, Int)) -> Text {
-  var session = ui.Session.new(size)
-  session.send_keys(keys)
-  session.render((edit provider) => with ui.View = edit provider { show(edit app) }).text()
-}
-
-fn after(keys: Str, take form: Form, size: (Int, Int) = (80, 24)) -> Text {
-  var app = App.new(form)
-  press(edit app, keys, size)
-}
-
 test "each setting can be changed, and the speeds are stated" {
   keys = ["++-{left}", right, "++++", "++", left, "-{right}"].join(down)
-  screen = after(keys, river_form(60))
+  screen = after(keys, at_settings(river_trip(60)))
   expect screen.contains("Time to spend 1 h 14 Wind from W → Wind force 4 Bft")
   expect screen.contains("20 km/h in still air, so 14 into this wind and 26 with it")
   expect screen.contains("Day Sunday Leaving at 16:46")
-  expect after("{keys}\r", river_form(60)).contains("To 09 Home by 18:00 wind W4")
+  expect after("{keys}\r", at_settings(river_trip(60))).contains("To 09 Home by 18:00 wind W4")
 }
 
 test "a setting stops at the end of its range" {
-  expect after("-", river_form(5)).contains("Time to spend 1 min")
-  expect after("+", river_form(1439)).contains("Time to spend 24 h 00")
-  expect after("{down}{down}-", river_form(60)).contains("Wind force 0 Bft")
-  expect after("{down}{down}{"+".repeat(13)}", river_form(60)).contains("Wind force 12 Bft")
+  expect after("-", at_settings(river_trip(5))).contains("Time to spend 1 min")
+  expect after("+", at_settings(river_trip(1439))).contains("Time to spend 24 h 00")
+  expect after("{down}{down}-", at_settings(river_trip(60))).contains("Wind force 0 Bft")
+  expect after("{down}{down}{"+".repeat(13)}", at_settings(river_trip(60)))
+    .contains("Wind force 12 Bft")
 
   (key, speed) = each(("-", 4), ("+", 60))
-  expect after("{down.repeat(3)}{key.repeat(43)}", river_form(60)).contains("speed {speed} km/h")
+  expect after("{down.repeat(3)}{key.repeat(43)}", at_settings(river_trip(60)))
+    .contains("speed {speed} km/h")
 }
 
 test "with too little time, it says how much she needs" {
-  expect after("\r", river_form(18)).contains("The quickest way home takes 19 min.")
-  expect after("\r{right}\r", river_form(18)) == after("\r", river_form(19))
+  expect after("\r", at_settings(river_trip(18))).contains("The quickest way home takes 19 min.")
+  expect after("\r{right}\r", at_settings(river_trip(18)))
+    == after("\r", at_settings(river_trip(19)))
 }
 
 test "the time that it says she needs is enough, when the ride isn't a whole number of minutes" {
-  slow = Form { ..river_form(22), calm_speed: 11 }
+  slow = at_settings(Trip { ..river_trip(22), calm_speed: 11 })
   expect after("\r", slow).contains("The quickest way home takes 23 min.")
   expect after("\r{right}\r", slow).contains("a 12 North Bank")
 }
 
 test "the ride is timed by the speed and the time that are set on the screen" {
-  screen = after("{down.repeat(3)}{"-".repeat(9)}{down}{down}{right}\r", river_form(90))
+  screen =
+    after("{down.repeat(3)}{"-".repeat(9)}{down}{down}{right}\r", at_settings(river_trip(90)))
   expect screen.contains("a 12 North Bank ↓ S 1.500 9 km/h 17:11 17:54 29 min")
 }
 
 test "on a day when no ferry sails, it says that there's no way home" {
   network = network_file.parse("junction a 1 52 5\njunction b 2 52.01 5\nferry a b 200 5 sun 17:30")
-  form = form_for(trip_across(network, 60))
-  expect after("\r", form).contains("There's no way home within a day.")
-  expect after("{down.repeat(4)}{left}\r", form).contains("ferry 17:30")
+  app = at_settings(trip_across(network, 60))
+  expect after("\r", app).contains("There's no way home within a day.")
+  expect after("{down.repeat(4)}{left}\r", app).contains("ferry 17:30")
 }
 
 test "a night sailing that's daily, or under the next day, is offered on the nights that it sails" {
@@ -94,10 +64,10 @@ test "a night sailing that's daily, or under the next day, is offered on the nig
     crossing_trip(daily, :fri, "23:50"),
     crossing_trip(daily, :sun, "23:50"),
   ] {
-    expect after("\r", form_for(trip)).contains("ferry 00:15 00:20 00:20 30 min")
+    expect after("\r", at_settings(trip)).contains("ferry 00:15 00:20 00:20 30 min")
   }
 
-  on_sunday = form_for(crossing_trip(weekdays, :sun, "23:50"))
+  on_sunday = at_settings(crossing_trip(weekdays, :sun, "23:50"))
   expect after("\r", on_sunday).contains("The quickest way home takes 23 h 45.")
 }
 
@@ -109,12 +79,12 @@ test "when nothing fits, it counts the errands, and says if their hours are to b
     (120, "17:00-17:25", "no way home within a day. It would fit but for the opening hours."),
   )
 
-  form = form_for(trip_to("Thuis", limit, [("Kersengaard", 10, hours)]))
-  expect after("\r", form).contains("{ending} enter ride")
+  app = at_settings(trip_to("Thuis", limit, [("Kersengaard", 10, hours)]))
+  expect after("\r", app).contains("{ending} enter ride")
 }
 
 test "an errand is kept by its junction, when one that was given before it is removed" {
-  var app = App.new(form_for(trip_to("Wetering", 75, [("1", 1, ""), ("Station", 10, "")])))
+  var app = at_settings(trip_to("Wetering", 75, [("1", 1, ""), ("Station", 10, "")]))
   _ = press(edit app, "\rhs")
   app.form.errands = [app.form.errands[1]]
   screen = press(edit app, "\r")
@@ -122,35 +92,29 @@ test "an errand is kept by its junction, when one that was given before it is re
   expect strip_of(app).contains("01 Kantoorpark | 2.500 km E 23 Station * errand 17:08-17:18")
 }
 
-// Returns the strip without its frame's sides, with single spaces between its words.
-fn strip_of(app: App) -> Text {
-  :riding(planner) = app.screen else panic("there should be a ride")
-  strip.text(planner.ride).replace("│", "").words().list().join(" ")
-}
-
 test "new settings keep as much of the ride as still gets home in time" {
-  expect after("\rbas\r", river_form(35)) == after("\rba", river_form(35))
+  expect after("\rbas\r", at_settings(river_trip(35))) == after("\rba", at_settings(river_trip(35)))
 
   // She rides to the ferry and back, which needs 45 minutes.
-  shortened = after("\rabs{left}\r", river_form(45))
+  shortened = after("\rabs{left}\r", at_settings(river_trip(45)))
   expect shortened.contains("At 12 North Bank at 17:05") and shortened.contains("no longer")
 }
 
 test "a kept ride takes the same junction at a fork where two share a number" {
   (key, name) = each(("a", "Mill"), ("b", "Lock"))
-  expect after("\r{key}s\r", form_for(twelves_trip())).contains("At 12 {name} at 17:05")
+  expect after("\r{key}s\r", at_settings(twelves_trip())).contains("At 12 {name} at 17:05")
 }
 
 test "a kept turn that no longer fits isn't swapped for another with its number" {
-  screen = after("\rbs{left}\r", form_for(Trip { ..twelves_trip(), limit: 15 }))
+  screen = after("\rbs{left}\r", at_settings(Trip { ..twelves_trip(), limit: 15 }))
   expect screen.contains("At 01 Office at 17:00") and screen.contains("no longer")
 }
 
 test "a ferry's last chance may be on another line of its timetable" {
   links = "ferry a b 1200 5 07:00-17:00/10\nferry a b 1200 5 17:20-22:00/20"
-  var app = App.new(form_for(crossing_trip(links, :fri)))
+  var app = at_settings(crossing_trip(links, :fri))
   _ = press(edit app, "\r")
-  expect turn_count(app) == 1
+  expect ride_of(app).turns.size == 1
   _ = press(edit app, "a")
   expect strip_of(app).contains("ferry 17:00 last chance 17:40")
   expect strip_of(app).contains("40 min to spare")
@@ -158,35 +122,33 @@ test "a ferry's last chance may be on another line of its timetable" {
 
 test "a crossing that takes longer is a ferry of its own" {
   links = "ferry a b 1200 5 07:00-17:00/10\nferry a b 1200 8 17:20-22:00/20"
-  var app = App.new(form_for(crossing_trip(links, :fri)))
+  var app = at_settings(crossing_trip(links, :fri))
   screen = press(edit app, "\r")
-  expect turn_count(app) == 2
+  expect ride_of(app).turns.size == 2
   expect screen.contains("ferry 17:00 17:05 17:05") and screen.contains("ferry 17:20 17:28 17:28")
 }
 
 test "a crossing is kept on a day that's on another line of its timetable" {
   links = "ferry a b 1200 5 mon-fri 07:00-19:00/20\nferry a b 1200 5 sat,sun 09:00-18:00/30"
-  var app = App.new(form_for(crossing_trip(links, :fri)))
+  var app = at_settings(crossing_trip(links, :fri))
   screen = press(edit app, "\ras{down.repeat(4)}{right}\r")
   expect screen.contains("Home at 17:05") and app.notice.is_empty()
   lines = ["Saturday 17:00", "last chance 17:30", "30 min to spare"]
   expect lines.all(line => strip_of(app).contains(line))
 }
 
-fn blank_form() -> Form { Form { ..river_form(60), start: none, home: none } }
-
 test "a number lists every junction that has it, with its name and its neighbors" {
-  screen = after("\r12", blank_form())
+  screen = after("\r12", at_blank_settings())
   expect screen.contains("─ 12 North Bank leads to 01 12 12 South Bank leads to 09 12 esc")
 }
 
 test "a narrow picker shows the neighbors' numbers whole" {
-  screen = after("\rbridge", blank_form(), (46, 24))
-  expect ["01", "44", "09"].all(sign => screen.words().has(sign))
+  screen = after("\rbridge", at_blank_settings(), (46, 24))
+  expect ["01", "44", "09"].all(sign => screen.drawn.words().has(sign))
 }
 
 test "two long names at one fork are both listed in full" {
-  screen = after("\r", form_for(long_names_trip()))
+  screen = after("\r", at_settings(long_names_trip()))
   expect screen.contains(
     "a 12 Veerstoep Beusichem aan ↓ S 1.500 18 km/h 17:05 17:10 50 min de Lek, west"
   )
@@ -196,20 +158,20 @@ test "two long names at one fork are both listed in full" {
 }
 
 test "a narrow screen names the junctions in full wherever she chooses or checks one" {
-  form = form_for(long_names_trip())
+  app = at_settings(long_names_trip())
   narrow = (40, 24)
-  picker = after("{up}\r", form, narrow)
+  picker = after("{up}\r", app, narrow)
   expect picker.contains("aan de Lek, west") and picker.contains("aan de Lek, oost")
 
   oost = "12 Veerstoep Beusichem aan de Lek, oost"
-  expect after("{up}\roost\r", form, narrow).contains("Home {oost} Time to spend")
-  expect after("{up}\roost\r\r", form, narrow).contains("aan de Lek, oost by 18:00")
-  expect after("\rb", form, narrow).contains("At {oost} at 17:05")
+  expect after("{up}\roost\r", app, narrow).contains("Home {oost} Time to spend")
+  expect after("{up}\roost\r\r", app, narrow).contains("aan de Lek, oost by 18:00")
+  expect after("\rb", app, narrow).contains("At {oost} at 17:05")
 }
 
 // Returns the list's rows for each turn, with single spaces between their words.
-fn listed_turns(screen: Str) -> List<Text> {
-  (_, some(below)) = screen.cut_text("to spare\n") else panic("the list has a heading")
+fn listed_turns(screen: Snapshot) -> List<Text> {
+  (_, some(below)) = screen.drawn.cut_text("to spare\n") else panic("the list has a heading")
   var turns = List<Text>()
   for line in below.lines() {
     if line.starts_with("   ") {
@@ -221,54 +183,54 @@ fn listed_turns(screen: Str) -> List<Text> {
     }
   }
 
-  turns.map(turn => turn.words().list().join(" "))
+  turns.map(turn => single_spaced(turn))
 }
 
 test "a narrow list says which turn is the ferry, whichever is selected" {
-  var app = App.new(form_for(crossing_trip("path a b 6000\nferry a b 1200 5 17:10 17:40")))
-  turns = listed_turns(drawn(edit app, each("\r", "\r{down}"), (each(30, 40, 60, 73), 24)))
+  var app = at_settings(crossing_trip("path a b 6000\nferry a b 1200 5 17:10 17:40"))
+  turns = listed_turns(press(edit app, each("\r", "\r{down}"), (each(30, 40, 60, 73), 24)))
   expect turns.size == 2 and turns[1] == "b 02 Zuid (home) 40 min"
   expect ["a 02 Zuid (home)", "ferry 17:10", "45 min"].all(part => turns[0].contains(part))
 }
 
 test "a narrow list shows a sailing only for the turn that's a ferry" {
-  var app = App.new(form_for(trip_to("Wetering", 90, from: "Veerstoep")))
-  turns = listed_turns(drawn(edit app, "\r", (60, 24)))
+  var app = at_settings(trip_to("Wetering", 90, from: "Veerstoep"))
+  turns = listed_turns(press(edit app, "\r", (60, 24)))
   expect turns.size > 1 and turns.count(turn => turn.contains("ferry")) == 1
   expect turns[0].starts_with("a 44 Veerhuis ferry 17:10")
 }
 
 test "both ends can be chosen on the screen" {
-  screen = after("\r12{down}\r\rOFF\r\r", blank_form())
+  screen = after("\r12{down}\r\rOFF\r\r", at_blank_settings())
   expect screen.contains("To 01 Office") and screen.contains("At 12 South Bank")
 }
 
 test "there's no ride until both ends are chosen" {
-  expect after("\rq\r", blank_form()).contains("No junction matches.")
-  expect after("\r12\x1b", blank_form()) == after("", blank_form())
-  expect after("\r\r{down}\r", blank_form()).contains("Choose where you start")
+  expect after("\rq\r", at_blank_settings()).contains("No junction matches.")
+  expect after("\r12{escape}", at_blank_settings()) == after("", at_blank_settings())
+  expect after("\r\r{down}\r", at_blank_settings()).contains("Choose where you start")
 }
 
 test "a new start begins a new ride" {
-  screen = after("\ras{up}{up}\rbridge\r\r", river_form(60))
+  screen = after("\ras{up}{up}\rbridge\r\r", at_settings(river_trip(60)))
   expect screen.contains("At 30 Bridge at 17:00") and not screen.contains("no longer")
 }
 
 test "a start with the old one's number begins a new ride too" {
   trip = twelves_trip()
-  from_mill = form_for(Trip { ..trip, start: trip.network.find("Mill")[0] })
+  from_mill = at_settings(Trip { ..trip, start: trip.network.find("Mill")[0] })
   screen = after("\ras{up}{up}\rlock\r\r", from_mill)
   expect screen.contains("At 12 Lock at 17:00") and not screen.contains("no longer")
 }
 
 test "going back from a junction puts the cursor on it, and not on another with its number" {
-  form = form_for(twelves_trip())
-  expect after("\rb{left}\r", form).contains("At 12 Lock at 17:05")
+  app = at_settings(twelves_trip())
+  expect after("\rb{left}\r", app).contains("At 12 Lock at 17:05")
 }
 
 // She has finished a ride with an errand, and has opened the settings at the errand's junction.
 fn after_station_errand() -> App {
-  var app = App.new(form_for(trip_to("Wetering", 75, [("Station", 10, "")])))
+  var app = at_settings(trip_to("Wetering", 75, [("Station", 10, "")]))
   expect press(edit app, "\rhs{down.repeat(6)}").contains("Errand at 23 Station Takes 10 min")
   app
 }
@@ -284,7 +246,7 @@ test "a longer errand is kept, and so is the ride after it, at their new times" 
 
 test "an errand that's removed drops out of the ride" {
   var app = after_station_errand()
-  screen = press(edit app, "{each("x", "{down}\x1b[3~")}\r")
+  screen = press(edit app, "{each("x", "{down}{delete}")}\r")
   expect not screen.contains("no longer") and not screen.contains("rrand")
   printed = strip_of(app)
   expect printed.contains("ferry 17:30") and printed.contains("home at 17:46 29 min to spare")
@@ -325,15 +287,15 @@ test "an errand's settings stop at its bounds" {
     ("20:01-23:00", 4, "+", "Closes 23:59"),
   )
 
-  form = form_for(trip_to("Wetering", 75, [("Station", 10, hours)]))
-  expect after("{down.repeat(6 + row)}{key.repeat(20)}", form).contains(expected)
+  app = at_settings(trip_to("Wetering", 75, [("Station", 10, hours)]))
+  expect after("{down.repeat(6 + row)}{key.repeat(20)}", app).contains(expected)
 }
 
 test "there can't be two errands at one junction, or more than three" {
   var app = after_station_errand()
   expect press(edit app, "\rstation\r").contains("Errand at 23 Station")
   expect press(edit app, "{down}{down}\rstation\r").contains("already an errand at 23 Station.")
-  _ = press(edit app, "\x1b")
+  _ = press(edit app, escape)
   screen = press(edit app, "\rtheetuin\r{down}{down}\rsluis\r")
   expect screen.contains("Errand at 12 Theetuin") and screen.contains("Errand at 12 Oude Sluis")
   expect not screen.contains("Add an errand")
@@ -355,7 +317,7 @@ table keys_for(action: Action) -> Str {
 
 // Returns all that the keys have decided, which includes no junction's number.
 fn outcome(network: Str, actions: [Action]) -> (List<Leg>, Size, Bool, Text)? {
-  var app = App.new(form_for(trip_across(network_file.parse(network), 60)))
+  var app = at_settings(trip_across(network_file.parse(network), 60))
   _ = press(edit app, "\r" + actions.map(action => keys_for(action)).join(""))
   :riding(planner) = app.screen else return none
   (planner.ride.legs, planner.selected, planner.wants_strip, app.notice)
@@ -366,11 +328,9 @@ test "keys do the same whether or not junctions share a number" (actions: Action
   expect outcome(twelves, actions) == outcome(renumbered, actions)
 }
 
-type Width = Int where 30 <= it <= 100
-
 // The widgets put a … wherever they cut something short.
 fn expect_nothing_cut(edit app: App, keys: Str, columns: Width) {
-  for line in drawn(edit app, keys, (columns, 40)).lines() {
+  for line in press(edit app, keys, (columns, 40)).drawn.lines() {
     if not line.contains("…") { continue }
     expect app.screen is :riding(planner)
       and line.trim().strip_prefix("…") is some(tail)
@@ -385,7 +345,7 @@ test "no screen leaves anything out, except whole junctions early in the ride so
   has_islands: Bool,
 ) {
   set_time_limit(120s)
-  var app = App.new(form_for(if has_islands { island_trip() } else { river_trip(19) }))
+  var app = at_settings(if has_islands { island_trip() } else { river_trip(19) })
   expect_nothing_cut(edit app, "\r" + actions.map(action => keys_for(action)).join(""), columns)
   for keys in ["h", "s", "{up}\r"] { expect_nothing_cut(edit app, keys, columns) }
 }
@@ -395,7 +355,7 @@ data Spoke { letters: Letters, is_ferry: Bool }
 type Spokes = List<Spoke> where 1 <= it.size <= 3
 
 // Each spoke leads home, and later than the one before it.
-fn fork_form(spokes: [Spoke]) -> Form {
+fn at_fork(spokes: [Spoke]) -> App {
   var text = "junction start 1 52 5\n", links = ""
   for at, spoke in spokes {
     text.add("junction j{at} 2{at} 52.01 5 {"J".repeat(spoke.letters)}\n")
@@ -410,7 +370,7 @@ fn fork_form(spokes: [Spoke]) -> Form {
     links.add("oneway j{at} home 300\n")
   }
 
-  form_for(trip_across(network_file.parse("{text}junction home 2 52.02 5\n{links}"), 60))
+  at_settings(trip_across(network_file.parse("{text}junction home 2 52.02 5\n{links}"), 60))
 }
 
 test "at any width, each turn shows its whole name, and its sailing if it's a ferry" (
@@ -418,31 +378,31 @@ test "at any width, each turn shows its whole name, and its sailing if it's a fe
   columns: Width,
 ) {
   set_time_limit(120s)
-  var app = App.new(fork_form(spokes))
+  var app = at_fork(spokes)
   for selected in 0..spokes.size {
-    screen = drawn(edit app, if selected == 0 { "\r" } else { down }, (columns, 30))
+    screen = press(edit app, if selected == 0 { "\r" } else { down }, (columns, 30))
     turns = listed_turns(screen)
     expect turns.size == spokes.size
     for at, spoke in spokes {
       sailing = "ferry 17:1{at}"
       expect turns[at].count("J") == spoke.letters
       expect turns[at].count("ferry") == if spoke.is_ferry { 1 } else { 0 }
-      expect not spoke.is_ferry or (turns[at].contains(sailing) and screen.contains(sailing))
+      expect not spoke.is_ferry or (turns[at].contains(sailing) and screen.drawn.contains(sailing))
     }
   }
 }
 
 test "sailings on rows of their own don't push turns out of a narrow list" {
-  var app = App.new(fork_form(List.filled(7, Spoke { letters: 10, is_ferry: true })))
-  turns = listed_turns(drawn(edit app, "\r", (30, 30)))
+  var app = at_fork(List.filled(7, Spoke { letters: 10, is_ferry: true }))
+  turns = listed_turns(press(edit app, "\r", (30, 30)))
   expect turns.size == 7 and turns.all(turn => turn.contains("ferry 17:1"))
 }
 
 test "the warning about a ferry is whole at any width, after three ferries with long names" {
   size = each((30, 40), (45, 24), (60, 24), (80, 24), (100, 24))
-  screen = after("\r", form_for(Trip { ..island_trip(), limit: 190 }), size)
+  screen = after("\r", at_settings(Trip { ..island_trip(), limit: 190 }), size)
   expect screen.contains("Amerongen. A ferry cuts the time to spare from 2 h 15. enter go")
-  expect screen.contains("2 h 09") and screen.ends_with("q quit")
+  expect screen.contains("2 h 09") and screen.text().ends_with("q quit")
 }
 
 test "no keys make it panic, on a screen of any size" (choices: List<u8>, columns: u8, rows: u8) {
@@ -450,16 +410,16 @@ test "no keys make it panic, on a screen of any size" (choices: List<u8>, column
   keys = ["a", "b", "h", "s", "+", "-", "\r", "\r", up, down, left, right]
   _ = after(
     choices.map(choice => keys[choice % keys.size]).join(""),
-    river_form(60),
+    at_settings(river_trip(60)),
     (Int(columns), Int(rows)),
   )
 }
 
 test "no keys make it panic while she changes her errands" (choices: List<u8>) {
   set_time_limit(120s)
-  keys = ["a", "h", "s", "x", "+", "-", "\r", "\r", up, down, down, "\x1b[F", left, right]
-  form = form_for(trip_to("Wetering", 180, [("Station", 10, "17:00-17:40"), ("85", 1, "")]))
-  _ = after(down.repeat(7) + choices.map(choice => keys[choice % keys.size]).join(""), form)
+  keys = ["a", "h", "s", "x", "+", "-", "\r", "\r", up, down, down, to_bottom, left, right]
+  app = at_settings(trip_to("Wetering", 180, [("Station", 10, "17:00-17:40"), ("85", 1, "")]))
+  _ = after(down.repeat(7) + choices.map(choice => keys[choice % keys.size]).join(""), app)
 }
 
 test "a narrow screen cuts nothing short when there are errands" {
@@ -468,25 +428,16 @@ test "a narrow screen cuts nothing short when there are errands" {
     ("Theetuin", 240, ""),
     ("Oude Sluis", 5, ""),
   ])
-  var app = App.new(form_for(trip))
+  var app = at_settings(trip)
   columns = each(30, 45, 80)
   for keys in ["", "\r", "a", "a", "h"] { expect_nothing_cut(edit app, keys, columns) }
 }
 
-// She has typed this string, and is at the settings.
-fn typing(text: Str, trip: Trip) -> App { App.new(form_for(trip), :typed(cue.parse(text))) }
-
-fn turn_count(app: App) -> Size {
-  :riding(planner) = app.screen else panic("there should be a ride")
-  planner.ride.turns.size
-}
-
 const whole_ride = "23 27 47 52 74 88 99"
-const too_late = "The rest of your ride no longer gets you home in time."
 
 test "a whole ride that's typed opens at home, just as if she'd taken it by the keys" {
   var app = typing(whole_ride, trip_to("Thuis", 90))
-  var by_keys = App.new(form_for(trip_to("Thuis", 90)))
+  var by_keys = at_settings(trip_to("Thuis", 90))
   screen = press(edit app, "\r")
   expect screen.contains("Home at 18:00, after 18.920 km") and app.notice.is_empty()
   expect screen == press(edit by_keys, "\raaaaaaa") and strip_of(app) == strip_of(by_keys)
@@ -511,7 +462,7 @@ test "a typed ride that's too long for today stops where it last fits, and more 
   app = typing(long_ride, trip_to("Thuis", 75))
   screen = press(edit app, "\r")
   expect screen.contains("At 30 Kerkebuurt at 17:25") and screen.contains(too_late)
-  expect turn_count(app) == 1
+  expect ride_of(app).turns.size == 1
     and screen.contains("a 52 Brug Noord")
     and screen.contains("18:01 14 min")
   expect press(edit app, "s+\r").contains("At 30 Kerkebuurt at 17:25") and app.notice.is_empty()
@@ -537,7 +488,7 @@ test "a typed ride stops at a fork where two junctions have the number, and name
   var app = typing("23 27 47 52 74 88 12 99", trip_to("Thuis", limit))
   screen = press(edit app, "\r")
   expect screen.contains("At 88 Appeldijk") and screen.contains(notice)
-  expect turn_count(app) == match limit {
+  expect ride_of(app).turns.size == match limit {
     120 => 4
     70 => 2
     else => 1
@@ -560,7 +511,9 @@ test "a typed ride that passes its errand stops while she can still go back for 
   var app = typing("23 44 44 85", trip_to("Wetering", 75, [("Station", 10, "")]))
   screen = press(edit app, "\r")
   expect screen.contains("At 44 Veerstoep at 17:17") and screen.contains(too_late)
-  expect turn_count(app) == 1 and screen.contains("a 23 Station") and screen.contains("18:06 5 min")
+  expect ride_of(app).turns.size == 1
+    and screen.contains("a 23 Station")
+    and screen.contains("18:06 5 min")
 }
 
 test "she's told if a star's errand doesn't fit yet" {
@@ -583,7 +536,7 @@ test "only choosing another start drops a string that hasn't been used" {
     ("{up}{up}\rwatertoren\r{up}{up}\rkantoorpark\r", "At 01 Kantoorpark"),
     ("{up}{up}\rkantoorpark\r", "At 27 Kersengaard"),
     ("{up}\rwetering\r", "At 27 Kersengaard"),
-    ("{up}{up}\r\x1b", "At 27 Kersengaard"),
+    ("{up}{up}\r{escape}", "At 27 Kersengaard"),
   )
 
   var app = typing("23 27", trip_to("Thuis", 90))
@@ -599,7 +552,7 @@ test "the notice about a typed ride is whole on a narrow or a short screen" {
 }
 
 test "the key that clears the notice about a typed ride does its job too" {
-  var app = typing("23 99", trip_to("Thuis", 90)), by_keys = App.new(form_for(trip_to("Thuis", 90)))
+  var app = typing("23 99", trip_to("Thuis", 90)), by_keys = at_settings(trip_to("Thuis", 90))
   keys = each(down, "{down}\r", "b", "h", left, "z", "s")
   expect press(edit app, "\r{keys}") == press(edit by_keys, "\ra{keys}")
 }
@@ -610,27 +563,13 @@ test "the notice that a shorter limit cut her ride is whole in a short window" {
   expect press(edit app, "").contains("At 30 Kerkebuurt at 17:25")
 }
 
-// Returns the selected row, after each of these bursts of keys has been drawn in one window.
-fn selected_after(edit app: App, bursts: [Text], size: (Int, Int)) -> Text {
-  var session = ui.Session.new(size), selected = ""
-  for keys in bursts {
-    session.send_keys(keys)
-    frame = session.render((edit provider) => with ui.View = edit provider { show(edit app) })
-    selected = ui.highlighted_text(frame).words().list().join(" ")
-  }
-
-  selected
-}
-
-const to_top = "\x1b[H"
-
 test "Enter twice on a junction in the settings leaves it, and her ride, alone" {
   var app = typing("27 47", trip_to("Thuis", 90, [("Oude Sluis", 5, "")], from: "Station"))
   size = (80, 16)
   _ = press(edit app, "\rs", size)
   for (row, label) in [(0, "23 Station"), (1, "99 Thuis"), (8, "12 Oude Sluis")] {
-    opened = selected_after(edit app, ["{to_top}{down.repeat(row)}\r"], size)
-    expect opened.starts_with("{label} leads to")
+    opened = press(edit app, "{to_top}{down.repeat(row)}\r", size)
+    expect single_spaced(opened.highlighted).starts_with("{label} leads to")
     _ = press(edit app, "\r", size)
   }
 
@@ -641,13 +580,11 @@ test "Enter twice on a junction in the settings leaves it, and her ride, alone" 
 
 test "the first match is selected once she types, and for a new errand" {
   (keys, first) = each(("{up}\rs", "12 Oude Sluis"), ("{down.repeat(6)}\r", "01 Kantoorpark"))
-
-  var app = App.new(form_for(trip_to("Thuis", 90)))
-  expect selected_after(edit app, [keys], (80, 24)).starts_with(first)
+  screen = after(keys, at_settings(trip_to("Thuis", 90)))
+  expect single_spaced(screen.highlighted).starts_with(first)
 }
 
 type SampleJunction = Int where 0 <= it < 32
-type Height = Int where 6 <= it <= 30
 
 // She may have searched just before, and the keys may come faster than the screen is drawn.
 test "any picker opens on her junction, in view, and Enter leaves the settings and her ride alone" (
@@ -658,11 +595,11 @@ test "any picker opens on her junction, in view, and Enter leaves the settings a
   has_searched: Bool,
 ) {
   set_time_limit(120s)
-  var form = form_for(trip_to("Thuis", 600))
-  ids = [start, home, errand_at].map(at => JunctionId.at(form.network.junctions, at))
-  (form.start, form.home) = (ids[0], ids[1])
-  expect form.place_errand(0, ids[2])
-  var app = App.new(form)
+  var app = at_settings(trip_to("Thuis", 600))
+  ids = [start, home, errand_at].map(at => JunctionId.at(app.form.network.junctions, at))
+  (app.form.start, app.form.home) = (ids[0], ids[1])
+  expect app.form.place_errand(0, ids[2])
+  form = app.form
   _ = press(edit app, "\rbas", size)
   plan = app.plan
 
@@ -670,7 +607,7 @@ test "any picker opens on her junction, in view, and Enter leaves the settings a
     label = form.network.junctions[ids[at]].label()
     opening = "{to_top}{down.repeat(row)}\r"
     bursts: List<Text> = if has_searched { [opening + label, "\r{opening}"] } else { [opening] }
-    expect selected_after(edit app, bursts, size).starts_with(label)
+    expect single_spaced(press_in_bursts(edit app, bursts, size).highlighted).starts_with(label)
     _ = press(edit app, "\r", size)
     expect app.screen is :settings and app.notice.is_empty() and app.plan == plan
     expect (app.form.start, app.form.home, app.form.errands)
@@ -687,11 +624,11 @@ fn ways_to_a_notice() -> List<(App, Text)> {
     (typing("23 27 30 34 56", trip_to("Thuis", 75)), "\r"),
     (typing("23 27 30 34 56", trip_to("Thuis", 90)), "\rs-\r"),
     (typing("23 * 27 30 34 56", errands), "\rs--\r"),
-    (App.new(blank_form()), "{down}{down}\r"),
-    (App.new(form_for(trip_to("Thuis", 45))), "\r"),
-    (App.new(form_for(trip_to("Thuis", 120, [("27", 10, "09:00-17:25")]))), "\r"),
-    (App.new(form_for(trip_to("Thuis", 120, [("27", 10, "17:00-17:25")]))), "\r"),
-    (App.new(form_for(errands)), "{down.repeat(6)}\rtheetuin\r"),
+    (at_blank_settings(), "{down}{down}\r"),
+    (at_settings(trip_to("Thuis", 45)), "\r"),
+    (at_settings(trip_to("Thuis", 120, [("27", 10, "09:00-17:25")])), "\r"),
+    (at_settings(trip_to("Thuis", 120, [("27", 10, "17:00-17:25")])), "\r"),
+    (at_settings(errands), "{down.repeat(6)}\rtheetuin\r"),
   ]
 }
 
