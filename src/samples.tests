@@ -147,6 +147,30 @@ pub fn long_names_trip() -> Trip {
   trip_across(network_file.parse(text), 60)
 }
 
+// A label is a junction's number and name.
+pub data Spoke { label: Text, is_ferry: Bool = false }
+
+// Each spoke leads from the start to home, and later than the one before it. A ferry to the first
+// sails at 17:10, one to the second at 17:11, and so on.
+pub fn fork_trip(spokes: [Spoke]) -> Trip {
+  var junctions = "junction start 1 52 5\n", links = ""
+  for at, spoke in spokes {
+    (number, some(name)) = spoke.label.cut(' ') else panic("a label has a name")
+    junctions.add("junction j{at} {number} 52.01 5 {name}\n")
+    links.add(
+      if spoke.is_ferry {
+        "ferry start j{at} 200 1 17:{10 + at}\n"
+      } else {
+        "path start j{at} {300 * (11 + at)}\n"
+      }
+    )
+
+    links.add("oneway j{at} home 300\n")
+  }
+
+  trip_across(network_file.parse("{junctions}junction home 2 52.02 5\n{links}"), 60)
+}
+
 // The way home is by three ferries, and the first two banks share a number.
 pub fn island_trip() -> Trip {
   text = """

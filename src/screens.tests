@@ -17,6 +17,7 @@ pub const left = "\x1b[D"
 pub const to_top = "\x1b[H"
 pub const to_bottom = "\x1b[F"
 pub const delete = "\x1b[3~"
+pub const backspace = "\x7f"
 pub const escape = "\x1b"
 
 pub const too_late = "The rest of your ride no longer gets you home in time."
@@ -35,6 +36,14 @@ pub fn at_blank_settings() -> App {
 
 // She has typed this string, and is at the settings.
 pub fn typing(text: Str, trip: Trip) -> App { App.new(form_for(trip), :typed(cue.parse(text))) }
+
+// The ride screen has opened, and she's at her start.
+pub fn riding(trip: Trip) -> App {
+  var app = at_settings(trip)
+  app.start_riding()
+  expect app.screen is :riding(_)
+  app
+}
 
 fn form_for(trip: Trip) -> Form {
   Form {
@@ -56,6 +65,9 @@ pub data Snapshot { drawn: Text, highlighted: Text }
 pub fn Snapshot.text(self) -> Text { single_spaced(@drawn) }
 
 pub fn Snapshot.contains(self, words: Str) -> Bool { @text().contains(words) }
+
+// The highlights above the list are signs on the map.
+pub fn Snapshot.selected_turn(self) -> Text { single_spaced(@highlighted.lines().last() else "") }
 
 pub fn single_spaced(text: Str) -> Text { text.words().list().join(" ") }
 

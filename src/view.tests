@@ -1,7 +1,7 @@
 import ./network_file
 import ./samples {
-  crossing_trip, island_trip, long_names_trip, river_trip, trip_across, trip_to, twelves,
-  twelves_trip,
+  Spoke, crossing_trip, fork_trip, island_trip, long_names_trip, river_trip, trip_across, trip_to,
+  twelves, twelves_trip,
 }
 import ./screens {
   Height, Snapshot, Width, after, at_blank_settings, at_settings, delete, down, escape, left, press,
@@ -351,30 +351,19 @@ test "no screen leaves anything out, except whole junctions early in the ride so
 }
 
 type Letters = Int where 1 <= it <= 24
-data Spoke { letters: Letters, is_ferry: Bool }
-type Spokes = List<Spoke> where 1 <= it.size <= 3
+data SpokeSketch { letters: Letters, is_ferry: Bool }
+type SpokeSketches = List<SpokeSketch> where 1 <= it.size <= 3
 
-// Each spoke leads home, and later than the one before it.
-fn at_fork(spokes: [Spoke]) -> App {
-  var text = "junction start 1 52 5\n", links = ""
-  for at, spoke in spokes {
-    text.add("junction j{at} 2{at} 52.01 5 {"J".repeat(spoke.letters)}\n")
-    links.add(
-      if spoke.is_ferry {
-        "ferry start j{at} 200 1 17:1{at}\n"
-      } else {
-        "path start j{at} {300 * (11 + at)}\n"
-      }
-    )
-
-    links.add("oneway j{at} home 300\n")
-  }
-
-  at_settings(trip_across(network_file.parse("{text}junction home 2 52.02 5\n{links}"), 60))
+// The junctions' names are all Js, which no other column has.
+fn at_fork(spokes: [SpokeSketch]) -> App {
+  at_settings(fork_trip(List.filled_by(spokes.size, at => Spoke {
+    label: "2{at} {"J".repeat(spokes[at].letters)}",
+    is_ferry: spokes[at].is_ferry,
+  })))
 }
 
 test "at any width, each turn shows its whole name, and its sailing if it's a ferry" (
-  spokes: Spokes,
+  spokes: SpokeSketches,
   columns: Width,
 ) {
   set_time_limit(120s)
@@ -393,7 +382,7 @@ test "at any width, each turn shows its whole name, and its sailing if it's a fe
 }
 
 test "sailings on rows of their own don't push turns out of a narrow list" {
-  var app = at_fork(List.filled(7, Spoke { letters: 10, is_ferry: true }))
+  var app = at_fork(List.filled(7, SpokeSketch { letters: 10, is_ferry: true }))
   turns = listed_turns(press(edit app, "\r", (30, 30)))
   expect turns.size == 7 and turns.all(turn => turn.contains("ferry 17:1"))
 }
