@@ -1,32 +1,13 @@
 import ./app { App }
 import ./network_file
-import ./rides { started }
 import ./samples {
-  Spoke, both_ends_trip, dorp_and_dijk, fork_trip, island_trip, river_trip, sunday_night_trip,
-  trip_across, trip_to, twelves, twelves_trip, two_ferries_trip,
+  both_ends_trip, island_trip, river_trip, sunday_night_trip, trip_across, trip_to, twelves_trip,
+  two_ferries_trip,
 }
 import ./screens {
-  Snapshot, after, backspace, down, left, planner_of, press, ride_of, riding, single_spaced,
-  strip_of,
+  Snapshot, after, backspace, down, left, planner_of, press, ride_of, riding, strip_of,
 }
-import ./wind { Wind }
-
-test "each turn is listed with its speed and the time to spare" {
-  screen = after("", riding(river_trip(60)))
-  expect screen.contains("a 12 North Bank ↓ S 1.500 18 km/h 17:05 17:19 35 min")
-  expect screen.contains("b 30 Bridge → E 4.500 18 km/h 17:15 17:35 25 min")
-  expect screen.contains("1.701 km home, by the 17:10 ferry from 12 North Bank.")
-  expect after("a", riding(river_trip(60))).selected_turn()
-    == "a 12 South Bank ↓ S 0.201 ferry 17:10 17:14 17:19 41 min"
-}
-
-// By the ferry she's at the bank at 17:06:26, and home at 17:20:26.
-test "in a wind, a turn has its own speed, and its times never flatter" {
-  var app = riding(Trip { ..river_trip(60), wind: Wind { from: :south, force: 3 } })
-  screen = press(edit app, "")
-  expect screen.contains("a 12 North Bank ↓ S 1.500 14 km/h 17:07 17:21 33 min")
-  expect screen.contains("b 30 Bridge → E 4.500 17 km/h 17:16 17:39 21 min")
-}
+import ./turn_list { spare_times, turns_of }
 
 test "the ferries on the way home are named" {
   islands = network_file.parse("""
@@ -40,18 +21,6 @@ test "the ferries on the way home are named" {
     """)
   expect after("", riding(trip_across(islands, 60)))
     .contains("by the 17:10 ferry from 02 Isle, by the 17:30 ferry from 03 Holm.")
-}
-
-// Returns each turn's junction and time to spare, with what the lines under the list say it's cut
-// from.
-fn spare_times(app: App) -> List<Text> {
-  ride = ride_of(app)
-  List.filled_by(ride.turns.size, row => {
-    screen = after(down.repeat(row), app).text()
-    (_, uncut) = screen.cut_text(" enter go").0.cut_text(". A ferry cuts the time to spare from ")
-    note = if uncut is some(text) { ", from {text}" } else { "" }
-    "{cell(ride, row, :junction)} {cell(ride, row, :spare)}{note}"
-  })
 }
 
 test "the day's last ferry leaves no time to spare, until she's on it" {
@@ -145,12 +114,6 @@ test "a junction with home's number isn't called home, and no strip prints there
   expect press(edit app, "ap").contains("Home at 17:10") and planner_of(app).wants_strip
 }
 
-test "of two junctions with one number, only the one that she's been to is marked" {
-  var app = riding(twelves_trip())
-  screen = press(edit app, "ab")
-  expect screen.contains("a 12 Mill (again) ↓") and screen.contains("b 12 Lock ↓")
-}
-
 test "a round trip can't be printed before it has begun" {
   trip = twelves_trip()
   var app = riding(Trip { ..trip, start: trip.home })
@@ -172,37 +135,6 @@ test "no keys strand her, on a screen of any size" (choices: List<u8>, columns: 
 test "z zooms in and out again" {
   app = riding(river_trip(60))
   expect after("z", app) != after("", app) and after("zz", app) == after("", app)
-}
-
-test "a narrow screen keeps the names and the time to spare" {
-  expect after("", riding(river_trip(60)), (40, 24)).selected_turn() == "a 12 North Bank 35 min"
-}
-
-test "at any width, a turn shows every letter of its name" {
-  // No other column has these letters.
-  names: List<Text> = [
-    "{"JJJJ ".repeat(9)}Q",
-    "{"JJJJ ".repeat(9)}Z",
-    "{"JJJJ ".repeat(4)}Q {"JJJJ ".repeat(5)}Z",
-    "{"J".repeat(40)}Q",
-    "{"渡".repeat(20)}Z",
-  ]
-  for columns in 30..=102 {
-    var app = riding(fork_trip(names.map(name => Spoke { label: "12 {name}" })))
-    for at, name in names {
-      shown = press(edit app, if at == 0 { "" } else { down }, (columns, 24)).highlighted
-      expect shown.char_list().filter(char => char is 'J' | 'Q' | 'Z' | '渡')
-        == name.replace(" ", "").char_list()
-    }
-  }
-}
-
-test "the arrows reach every turn of a long list, even on a short screen" {
-  rows = each(10, 12, 24)
-  var app = riding(fork_trip(List.filled_by(14, at => Spoke { label: "12 Spoke{at}" })))
-  for at in 1..14 {
-    expect single_spaced(press(edit app, down, (80, rows)).highlighted).contains("12 Spoke{at} ↑")
-  }
 }
 
 test "a long ride so far doesn't begin with half of a number" {
@@ -240,35 +172,6 @@ test "the map keeps its size while the cursor moves to a turn with more to say" 
   before = list_top(press(edit app, "a", (42, 32)))
   expect before is not none and list_top(press(edit app, down, (42, 32))) == before
   expect planner_of(app).selected == 1
-}
-
-test "no junction can be named so as to read like another's row in the list" (choices: List<u8>) {
-  var ride = started(twelves_trip())
-  for choice in choices {
-    if ride.turns.is_empty() { break }
-    for row in 0..ride.turns.size {
-      (number, some(name)) = cell(ride, row, :junction).cut(' ') else panic("a row has a name")
-      expect network_file.parse(
-        "{twelves}\njunction twin {number} 52 5 {name}"
-      ) fails network_file.Mistake { .. }
-    }
-
-    ride.take_turn(choice % ride.turns.size)
-  }
-}
-
-// Returns each turn's junction, time home and time to spare.
-fn turns_of(app: App) -> List<Text> {
-  ride = ride_of(app)
-  columns: List<Column> = [:junction, :home_by, :spare]
-  List.filled_by(ride.turns.size, row => columns.map(column => cell(ride, row, column)).join(" "))
-}
-
-test "there and back has the wind behind her one way, and against her the other" {
-  (limit, turns) = each((5, ""), (10, "02 Dijk 17:08 2 min"))
-  trip = trip_across(network_file.parse(dorp_and_dijk("51.958 5.24", "path a b 900")), limit)
-  app = riding(Trip { ..trip, home: trip.start, wind: Wind { from: :south, force: 5 } })
-  expect turns_of(app).join(", ") == turns
 }
 
 fn station_errand() -> App { riding(trip_to("Wetering", 75, [("Station", 10, "")])) }
@@ -370,7 +273,7 @@ test "she can't print at home while an errand is left" {
 test "an errand comes after a turn that's quicker, and may be the last thing before printing" {
   var app = riding(both_ends_trip())
   expect turns_of(app)[..2] == ["23 Station (home) 00:26 17 min", "Errand here 00:28 22 min"]
-  expect cell(ride_of(app), 1, :pace) == "from 00:10"
+  expect press(edit app, "").contains("b Errand here from 00:10")
   expect press(edit app, "b").contains("23 Station is home. Errand at 23 Station from 00:23.")
   expect press(edit app, "ap").contains("At 23 Station") and not planner_of(app).wants_strip
   expect press(edit app, "ap").contains("Home at 00:28") and planner_of(app).wants_strip

@@ -1,10 +1,10 @@
 import ./network_file
 import ./samples {
-  Spoke, crossing_trip, fork_trip, island_trip, long_names_trip, river_trip, trip_across, trip_to,
-  twelves, twelves_trip,
+  crossing_trip, island_trip, long_names_trip, river_trip, trip_across, trip_to, twelves,
+  twelves_trip,
 }
 import ./screens {
-  Height, Snapshot, Width, after, at_blank_settings, at_settings, delete, down, escape, left, press,
+  Height, Width, after, at_blank_settings, at_settings, delete, down, escape, left, press,
   press_in_bursts, ride_of, right, single_spaced, strip_of, to_bottom, to_top, too_late, typing, up,
 }
 import ./strip
@@ -147,16 +147,6 @@ test "a narrow picker shows the neighbors' numbers whole" {
   expect ["01", "44", "09"].all(sign => screen.drawn.words().has(sign))
 }
 
-test "two long names at one fork are both listed in full" {
-  screen = after("\r", at_settings(long_names_trip()))
-  expect screen.contains(
-    "a 12 Veerstoep Beusichem aan ↓ S 1.500 18 km/h 17:05 17:10 50 min de Lek, west"
-  )
-  expect screen.contains(
-    "b 12 Veerstoep Beusichem aan ↓ S 1.500 18 km/h 17:05 17:15 45 min de Lek, oost"
-  )
-}
-
 test "a narrow screen names the junctions in full wherever she chooses or checks one" {
   app = at_settings(long_names_trip())
   narrow = (40, 24)
@@ -167,37 +157,6 @@ test "a narrow screen names the junctions in full wherever she chooses or checks
   expect after("{up}\roost\r", app, narrow).contains("Home {oost} Time to spend")
   expect after("{up}\roost\r\r", app, narrow).contains("aan de Lek, oost by 18:00")
   expect after("\rb", app, narrow).contains("At {oost} at 17:05")
-}
-
-// Returns the list's rows for each turn, with single spaces between their words.
-fn listed_turns(screen: Snapshot) -> List<Text> {
-  (_, some(below)) = screen.drawn.cut_text("to spare\n") else panic("the list has a heading")
-  var turns = List<Text>()
-  for line in below.lines() {
-    if line.starts_with("   ") {
-      turns[turns.size - 1].add(line)
-    } else if line.get(2) == ' ' {
-      turns.push(line)
-    } else {
-      break
-    }
-  }
-
-  turns.map(turn => single_spaced(turn))
-}
-
-test "a narrow list says which turn is the ferry, whichever is selected" {
-  var app = at_settings(crossing_trip("path a b 6000\nferry a b 1200 5 17:10 17:40"))
-  turns = listed_turns(press(edit app, each("\r", "\r{down}"), (each(30, 40, 60, 73), 24)))
-  expect turns.size == 2 and turns[1] == "b 02 Zuid (home) 40 min"
-  expect ["a 02 Zuid (home)", "ferry 17:10", "45 min"].all(part => turns[0].contains(part))
-}
-
-test "a narrow list shows a sailing only for the turn that's a ferry" {
-  var app = at_settings(trip_to("Wetering", 90, from: "Veerstoep"))
-  turns = listed_turns(press(edit app, "\r", (60, 24)))
-  expect turns.size > 1 and turns.count(turn => turn.contains("ferry")) == 1
-  expect turns[0].starts_with("a 44 Veerhuis ferry 17:10")
 }
 
 test "both ends can be chosen on the screen" {
@@ -348,43 +307,6 @@ test "no screen leaves anything out, except whole junctions early in the ride so
   var app = at_settings(if has_islands { island_trip() } else { river_trip(19) })
   expect_nothing_cut(edit app, "\r" + actions.map(action => keys_for(action)).join(""), columns)
   for keys in ["h", "s", "{up}\r"] { expect_nothing_cut(edit app, keys, columns) }
-}
-
-type Letters = Int where 1 <= it <= 24
-data SpokeSketch { letters: Letters, is_ferry: Bool }
-type SpokeSketches = List<SpokeSketch> where 1 <= it.size <= 3
-
-// The junctions' names are all Js, which no other column has.
-fn at_fork(spokes: [SpokeSketch]) -> App {
-  at_settings(fork_trip(List.filled_by(spokes.size, at => Spoke {
-    label: "2{at} {"J".repeat(spokes[at].letters)}",
-    is_ferry: spokes[at].is_ferry,
-  })))
-}
-
-test "at any width, each turn shows its whole name, and its sailing if it's a ferry" (
-  spokes: SpokeSketches,
-  columns: Width,
-) {
-  set_time_limit(120s)
-  var app = at_fork(spokes)
-  for selected in 0..spokes.size {
-    screen = press(edit app, if selected == 0 { "\r" } else { down }, (columns, 30))
-    turns = listed_turns(screen)
-    expect turns.size == spokes.size
-    for at, spoke in spokes {
-      sailing = "ferry 17:1{at}"
-      expect turns[at].count("J") == spoke.letters
-      expect turns[at].count("ferry") == if spoke.is_ferry { 1 } else { 0 }
-      expect not spoke.is_ferry or (turns[at].contains(sailing) and screen.drawn.contains(sailing))
-    }
-  }
-}
-
-test "sailings on rows of their own don't push turns out of a narrow list" {
-  var app = at_fork(List.filled(7, SpokeSketch { letters: 10, is_ferry: true }))
-  turns = listed_turns(press(edit app, "\r", (30, 30)))
-  expect turns.size == 7 and turns.all(turn => turn.contains("ferry 17:1"))
 }
 
 test "the warning about a ferry is whole at any width, after three ferries with long names" {
