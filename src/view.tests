@@ -4,50 +4,12 @@ import ./samples {
   twelves_trip,
 }
 import ./screens {
-  Height, Width, after, at_blank_settings, at_settings, delete, down, escape, left, press,
-  press_in_bursts, ride_of, right, single_spaced, strip_of, to_bottom, to_top, too_late, typing, up,
+  Width, after, at_settings, delete, down, escape, left, press, ride_of, right, strip_of, to_bottom,
+  too_late, typing, up,
 }
+import ./settings { after_station_errand }
 import ./strip
 import ./trip { Leg, Trip }
-
-test "each setting can be changed, and the speeds are stated" {
-  keys = ["++-{left}", right, "++++", "++", left, "-{right}"].join(down)
-  screen = after(keys, at_settings(river_trip(60)))
-  expect screen.contains("Time to spend 1 h 14 Wind from W → Wind force 4 Bft")
-  expect screen.contains("20 km/h in still air, so 14 into this wind and 26 with it")
-  expect screen.contains("Day Sunday Leaving at 16:46")
-  expect after("{keys}\r", at_settings(river_trip(60))).contains("To 09 Home by 18:00 wind W4")
-}
-
-test "a setting stops at the end of its range" {
-  expect after("-", at_settings(river_trip(5))).contains("Time to spend 1 min")
-  expect after("+", at_settings(river_trip(1439))).contains("Time to spend 24 h 00")
-  expect after("{down}{down}-", at_settings(river_trip(60))).contains("Wind force 0 Bft")
-  expect after("{down}{down}{"+".repeat(13)}", at_settings(river_trip(60)))
-    .contains("Wind force 12 Bft")
-
-  (key, speed) = each(("-", 4), ("+", 60))
-  expect after("{down.repeat(3)}{key.repeat(43)}", at_settings(river_trip(60)))
-    .contains("speed {speed} km/h")
-}
-
-test "with too little time, it says how much she needs" {
-  expect after("\r", at_settings(river_trip(18))).contains("The quickest way home takes 19 min.")
-  expect after("\r{right}\r", at_settings(river_trip(18)))
-    == after("\r", at_settings(river_trip(19)))
-}
-
-test "the time that it says she needs is enough, when the ride isn't a whole number of minutes" {
-  slow = at_settings(Trip { ..river_trip(22), calm_speed: 11 })
-  expect after("\r", slow).contains("The quickest way home takes 23 min.")
-  expect after("\r{right}\r", slow).contains("a 12 North Bank")
-}
-
-test "the ride is timed by the speed and the time that are set on the screen" {
-  screen =
-    after("{down.repeat(3)}{"-".repeat(9)}{down}{down}{right}\r", at_settings(river_trip(90)))
-  expect screen.contains("a 12 North Bank ↓ S 1.500 9 km/h 17:11 17:54 29 min")
-}
 
 test "on a day when no ferry sails, it says that there's no way home" {
   network = network_file.parse("junction a 1 52 5\njunction b 2 52.01 5\nferry a b 200 5 sun 17:30")
@@ -69,18 +31,6 @@ test "a night sailing that's daily, or under the next day, is offered on the nig
 
   on_sunday = at_settings(crossing_trip(weekdays, :sun, "23:50"))
   expect after("\r", on_sunday).contains("The quickest way home takes 23 h 45.")
-}
-
-test "when nothing fits, it counts the errands, and says if their hours are to blame" {
-  (limit, hours, ending) = each(
-    (120, "09:00-17:25", "takes 16 h 54. It would fit but for the opening hours."),
-    (60, "09:00-17:30", "takes 1 h 10."),
-    (60, "09:00-17:25", "takes 16 h 54."),
-    (120, "17:00-17:25", "no way home within a day. It would fit but for the opening hours."),
-  )
-
-  app = at_settings(trip_to("Thuis", limit, [("Kersengaard", 10, hours)]))
-  expect after("\r", app).contains("{ending} enter ride")
 }
 
 test "an errand is kept by its junction, when one that was given before it is removed" {
@@ -137,16 +87,6 @@ test "a crossing is kept on a day that's on another line of its timetable" {
   expect lines.all(line => strip_of(app).contains(line))
 }
 
-test "a number lists every junction that has it, with its name and its neighbors" {
-  screen = after("\r12", at_blank_settings())
-  expect screen.contains("─ 12 North Bank leads to 01 12 12 South Bank leads to 09 12 esc")
-}
-
-test "a narrow picker shows the neighbors' numbers whole" {
-  screen = after("\rbridge", at_blank_settings(), (46, 24))
-  expect ["01", "44", "09"].all(sign => screen.drawn.words().has(sign))
-}
-
 test "a narrow screen names the junctions in full wherever she chooses or checks one" {
   app = at_settings(long_names_trip())
   narrow = (40, 24)
@@ -157,17 +97,6 @@ test "a narrow screen names the junctions in full wherever she chooses or checks
   expect after("{up}\roost\r", app, narrow).contains("Home {oost} Time to spend")
   expect after("{up}\roost\r\r", app, narrow).contains("aan de Lek, oost by 18:00")
   expect after("\rb", app, narrow).contains("At {oost} at 17:05")
-}
-
-test "both ends can be chosen on the screen" {
-  screen = after("\r12{down}\r\rOFF\r\r", at_blank_settings())
-  expect screen.contains("To 01 Office") and screen.contains("At 12 South Bank")
-}
-
-test "there's no ride until both ends are chosen" {
-  expect after("\rq\r", at_blank_settings()).contains("No junction matches.")
-  expect after("\r12{escape}", at_blank_settings()) == after("", at_blank_settings())
-  expect after("\r\r{down}\r", at_blank_settings()).contains("Choose where you start")
 }
 
 test "a new start begins a new ride" {
@@ -185,13 +114,6 @@ test "a start with the old one's number begins a new ride too" {
 test "going back from a junction puts the cursor on it, and not on another with its number" {
   app = at_settings(twelves_trip())
   expect after("\rb{left}\r", app).contains("At 12 Lock at 17:05")
-}
-
-// She has finished a ride with an errand, and has opened the settings at the errand's junction.
-fn after_station_errand() -> App {
-  var app = at_settings(trip_to("Wetering", 75, [("Station", 10, "")]))
-  expect press(edit app, "\rhs{down.repeat(6)}").contains("Errand at 23 Station Takes 10 min")
-  app
 }
 
 test "a longer errand is kept, and so is the ride after it, at their new times" {
@@ -224,41 +146,6 @@ test "an errand that's moved isn't done at its old junction, or at its new one f
   var app = after_station_errand()
   screen = press(edit app, "\rwetering\r\r")
   expect screen.contains("At 85 Wetering at 17:46") and screen.contains("Errands left: 85 Wetering")
-}
-
-test "an errand's hours can be set, changed and taken away" {
-  var app = after_station_errand()
-  screen = press(edit app, "{down}{down}{right}{down}+{left}{down}--{right}")
-  expect screen.contains("Hours the same every day Opens 09:14 Closes 17:31 Add an errand")
-  expect press(edit app, "\r").contains("Home at 17:46") and strip_of(app).contains("chance 17:21")
-  expect press(edit app, "s{up}{up}{left}").contains("Hours always open Add an errand")
-}
-
-test "an errand's settings stop at its bounds" {
-  (hours, row, key, expected) = each(
-    ("", 1, "-", "Takes 1 min"),
-    ("", 1, "+", "Takes 4 h 00"),
-    ("09:00-18:00", 1, "+", "Takes 4 h 00"),
-    ("17:00-17:31", 1, "+", "Takes 31 min"),
-    ("01:01-04:00", 3, "-", "Opens 00:00"),
-    ("01:01-04:00", 3, "+", "Opens 03:50"),
-    ("20:01-23:00", 4, "-", "Closes 20:11"),
-    ("20:01-23:00", 4, "+", "Closes 23:59"),
-  )
-
-  app = at_settings(trip_to("Wetering", 75, [("Station", 10, hours)]))
-  expect after("{down.repeat(6 + row)}{key.repeat(20)}", app).contains(expected)
-}
-
-test "there can't be two errands at one junction, or more than three" {
-  var app = after_station_errand()
-  expect press(edit app, "\rstation\r").contains("Errand at 23 Station")
-  expect press(edit app, "{down}{down}\rstation\r").contains("already an errand at 23 Station.")
-  _ = press(edit app, escape)
-  screen = press(edit app, "\rtheetuin\r{down}{down}\rsluis\r")
-  expect screen.contains("Errand at 12 Theetuin") and screen.contains("Errand at 12 Oude Sluis")
-  expect not screen.contains("Add an errand")
-  expect press(edit app, "{up.repeat(4)}\rsluis\r").contains("already an errand at 12 Oude Sluis.")
 }
 
 type Action = first | second | head_home | back | print | revisit_settings | cut_limit
@@ -454,113 +341,4 @@ test "only choosing another start drops a string that hasn't been used" {
   _ = press(edit app, keys)
   app.row = :trip(:limit)
   expect press(edit app, "\r").contains(stop) and app.notice.is_empty()
-}
-
-test "the notice about a typed ride is whole on a narrow or a short screen" {
-  var app = typing("12", long_names_trip())
-  screen = press(edit app, "\r", each((30, 40), (45, 24), (80, 24), (30, 12), (80, 12), (80, 4)))
-  expect app.notice.ends_with("aan de Lek, oost.") and screen.contains(app.notice)
-}
-
-test "the key that clears the notice about a typed ride does its job too" {
-  var app = typing("23 99", trip_to("Thuis", 90)), by_keys = at_settings(trip_to("Thuis", 90))
-  keys = each(down, "{down}\r", "b", "h", left, "z", "s")
-  expect press(edit app, "\r{keys}") == press(edit by_keys, "\ra{keys}")
-}
-
-test "the notice that a shorter limit cut her ride is whole in a short window" {
-  var app = typing("23 27 30 34 56 52 74 88 99", trip_to("Thuis", 90))
-  expect press(edit app, "\rs-\r", each((80, 11), (40, 14), (30, 17), (30, 6))).contains(too_late)
-  expect press(edit app, "").contains("At 30 Kerkebuurt at 17:25")
-}
-
-test "Enter twice on a junction in the settings leaves it, and her ride, alone" {
-  var app = typing("27 47", trip_to("Thuis", 90, [("Oude Sluis", 5, "")], from: "Station"))
-  size = (80, 16)
-  _ = press(edit app, "\rs", size)
-  for (row, label) in [(0, "23 Station"), (1, "99 Thuis"), (8, "12 Oude Sluis")] {
-    opened = press(edit app, "{to_top}{down.repeat(row)}\r", size)
-    expect single_spaced(opened.highlighted).starts_with("{label} leads to")
-    _ = press(edit app, "\r", size)
-  }
-
-  screen = press(edit app, "\r", size)
-  expect screen.contains("At 47 Steenfabriek at 17:17") and app.notice.is_empty()
-  expect screen.contains("a 52 Brug Noord") and screen.contains("18:07 23 min")
-}
-
-test "the first match is selected once she types, and for a new errand" {
-  (keys, first) = each(("{up}\rs", "12 Oude Sluis"), ("{down.repeat(6)}\r", "01 Kantoorpark"))
-  screen = after(keys, at_settings(trip_to("Thuis", 90)))
-  expect single_spaced(screen.highlighted).starts_with(first)
-}
-
-type SampleJunction = Int where 0 <= it < 32
-
-// She may have searched just before, and the keys may come faster than the screen is drawn.
-test "any picker opens on her junction, in view, and Enter leaves the settings and her ride alone" (
-  start: SampleJunction,
-  home: SampleJunction,
-  errand_at: SampleJunction,
-  size: (Width, Height),
-  has_searched: Bool,
-) {
-  set_time_limit(120s)
-  var app = at_settings(trip_to("Thuis", 600))
-  ids = [start, home, errand_at].map(at => JunctionId.at(app.form.network.junctions, at))
-  (app.form.start, app.form.home) = (ids[0], ids[1])
-  expect app.form.place_errand(0, ids[2])
-  form = app.form
-  _ = press(edit app, "\rbas", size)
-  plan = app.plan
-
-  for at, row in [0, 1, 8] {
-    label = form.network.junctions[ids[at]].label()
-    opening = "{to_top}{down.repeat(row)}\r"
-    bursts: List<Text> = if has_searched { [opening + label, "\r{opening}"] } else { [opening] }
-    expect single_spaced(press_in_bursts(edit app, bursts, size).highlighted).starts_with(label)
-    _ = press(edit app, "\r", size)
-    expect app.screen is :settings and app.notice.is_empty() and app.plan == plan
-    expect (app.form.start, app.form.home, app.form.errands)
-      == (form.start, form.home, form.errands)
-  }
-}
-
-// The settings and keys that bring up each notice that there is.
-fn ways_to_a_notice() -> List<(App, Text)> {
-  errands = trip_to("Thuis", 150, [("Station", 10, ""), ("Theetuin", 5, ""), ("88", 5, "")])
-  [
-    (typing("23 99", trip_to("Thuis", 90)), "\r"),
-    (typing("23 27 47 52 74 88 12", trip_to("Thuis", 120)), "\r"),
-    (typing("23 27 30 34 56", trip_to("Thuis", 75)), "\r"),
-    (typing("23 27 30 34 56", trip_to("Thuis", 90)), "\rs-\r"),
-    (typing("23 * 27 30 34 56", errands), "\rs--\r"),
-    (at_blank_settings(), "{down}{down}\r"),
-    (at_settings(trip_to("Thuis", 45)), "\r"),
-    (at_settings(trip_to("Thuis", 120, [("27", 10, "09:00-17:25")])), "\r"),
-    (at_settings(trip_to("Thuis", 120, [("27", 10, "17:00-17:25")])), "\r"),
-    (at_settings(errands), "{down.repeat(6)}\rtheetuin\r"),
-  ]
-}
-
-test "every notice is whole, in any window from 30 by 6 up" (size: (Width, Height)) {
-  set_time_limit(120s)
-  for (start, keys) in ways_to_a_notice() {
-    var app = copy start
-    _ = press(edit app, keys)
-    expect not app.notice.is_empty()
-    for window in [size, (30, 6)] { expect press(edit app, "", window).contains(app.notice) }
-  }
-}
-
-test "the key that clears any notice does its job too, even where the notice fills the window" {
-  (key, size) = (each(down, "\r", left, "+", "a"), each((80, 24), (30, 6)))
-  for (start, keys) in ways_to_a_notice() {
-    var app = copy start, unnoticed = copy start
-    _ = press(edit unnoticed, keys, size)
-    unnoticed.notice.clear()
-    _ = press(edit unnoticed, key, size)
-    _ = press(edit app, keys + key, size)
-    expect press(edit app, "") == press(edit unnoticed, "") and app.row == unnoticed.row
-  }
 }
