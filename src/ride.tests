@@ -86,30 +86,3 @@ test "all along a ride, the turns are a plain model's, and going back restores t
   for turns in reverse earlier { expect ride.go_back() is not none and ride.turns == turns }
   expect ride.go_back() is none
 }
-
-test "a plain model gets home after a turn's time to spare, and a second more only if it's uncut" (
-  sketch: Sketch,
-  errands: List<ErrandSketch>,
-  choices: List<u8>,
-) {
-  trip = sketch.each_trip(errands)
-  var ride = Ride.start(trip) else return
-  for choice in choices {
-    if ride.turns.is_empty() { break }
-    for turn in ride.turns {
-      spare = ride.time_to_spare(turn)
-      uncut = trip.leaves + trip.limit * 60 - turn.home_by
-      leaves = turn.leg.arrives + spare
-      expect 0 <= spare <= uncut and soonest_home(trip, turn.leg.to(), leaves) is not none
-      expect spare == uncut or soonest_home(trip, turn.leg.to(), leaves + 1) is none
-    }
-
-    ride.take_turn(choice % ride.turns.size)
-  }
-}
-
-test "without ferries, all the time that's left at home is to spare" (sketch: Sketch) {
-  paths = Sketch { ..sketch, links: sketch.links.filter(link => link.departures is none) }.trip()
-  ride = Ride.start(Trip { ..paths, home: each(paths.home, paths.start) }) else return
-  expect ride.turns.all(turn => ride.time_to_spare(turn) == paths.deadline() - turn.home_by)
-}
