@@ -2,10 +2,11 @@
 import ./ride { Ride }
 import ./rides { started, wander }
 import ./samples { river_trip, trip_to, twelves_trip }
-import ./screens { after, at_settings, delete, down, left, press, right, strip_of, up }
+import ./screens { after, at_settings, delete, down, left, press, riding, right, strip_of, up }
 import ./settings { after_station_errand }
 import ./sketches { ErrandSketch, FewMinutes, Sketch }
 import ./trip { Trip }
+import ./turn_list { turns_of }
 import ./wind { Wind }
 
 test "retaking a ride is the same as taking its turns one by one" (
@@ -55,6 +56,13 @@ test "a kept ride takes the same junction at a fork where two share a number" {
 test "a kept turn that no longer fits isn't swapped for another with its number" {
   screen = after("\rbs{left}\r", at_settings(Trip { ..twelves_trip(), limit: 15 }))
   expect screen.contains("At 01 Office at 17:00") and screen.contains("no longer")
+}
+
+test "a new home keeps her ride" {
+  var app = riding(trip_to("Thuis", 120))
+  expect press(edit app, "aas{up}\r").contains("Where is home?")
+  expect press(edit app, "wetering\r\r").contains("At 27 Kersengaard at 17:16")
+  expect app.notice.is_empty() and turns_of(app)[0] == "23 Station (again) 18:06 50 min"
 }
 
 test "a new start begins a new ride" {

@@ -3,7 +3,7 @@ import sockets { FakeSignals }
 import system { FakeDisk, FakeEnv, FakeLog, FakeStdin, FakeStdout }
 import time
 import unix { FakeTerminal }
-import ./samples { crossing, dorp_and_dijk, river, rivierenland }
+import ./samples { crossing, dorp_and_dijk, odd_corners, river, rivierenland }
 
 with Env = FakeEnv.new(),
   Fs, Disk, FileInfo, FileControl = FakeDisk.new(),
@@ -307,6 +307,11 @@ test "a string is refused without a start" {
 test "it says what's wrong with the network" {
   expect run_main(none, one_to_two) == 1 and has_logged("can't read the network")
   expect run_main("\npath a b 1", one_to_two) == 1 and has_logged("line 2 of the network")
+}
+
+test "mon-sun counts as named days, in a file with odd corners" {
+  expect run_main(odd_corners("ferry a b 1200 5 mon-sun 23:30 00:15"), one_to_two) == 1
+  expect has_logged("line 3 of the network")
 }
 
 test "a night sailing that's listed under the evening before is refused" {

@@ -1,6 +1,7 @@
 import ./clock
 import ./network { Link }
-import ./samples { Name, Spelling }
+import ./samples { Name, Spelling, odd_corners, trip_across }
+import ./screens { press, riding }
 import ./sketches { Sketch }
 import ./wind { Compass, Wind }
 
@@ -14,6 +15,13 @@ test "links join the junctions that they name, whatever their numbers" {
   )
   expect loaded.junctions.map(each => each.label()) == ["12 De Molen", "12 lock", "07 top"]
   expect exits == [[(2, 900, 0), (1, 50, 90)], [], [(0, 900, 180)]]
+}
+
+test "a file may begin with a byte order mark, and a # ends a name" {
+  var app = riding(trip_across(parse(odd_corners("path a b 1200")), 4))
+  expect press(edit app, "").contains("At 01 Steiger at 17:00")
+  at_home = press(edit app, "a")
+  expect at_home.contains("Home at 17:04") and at_home.contains("There's no time for another loop.")
 }
 
 test "a bearing allows for the meridians being closer together than the parallels" {

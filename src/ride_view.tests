@@ -1,12 +1,18 @@
 // The ride screen's keys, its heading and the lines under its list.
 import ./network_file
-import ./samples { island_trip, river_trip, trip_across, twelves_trip }
+import ./samples { island_trip, river_trip, trip_across, trip_to, twelves_trip }
 import ./screens {
   Snapshot, after, at_settings, backspace, down, left, planner_of, press, ride_of, riding,
 }
 
 test "h goes home by the selected turn" {
   expect after("{down}h", riding(river_trip(60))).contains("Home at 17:35, after 10.500 km")
+}
+
+test "after h, the first turn is selected" {
+  var app = riding(trip_to("Thuis", 120))
+  expect press(edit app, "{down}h").contains("Home at 18:02, after 19.590 km")
+  expect press(edit app, "\r").contains("At 77 Ooievaarsnest at 18:11")
 }
 
 test "a turn that would make her late isn't listed, and its key does nothing" {
@@ -17,6 +23,26 @@ test "a turn that would make her late isn't listed, and its key does nothing" {
 
 test "a letter does the same as the arrows and Enter" {
   expect after("b", riding(river_trip(60))) == after("{down}\r", riding(river_trip(60)))
+}
+
+test "seven turns have a letter, and the arrows reach an eighth" {
+  var text = "junction hub 1 52 5\n"
+  for n in 1..=8 {
+    text.add("junction j{n} 1{n} 52.01 5\npath hub j{n} {300 * n}\n")
+  }
+
+  trip = trip_across(network_file.parse(text), 60)
+  app = riding(Trip { ..trip, home: trip.start })
+
+  screen = after("", app)
+  for at, letter in "abcdefg".char_list() {
+    expect screen.contains("{letter} 1{at + 1} j{at + 1} ↑")
+  }
+
+  expect after(down.repeat(7), app).selected_turn().starts_with("18 j8 ↑")
+  expect after("f", app).contains("At 16 j6 at 17:06")
+  expect after("g", app).contains("At 17 j7 at 17:07")
+  expect after("{down.repeat(7)}\r", app).contains("At 18 j8 at 17:08")
 }
 
 test "going back restores the screen, with the cursor on the turn that she took" {

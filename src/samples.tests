@@ -95,6 +95,11 @@ pub fn crossing_trip(links: Str, day: clock.Weekday = :mon, leave: Str = "17:00"
   }
 }
 
+// It begins with a byte order mark, a name has a # in it, and the link is on line 3.
+pub fn odd_corners(link: Str) -> Text {
+  "\u{feff}junction a 1 52.00 5.00 Steiger #2\njunction b 2 51.99 5.00 Zuid\n{link}\n"
+}
+
 // Dijk is at this position, and the link is on line 3.
 pub fn dorp_and_dijk(position: Str, link: Str) -> Text {
   "junction a 1 51.95 5.24 Dorp\njunction b 2 {position} Dijk\n{link}"

@@ -1,10 +1,14 @@
 // Changing the trip and its errands in the settings, and what they say when nothing fits.
 import ./app { App }
+import ./clock
 import ./samples { river_trip, trip_to }
 import ./screens {
-  after, at_blank_settings, at_settings, down, escape, left, press, right, strip_of, up,
+  after, at_blank_settings, at_settings, down, escape, left, press, riding, right, single_spaced,
+  strip_of, to_bottom, to_top, up,
 }
 import ./trip { Trip }
+import ./turn_list { turns_of }
+import ./wind { Wind }
 
 test "each setting can be changed, and the speeds are stated" {
   keys = ["++-{left}", right, "++++", "++", left, "-{right}"].join(down)
@@ -25,6 +29,20 @@ test "a setting stops at the end of its range" {
   (key, speed) = each(("-", 4), ("+", 60))
   expect after("{down.repeat(3)}{key.repeat(43)}", at_settings(river_trip(60)))
     .contains("speed {speed} km/h")
+}
+
+test "the clock and the compass go round" {
+  late = Trip {
+    ..river_trip(60),
+    leaves: clock.week - 10 * clock.minute,
+    wind: Wind { from: :north },
+  }
+
+  var app = at_settings(late)
+  expect press(edit app, "{down.repeat(5)}+").contains("Day Monday Leaving at 00:05")
+  expect press(edit app, "-").contains("Day Sunday Leaving at 23:50")
+  expect press(edit app, "{up.repeat(4)}{left}").contains("Wind from NW ↘")
+  expect press(edit app, right).contains("Wind from N ↓")
 }
 
 test "the ride is timed by the speed and the time that are set on the screen" {
@@ -103,4 +121,30 @@ test "there can't be two errands at one junction, or more than three" {
   expect screen.contains("Errand at 12 Theetuin") and screen.contains("Errand at 12 Oude Sluis")
   expect not screen.contains("Add an errand")
   expect press(edit app, "{up.repeat(4)}\rsluis\r").contains("already an errand at 12 Oude Sluis.")
+}
+
+test "x removes the selected errand" {
+  var app = riding(trip_to("Thuis", 120, [
+    ("Station", 10, ""),
+    ("Kersengaard", 5, ""),
+    ("Appeldijk", 15, ""),
+  ]))
+  expect single_spaced(press(edit app, "s{down.repeat(9)}").highlighted)
+    == "Errand at 27 Kersengaard"
+  expect press(edit app, "x\r").contains("Errands left: 23 Station (10 min), 88 Appeldijk (15 min)")
+  expect turns_of(app)[0] == "23 Station 18:26 34 min"
+}
+
+test "x does nothing on a row that isn't an errand's" {
+  app = at_settings(trip_to("Thuis", 120, [("Station", 10, "")]))
+  row = each(to_top, up, "", to_bottom)
+  expect after("{row}x", app) == after(row, app) and not after(row, app).contains("remove")
+}
+
+test "an errand that's moved keeps its minutes and hours" {
+  var app = riding(trip_to("Thuis", 120, [("Station", 20, "17:00-17:45")]))
+  expect press(edit app, "s{down.repeat(6)}\r").contains("Where is the errand?")
+  expect press(edit app, "kersengaard\r\r")
+    .contains("Errands left: 27 Kersengaard (20 min, open 17:00-17:45)")
+  expect turns_of(app) == ["23 Station 18:20 9 min", "05 Watertoren 18:22 7 min"]
 }

@@ -113,6 +113,12 @@ test "two long names at one fork are both listed in full" {
   )
 }
 
+test "the list has all its columns in a window of 74, and not in one of 73" {
+  app = riding(river_trip(60))
+  expect after("", app, (74, 24)).contains("Next junction km by there home to spare")
+  expect after("", app, (73, 24)).contains("Next junction to spare")
+}
+
 test "a narrow screen keeps the names and the time to spare" {
   expect after("", riding(river_trip(60)), (40, 24)).selected_turn() == "a 12 North Bank 35 min"
 }
