@@ -2,8 +2,9 @@
 // a cell has two across and four down, so they're about as far apart in both directions.
 import extra/tui { Frame, Style }
 import ./network { Junction, JunctionId, Network, Position }
-import ./ride { Ride, Turn }
+import ./ride { Ride }
 import ./trip { Leg, Trip }
+import ./turn { Turn }
 
 pub type Zoom = whole_ride | next_turns
 

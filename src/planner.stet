@@ -1,6 +1,7 @@
 // A ride, with the turn that the cursor is on.
 import ./map { Zoom }
-import ./ride { Ride, Turn }
+import ./ride { Ride }
+import ./turn { Turn }
 
 pub data Planner {
   ride: Ride,

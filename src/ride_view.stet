@@ -6,9 +6,10 @@ import ./clock
 import ./errand { Errand }
 import ./map
 import ./planner { Planner }
-import ./ride { Ride, Turn }
+import ./ride { Ride }
 import ./strip { kilometres }
 import ./trip { Trip }
+import ./turn { Turn }
 import ./turn_list { min_list_height, turn_keys }
 import ./wind { Compass }
 
