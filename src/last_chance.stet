@@ -85,7 +85,7 @@ pub fn last_departures(ride: Ride) -> List<Time> {
 
 // Returns for how many seconds she can stop at any one junction of the ride, before or after an
 // errand.
-pub fn time_to_spare(ride: Ride) -> Int {
+pub fn spare_on_strip(ride: Ride) -> Int {
   claim result >= 0
   claim every at in 0..=ride.legs.size { is_in_time(ride, at, reached(ride, at) + result) }
   claim any at in 0..=ride.legs.size { is_late_after(ride, at, reached(ride, at) + result) }

@@ -1,5 +1,4 @@
 // A ride that's being built one junction at a time.
-import ./clock { minute }
 import ./cue { Cue }
 import ./errand { Errand, ErrandSet }
 import ./latest { Latest, allowed_is_not_stranded }
@@ -10,8 +9,8 @@ pub type Ride {
   pub readonly trip: Trip,
   pub readonly legs: List<Leg>,
   pub readonly turns: List<Turn>,
-  latest: Frozen<Latest>,
-  latest_if_open: Frozen<Latest>,
+  pub readonly latest: Frozen<Latest>,
+  pub readonly latest_if_open: Frozen<Latest>,
 }
   claim @trip.can_ride(@trip.first_stop(), @legs) and @trip.never_lingers(@trip.first_stop(), @legs)
 
@@ -207,14 +206,14 @@ pub fn Ride.here(self) -> Stop {
   last_stop(@trip, @legs)
 }
 
-// She isn't home for good while she has an errand left.
-pub fn Ride.is_home(self) -> Bool { @here().place == @trip.goal() }
+// She's home, with every errand done.
+pub fn Ride.is_at_goal(self) -> Bool { @here().place == @trip.goal() }
 
 // Only a finished ride may be printed.
 pub fn Ride.is_finished(self) -> Bool {
   claim result == (@legs.last() is some(leg) and leg.to() == @trip.goal())
 
-  @is_home() and not @legs.is_empty()
+  @is_at_goal() and not @legs.is_empty()
 }
 
 pub fn Ride.errands_left(self) -> List<Errand> {
@@ -227,47 +226,6 @@ pub fn Ride.errands_left(self) -> List<Errand> {
 }
 
 pub fn Ride.metres(self) -> Int { @legs.sum(leg => leg.metres()) }
-
-// Returns how many seconds before the deadline the quickest way by this turn gets her home.
-pub fn Ride.time_left_at_home(self, turn: Turn) -> Int {
-  claim result == @trip.leaves + 60 * @trip.limit - turn.home_by
-
-  @trip.deadline() - turn.home_by
-}
-
-// That's cut short if she couldn't stop for so long at the turn's junction, because of a ferry
-// or opening hours. For an errand, it's a stop after it ends.
-pub fn Ride.time_to_spare(self, turn: Turn) -> Int {
-  claim if @turns.has(turn) { 0 <= result <= @trip.deadline() - turn.home_by }
-
-  // She can stop there for that long, and no longer unless it's all that she'd have left at home.
-  claim every ready: Stop {
-    if @turns.has(turn) and ready.place == turn.leg.to() {
-      stopped = ready.time - turn.leg.arrives
-      (if stopped <= result { not is_stranded(@trip, ready) })
-        and if result < min(stopped, @trip.deadline() - turn.home_by) { is_stranded(@trip, ready) }
-    }
-  }
-
-  proof time_passes(@trip, @trip.first_stop(), @legs, @legs.size)
-  latest = @latest.at(turn.leg.to()) else panic("an offered turn has a way home")
-  min(@time_left_at_home(turn), latest - turn.leg.arrives)
-}
-
-// Returns whether she could stop for a minute longer than is shown, were the errands always open.
-pub fn Ride.is_cut_by_hours(self, turn: Turn) -> Bool {
-  claim every ready: Stop {
-    if @turns.has(turn)
-        and ready.place == turn.leg.to()
-        and ready.time == turn.leg.arrives + (@time_to_spare(turn) / 60 + 1) * 60 {
-      result == not is_stranded(@trip.always_open(), ready)
-    }
-  }
-
-  proof time_passes(@trip, @trip.first_stop(), @legs, @legs.size)
-  longer = (@time_to_spare(turn) / minute + 1) * minute
-  @latest_if_open.allows(Stop { place: turn.leg.to(), time: turn.leg.arrives + longer })
-}
 
 pub fn Ride.find_turn(self, step: Step) -> Size? {
   claim if result is some(choice) { choice < @turns.size and @turns[choice].leg.step == step }
@@ -310,7 +268,7 @@ pub fn Ride.go_back(edit self) -> Leg? {
   }
 
   // She has a way home now, and the undone leg makes it one from the junction before.
-  spec way_home = if @is_home() { [] } else { [@turns[0].leg] + @turns[0].way_home }
+  spec way_home = if @is_at_goal() { [] } else { [@turns[0].leg] + @turns[0].way_home }
   prove @trip.is_way_home(@here(), way_home)
   undone = try @legs.pop()
   @turns = turns_from(@trip, last_stop(@trip, @legs))

@@ -34,9 +34,9 @@ test "a junction with home's number isn't home" {
   trip = river_trip(60)
   var ride = started(Trip { ..trip, home: trip.network.find("South Bank")[0] })
   ride.take_turn(0)
-  expect trip.junction(ride.here().place.junction).number == 12 and not ride.is_home()
+  expect trip.junction(ride.here().place.junction).number == 12 and not ride.is_at_goal()
   ride.take_turn(0)
-  expect ride.is_home()
+  expect ride.is_at_goal()
 }
 
 test "she can ride on past home, or make a round trip from it" {
@@ -44,7 +44,7 @@ test "she can ride on past home, or make a round trip from it" {
   var ride = started(Trip { ..trip, start: trip.home })
   expect ride.offers() == ["South Bank +0"]
   ride.head_home(0)
-  expect ride.is_home() and ride.legs.size == 2 and ride.turns.is_empty()
+  expect ride.is_at_goal() and ride.legs.size == 2 and ride.turns.is_empty()
 }
 
 test "passing a junction doesn't do its errand, and home isn't the end while one is left" {

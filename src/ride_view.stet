@@ -7,6 +7,7 @@ import ./errand { Errand }
 import ./map
 import ./planner { Planner }
 import ./ride { Ride }
+import ./spare
 import ./strip { kilometres }
 import ./trip { Trip }
 import ./turn { Turn }
@@ -171,8 +172,8 @@ fn errand_plan(trip: Trip, turn: Turn) -> Text {
 
 // A cut that doesn't show in whole minutes isn't mentioned.
 fn cut_warning(ride: Ride, turn: Turn) -> Text {
-  uncut = ride.time_left_at_home(turn)
-  if ride.time_to_spare(turn) / clock.minute == uncut / clock.minute { return "" }
-  cause = if ride.is_cut_by_hours(turn) { "Opening hours cut" } else { "A ferry cuts" }
+  uncut = spare.time_left_at_home(ride, turn)
+  if spare.after_turn(ride, turn) / clock.minute == uncut / clock.minute { return "" }
+  cause = if spare.is_cut_by_hours(ride, turn) { "Opening hours cut" } else { "A ferry cuts" }
   " {cause} the time to spare from {clock.span_text(uncut)}."
 }

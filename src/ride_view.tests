@@ -70,7 +70,7 @@ test "no keys strand her, on a screen of any size" (choices: List<u8>, columns: 
     choices.map(choice => keys[choice % keys.size]).join(""),
     (Int(columns), Int(rows)),
   )
-  expect ride_of(app).is_home() or planner_of(app).selected_turn() is not none
+  expect ride_of(app).is_at_goal() or planner_of(app).selected_turn() is not none
 }
 
 test "only a ride that has got home can be printed" {

@@ -2,7 +2,6 @@
 import ./app { App }
 import ./models { soonest_home }
 import ./network_file
-import ./ride { Ride }
 import ./samples { sunday_night_trip, trip_across, trip_to, two_ferries_trip }
 import ./screens { press, ride_of, riding }
 import ./sketches { ErrandSketch, Sketch }
@@ -88,7 +87,7 @@ test "opening hours are blamed only if she could stop a minute longer without th
 test "without ferries, all the time that's left at home is to spare" (sketch: Sketch) {
   paths = Sketch { ..sketch, links: sketch.links.filter(link => link.departures is none) }.trip()
   ride = Ride.start(Trip { ..paths, home: each(paths.home, paths.start) }) else return
-  expect ride.turns.all(turn => ride.time_to_spare(turn) == paths.deadline() - turn.home_by)
+  expect ride.turns.all(turn => after_turn(ride, turn) == paths.deadline() - turn.home_by)
 }
 
 test "a plain model gets home after a turn's time to spare, and a second more only if it's uncut" (
@@ -101,7 +100,7 @@ test "a plain model gets home after a turn's time to spare, and a second more on
   for choice in choices {
     if ride.turns.is_empty() { break }
     for turn in ride.turns {
-      spare = ride.time_to_spare(turn)
+      spare = after_turn(ride, turn)
       uncut = trip.leaves + trip.limit * 60 - turn.home_by
       leaves = turn.leg.arrives + spare
       expect 0 <= spare <= uncut and soonest_home(trip, turn.leg.to(), leaves) is not none

@@ -178,7 +178,7 @@ fn summary(ride: Ride) -> List<Text> {
   [
     total_line(ride.metres()),
     "home at {clock.text(ride.here().time)}",
-    "{clock.span_text(last_chance.time_to_spare(ride))} to spare",
+    "{clock.span_text(last_chance.spare_on_strip(ride))} to spare",
   ]
 }
 

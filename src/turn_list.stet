@@ -5,6 +5,7 @@ import ./clock
 import ./network { JunctionId, Mark }
 import ./planner { Planner }
 import ./ride { Ride }
+import ./spare
 import ./strip { kilometres }
 import ./wind { Compass }
 
@@ -97,7 +98,7 @@ fn cell(ride: Ride, row: Size, column: Column) -> Text {
     (:pace, :errand(_)) => "from {clock.text(turn.leg.departs)}"
     (:arrives, _) => clock.text(turn.leg.arrives)
     (:home_by, _) => clock.text(turn.home_by)
-    (:spare, _) => clock.span_text(ride.time_to_spare(turn))
+    (:spare, _) => clock.span_text(spare.after_turn(ride, turn))
   }
 }
 
