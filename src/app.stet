@@ -3,12 +3,14 @@ import ./clock
 import ./cue { Cue }
 import ./errand { ErrandId }
 import ./form { Form, Row }
+import ./kept_ride { retake, retraces, steps_to_keep }
 import ./network { JunctionId, max_minutes }
 import ./picker { Picker, Purpose }
 import ./planner { Planner }
 import ./ride { Ride }
 import ./search { quickest_way_home }
-import ./trip { Leg, Step, Trip }
+import ./trip { Leg, Trip }
+import ./typed_ride { follow, is_as_typed }
 
 pub type Screen = settings | picking(Picker) | riding(Planner)
 
@@ -101,14 +103,14 @@ pub fn App.start_riding(edit self) {
   claim if old @screen is :settings and @screen is :riding(planner) {
     identical(some(planner.ride.trip), @form.trip())
       and if old @plan is :kept(legs) {
-        planner.ride.retraces(steps_to_keep(planner.ride.trip, legs))
+        retraces(planner.ride, steps_to_keep(planner.ride.trip, legs))
       }
   }
 
   // Her string is followed as far as it can be, and she's told if that isn't to its end.
   claim if old @screen is :settings and @screen is :riding(planner) and old @plan is :typed(cues) {
     any count in 0..=cues.size {
-      planner.ride.follows(cues, count) and (count == cues.size or not @notice.is_empty())
+      is_as_typed(planner.ride, cues, count) and (count == cues.size or not @notice.is_empty())
     }
   }
 
@@ -121,29 +123,17 @@ pub fn App.start_riding(edit self) {
   var ride = Ride.start(trip) else return @notice.add(why_there_is_no_ride(trip))
   match @plan {
     :typed(cues) => {
-      count = ride.follow(cues)
+      count = follow(edit ride, cues)
       if count < cues.size { @notice = why_it_stops(ride, cues[count]) }
     }
     :kept(legs) => {
       kept = steps_to_keep(trip, legs)
-      ride.retake(kept)
+      retake(edit ride, kept)
       if ride.legs.size < kept.size { @notice = too_late }
     }
   }
 
   @screen = :riding(Planner { ride })
-}
-
-// An errand is known by its junction, and drops out if the trip no longer has one there.
-fn steps_to_keep(trip: Trip, legs: [Leg]) -> List<Step> {
-  // No link is lost, added or swapped for another.
-  claim result.filter(step => step is :link(_))
-    == legs.filter(leg => leg.step is :link(_)).map(leg => leg.step)
-
-  legs.filter_map(leg => match leg.step {
-    :link(_) => some(leg.step)
-    :errand(_) => trip.errand_at(leg.from.junction).map(id => Step.errand(id))
-  })
 }
 
 // Says why this cue can't be followed from the end of the ride.

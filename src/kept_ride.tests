@@ -1,11 +1,9 @@
 // Taking her ride again after the settings.
-import ./ride { Ride }
 import ./rides { started, wander }
 import ./samples { river_trip, trip_to, twelves_trip }
 import ./screens { after, at_settings, delete, down, left, press, riding, right, strip_of, up }
 import ./settings { after_station_errand }
 import ./sketches { ErrandSketch, FewMinutes, Sketch }
-import ./trip { Trip }
 import ./turn_list { turns_of }
 import ./wind { Wind }
 
@@ -23,7 +21,7 @@ test "retaking a ride is the same as taking its turns one by one" (
   var retaken = Ride.start(Trip { ..trip, limit, wind }) else return
   var by_hand = copy retaken
   for leg in earlier.legs { by_hand.take_turn(by_hand.find_turn(leg.step) else break) }
-  retaken.retake(earlier.legs.map(leg => leg.step))
+  retake(edit retaken, earlier.legs.map(leg => leg.step))
   expect retaken.legs == by_hand.legs and retaken.turns == by_hand.turns
 }
 
@@ -35,7 +33,7 @@ test "a ride is retaken up to the last junction that leaves time to get home" {
   // She shuttles between the office and the bank, which takes 10 minutes each time.
   for rounds in 0..=10 {
     var ride = started(Trip { ..earlier.trip, limit: 10 * rounds + 9 })
-    ride.retake(earlier.legs.map(leg => leg.step))
+    retake(edit ride, earlier.legs.map(leg => leg.step))
     expect ride.legs == earlier.legs[..2 * rounds]
   }
 }

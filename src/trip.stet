@@ -72,6 +72,11 @@ pub fn Trip.goal(self) -> Place {
   Place { junction: @home, left: ErrandSet {} }
 }
 
+// Where she is after these legs from her start.
+pub fn last_stop(trip: Trip, legs: [Leg]) -> Stop {
+  if legs.last() is some(leg) { leg.end() } else { trip.first_stop() }
+}
+
 pub fn Trip.deadline(self) -> Time {
   claim result == @leaves + 60 * @limit
 
@@ -239,6 +244,16 @@ pub proof fn time_passes(trip: Trip, from: Stop, legs: [Leg], count: Int) {
   claim if trip.can_ride(from, legs) { stop_after(from, legs, count).time >= from.time + count }
 
   if count > 0 { time_passes(trip, from, legs, count - 1) }
+}
+
+pub proof fn is_in_time_unless_stranded(trip: Trip, stop: Stop) {
+  claim is_stranded(trip, stop) or stop.time <= trip.deadline()
+
+  prove every way: List<Leg> {
+    if trip.is_way_home(stop, way) { stop.time <= trip.deadline() }
+  } by {
+    time_passes(trip, stop, way, way.size)
+  }
 }
 
 // Along any legs that she can ride, an errand is either still left or has been done just once.

@@ -80,7 +80,8 @@ pub fn first_offered(trip: Trip, latest: Latest, from: Stop, steps: [Step]) -> L
   proved require latest.is_right_for(trip) and from.time >= trip.leaves
   proved require every step in steps { trip.has_step(from.place, step) }
   claim if result is some(leg) {
-    trip.is_possible(leg)
+    steps.has(leg.step)
+      and trip.is_possible(leg)
       and leg.follows(from)
       and trip.is_prompt(from, leg)
       and latest.allows(leg.end())

@@ -1,17 +1,14 @@
 // Following a ride that she has typed, and what she's told where it stops.
-import ./cue { Cue }
 import ./network_file
-import ./ride { Ride }
 import ./rides { started }
 import ./samples { river_trip, trip_across, trip_to, twelves_trip }
 import ./screens { at_settings, escape, left, press, ride_of, strip_of, too_late, typing, up }
 import ./sketches { ErrandSketch, Sketch }
-import ./trip { Trip }
 
 // Returns the names of the junctions that she's taken to, and how many cues were followed.
 fn typed(take trip: Trip, text: Str) -> (Text, Size) {
   var ride = started(trip)
-  count = ride.follow(cue.parse(text))
+  count = follow(edit ride, cue.parse(text))
   (ride.legs.map(leg => ride.trip.junction(leg.to().junction).name).join(", "), count)
 }
 
@@ -45,7 +42,7 @@ test "of two links to a junction, the first in the list is taken, even if it's t
     ferry b c 200 5 17:30
     """)
   var ride = started(trip_across(network, 60))
-  expect ride.follow(cue.parse("2")) == 1 and ride.metres() == 3000
+  expect follow(edit ride, cue.parse("2")) == 1 and ride.metres() == 3000
 }
 
 // A plain model, which looks for each cue in the list of turns. Returns false if it can't be
@@ -88,7 +85,7 @@ test "typing a ride is the same as finding each of its turns in the list" (
     if count == at and by_hand.follow_by_hand(number) { count += 1 }
   }
 
-  expect ride.follow(cues) == count
+  expect follow(edit ride, cues) == count
   expect ride.legs == by_hand.legs and ride.turns == by_hand.turns
 }
 
