@@ -1,26 +1,29 @@
 // Reads a network from its text. README.md describes the format.
-import ./clock { TimeOfWeek }
 import ./network {
   Ferry, Junction, JunctionId, Mark, Metres, Minutes, Network, Position, appearance,
 }
-import ./timetable
+import ./timetable { Timetable }
 
 pub data Mistake { line: Int, message: Text }
 
 type BadLine { message: Text }
 
-// Ferry lines that agree in all of these are one ferry.
-type FerryKey { from: JunctionId, to: JunctionId, metres: Metres, crossing: Minutes }
+// What any link's line begins with.
+type Span { from: JunctionId, to: JunctionId, metres: Metres }
 
-// A ferry's first line adds its link, at this place among the junction's exits. The departures of
-// its other lines are added at the end, so that the timetable isn't sorted again for each line.
-type FerryLines { exit: Size, more_departures: List<TimeOfWeek> = [] }
+// Ferry lines that agree in all of this are one ferry.
+type FerryKey { span: Span, crossing: Minutes }
 
+// A ferry goes by its entry in the reader's timetables, which saves looking it up a second time.
+type PendingLink = path(Span) | ferry(Size)
+
+// Any later line may add to a ferry's timetable, so the network only gets its links at the end.
 type Reader {
   network: Network = Network {},
   ids: Map<Text, JunctionId> = Map(),
   labels: Set<Text> = Set(),
-  ferries: Map<FerryKey, FerryLines> = Map(),
+  links: List<PendingLink> = [],  // in the file's order, with a ferry at its first line
+  timetables: Map<FerryKey, List<Timetable>> = Map(),  // one for each of a ferry's lines
 }
   claim every junction in @network.junctions { @labels.has(label_key(junction.label())) }
   claim has_distinct_labels(@network)
@@ -55,8 +58,7 @@ pub fn parse(text: Str) -> Network {
     fail Mistake { line: 1, message: "the network has no junctions" }
   }
 
-  reader.complete_timetables()
-  reader.network
+  reader.finish()
 }
 
 fn Reader.read_line(edit self, words: [Str]) {
@@ -72,12 +74,15 @@ fn Reader.read_line(edit self, words: [Str]) {
       @add_junction(id, Junction { number: read_number(number), name, position })
     }
     ["path", from, to, metres] => {
-      @add_link(from, to, metres)
-      @add_link(to, from, metres)
+      there = @read_path(from, to, metres)
+      @links.push(:path(there))
+      @links.push(:path(Span { ..there, from: there.to, to: there.from }))
     }
-    ["oneway", from, to, metres] => @add_link(from, to, metres)
-    ["ferry", from, to, metres, minutes, ..] =>
-      @add_link(from, to, metres, Frozen.of(read_ferry(minutes, words[5..])))
+    ["oneway", from, to, metres] => @links.push(:path(@read_path(from, to, metres)))
+    ["ferry", from, to, metres, minutes, ..] => {
+      (crossing, sailings) = (read_crossing(minutes), read_timetable(words[5..]))
+      @add_ferry_line(FerryKey { span: @read_span(from, to, metres), crossing }, sailings)
+    }
     [keyword, ..] => fail BadLine { message: "expected {expected_form(keyword)}" }
   }
 }
@@ -103,51 +108,64 @@ fn Reader.add_junction(edit self, id: Str, take junction: Junction) {
   @ids[id] = @network.add_junction(junction)
 }
 
-fn Reader.add_link(edit self, from: Str, to: Str, length: Str, take ferry: Frozen<Ferry>? = none) {
+fn Reader.add_ferry_line(edit self, key: FerryKey, take sailings: Timetable) {
+  next_entry = @timetables.size
+  edit lines = @timetables.get_or_insert(key, [])
+  if lines.is_empty() { @links.push(:ferry(next_entry)) }
+  lines.push(sailings)
+}
+
+fn Reader.finish(take self) -> Network {
+  claim has_distinct_labels(result)
+
+  var network = take @network
+  for link in @links {
+    match link {
+      :path(span) => network.add_link(span.from, span.to, span.metres)
+      :ferry(entry) => {
+        key = @timetables.key_at(entry)
+        whole = Timetable.joined(replace(edit @timetables.value_at(entry), []))
+        ferry = Ferry { crossing: key.crossing, timetable: whole }
+        network.add_link(key.span.from, key.span.to, key.span.metres, Frozen.of(ferry))
+      }
+    }
+  }
+
+  network
+}
+
+fn Reader.read_path(self, from: Str, to: Str, length: Str) -> Span {
+  span = @read_span(from, to, length)
+  if @network.junctions[span.from].position.is_same_as(@network.junctions[span.to].position) {
+    fail BadLine {
+      message: "{from} and {to} have the same position, so the path has no heading for the wind",
+    }
+  }
+
+  span
+}
+
+fn Reader.read_span(self, from: Str, to: Str, length: Str) -> Span {
   if from == to {
     fail BadLine { message: "a link has to join two different junctions" }
   }
 
   metres = Metres.of(read_number(length))
     else fail BadLine { message: "a link can't be {length} metres long" }
-  (start, end) = (@look_up(from), @look_up(to))
-  if ferry is none
-      and @network.junctions[start].position.is_same_as(@network.junctions[end].position) {
-    fail BadLine {
-      message: "{from} and {to} have the same position, so the path has no heading for the wind",
-    }
-  }
-
-  if ferry is some(line) {
-    key = FerryKey { from: start, to: end, metres, crossing: line.crossing }
-    if edit @ferries.get(key) is some(lines) {
-      return lines.more_departures.extend(line.timetable.departures)
-    }
-
-    @ferries[key] = FerryLines { exit: @network.junctions[start].exits.size }
-  }
-
-  @network.add_link(start, end, metres, ferry)
-}
-
-fn Reader.complete_timetables(edit self) {
-  for key, lines in @ferries {
-    if lines.more_departures.is_empty() { continue }
-    edit link = @network.junctions[key.from].exits[lines.exit]
-    first = link.ferry else panic("a ferry's first line added its link")
-    whole = first.timetable.with_departures(lines.more_departures)
-    link.ferry = Frozen.of(Ferry { crossing: key.crossing, timetable: whole })
-  }
+  Span { from: @look_up(from), to: @look_up(to), metres }
 }
 
 fn Reader.look_up(self, id: Str) -> JunctionId {
   @ids.get(id) else fail BadLine { message: "no junction above this line has the id {id}" }
 }
 
-fn read_ferry(minutes: Str, times: [Str]) -> Ferry {
-  crossing = Minutes.of(read_number(minutes))
+fn read_crossing(minutes: Str) -> Minutes {
+  Minutes.of(read_number(minutes))
     else fail BadLine { message: "a crossing can't take {minutes} minutes" }
-  departures = timetable.parse(times) catch problem {
+}
+
+fn read_timetable(words: [Str]) -> Timetable {
+  timetable.parse(words) catch problem {
     fail BadLine {
       message: match problem {
         :no_departures => "the ferry has no departures"
@@ -158,8 +176,6 @@ fn read_ferry(minutes: Str, times: [Str]) -> Ferry {
       },
     }
   }
-
-  Ferry { crossing, timetable: departures }
 }
 
 fn read_number(word: Str) -> Size {

@@ -22,12 +22,15 @@ pub fn Timetable.of(departures: [TimeOfWeek]) -> Timetable? {
 
 pub spec fn Timetable.sails_at(self, time: Int) -> Bool { @departures.has(time % week) }
 
-pub fn Timetable.with_departures(self, more: [TimeOfWeek]) -> Timetable {
+// Returns a timetable with the sailings of all of these, each one once.
+pub fn Timetable.joined(take parts: List<Timetable>) -> Timetable {
+  require not parts.is_empty()
   claim every time: Time {
-    result.sails_at(time) == (@sails_at(time) or more.has(time % week))
+    result.sails_at(time) == any part in old parts { part.sails_at(time) }
   }
 
-  Timetable { departures: Set.of(@departures + more).keys().sorted() }
+  if parts.size == 1 { return parts.remove(0) }
+  Timetable { departures: Set.of(parts.flat_map(part => part.departures)).keys().sorted() }
 }
 
 // Returns the first departure that a rider who reaches the bank at `ready` can catch.
