@@ -2,10 +2,10 @@
 import ./clock
 import ./cue { Cue }
 import ./errand { ErrandId }
-import ./form { Form, Row }
+import ./form { Form, Purpose, Row }
 import ./kept_ride { retake, retraces, steps_to_keep }
 import ./network { JunctionId, max_minutes }
-import ./picker { Picker, Purpose }
+import ./picker { Picker }
 import ./planner { Planner }
 import ./ride { Ride }
 import ./search { quickest_way_home }
@@ -34,34 +34,25 @@ pub fn App.new(take form: Form, take plan: Plan = :kept([])) -> App {
   App { row: form.next_row(), form, plan }
 }
 
-// There's none until she has chosen it, or for a new errand.
-fn junction_for(form: Form, purpose: Purpose) -> JunctionId? {
-  match purpose {
-    :start => form.start
-    :home => form.home
-    :errand(id) => form.errands.get(id)?.junction
-  }
-}
-
 pub fn App.open_picker(edit self, purpose: Purpose) {
   claim identical(@form, old @form) and @plan == old @plan
-  claim if junction_for(@form, purpose) is some(id) {
+  claim if @form.junction_for(purpose) is some(id) {
     @screen is :picking(picker)
       and picker.purpose == purpose
       and picker.matches.get(picker.selected) == id
   }
 
-  @screen = :picking(Picker.new(@form.network, purpose, junction_for(@form, purpose)))
+  @screen = :picking(Picker.new(@form.network, purpose, @form.junction_for(purpose)))
 }
 
 pub fn App.accept_pick(edit self) {
   claim if old @screen is :picking(shown) and @screen is :settings {
-    junction_for(@form, shown.purpose) == some(shown.matches[shown.selected])
+    @form.junction_for(shown.purpose) == some(shown.matches[shown.selected])
   }
 
   // Picking the junction that she had already changes neither her settings nor her ride.
   claim if old @screen is :picking(shown)
-      and shown.matches.get(shown.selected) == junction_for(old @form, shown.purpose) {
+      and shown.matches.get(shown.selected) == (old @form).junction_for(shown.purpose) {
     identical(@form, old @form) and @plan == old @plan
   }
 
@@ -78,12 +69,7 @@ pub fn App.accept_pick(edit self) {
     }
   }
 
-  @row = if picker.purpose is :errand(errand) {
-    :errand(errand, :minutes)
-  } else {
-    @form.next_row()
-  }
-
+  @row = @form.row_after(picker.purpose)
   @screen = :settings
 }
 

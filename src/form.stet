@@ -16,10 +16,11 @@ pub data Form {
   errands: Errands = [],
 }
 
-// `stride` is how many steps a large change takes.
+// What she chooses a junction for. The errand after her last is a new one.
+pub type Purpose = start | home | errand(ErrandId)
+
+// The settings that she changes by steps. `stride` is how many steps a large change takes.
 pub table Field | title: Str      | stride: Int {
-  start         | "From"          | 1
-  home          | "Home"          | 1
   limit         | "Time to spend" | 15
   wind_from     | "Wind from"     | 1
   wind_force    | "Wind force"    | 1
@@ -28,30 +29,48 @@ pub table Field | title: Str      | stride: Int {
   leaves        | "Leaving at"    | 15
 }
 
-pub table ErrandField | title: Str  | stride: Int {
-  junction            | "Errand at" | 1
-  minutes             | "  Takes"   | 15
-  hours               | "  Hours"   | 1
-  opens               | "  Opens"   | 15
-  closes              | "  Closes"  | 15
+pub table ErrandField | title: Str | stride: Int {
+  minutes             | "  Takes"  | 15
+  hours               | "  Hours"  | 1
+  opens               | "  Opens"  | 15
+  closes              | "  Closes" | 15
 }
 
 // A row of the settings.
-pub type Row = trip(Field) | errand(ErrandId, ErrandField) | new_errand
+pub type Row = junction(Purpose) | trip(Field) | errand(ErrandId, ErrandField)
 
 const suggested_errand_minutes = 10
 const suggested_hours = Hours { opens: 9 * hour, closes: 18 * hour }
 
 pub fn Form.rows(self) -> List<Row> {
-  var rows = Field.all.map(field => Row.trip(field))
+  var rows: List<Row> = [:junction(:start), :junction(:home)]
+  for field in Field.all { rows.push(:trip(field)) }
   for id, errand in @errands {
+    rows.push(:junction(:errand(id)))
     for field in ErrandField.all {
       if errand.hours is not none or field is not :opens | :closes { rows.push(:errand(id, field)) }
     }
   }
 
-  if @errands.size < max_errands { rows.push(:new_errand) }
+  if @errands.size < max_errands { rows.push(:junction(:errand(@errands.size))) }
   rows
+}
+
+// There's none until she has chosen it, or for a new errand.
+pub fn Form.junction_for(self, purpose: Purpose) -> JunctionId? {
+  match purpose {
+    :start => @start
+    :home => @home
+    :errand(id) => @errands.get(id)?.junction
+  }
+}
+
+// Returns the errand that this row is a part of. The row that adds one has none yet.
+pub fn Form.errand_on(self, row: Row) -> ErrandId? {
+  match row {
+    :junction(:errand(id)) | :errand(id, _) if id < @errands.size => id
+    else => none
+  }
 }
 
 pub fn Form.trip(self) -> Trip? {
@@ -81,13 +100,19 @@ pub fn Form.trip(self) -> Trip? {
 
 // Returns the row that she should look at next.
 pub fn Form.next_row(self) -> Row {
-  :trip(if @start is none { :start } else if @home is none { :home } else { :limit })
+  if @start is none { return :junction(:start) }
+  if @home is none { return :junction(:home) }
+  :trip(:limit)
+}
+
+// Once she has placed an errand, that's how long it takes.
+pub fn Form.row_after(self, chosen: Purpose) -> Row {
+  if chosen is :errand(id) { :errand(id, :minutes) } else { @next_row() }
 }
 
 // The clock and the compass go round, and the other fields stop at the ends of their ranges.
 pub fn Form.adjust(edit self, field: Field, steps: Int) {
   match field {
-    :start | :home => {}
     :limit => @limit = (@limit + steps).clamp(1, max_minutes)
     :wind_from => @wind.from = Compass.all[(Int(@wind.from) + steps).floor_mod(Compass.all.size)]
     :wind_force => @wind.force = Force.of(@wind.force + steps) else return
@@ -147,6 +172,6 @@ fn adjusted(errand: Errand, field: ErrandField, steps: Int) -> Errand {
       closes = (hours.closes + steps * minute).clamp(hours.opens + takes, clock.day - minute)
       Errand { ..errand, hours: Hours { ..hours, closes } }
     }
-    (:junction, _) | (:opens | :closes, none) => errand
+    (:opens | :closes, none) => errand
   }
 }

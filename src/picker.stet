@@ -1,8 +1,6 @@
 // Searching for the junction where the ride starts or ends, or where an errand is.
-import ./errand { ErrandId }
+import ./form { Purpose }
 import ./network { JunctionId, Network, appearance }
-
-pub type Purpose = start | home | errand(ErrandId)
 
 pub data Picker {
   purpose: Purpose,

@@ -5,9 +5,9 @@ import extra/tui { Style }
 import ./app { App }
 import ./clock
 import ./errand { Errand }
-import ./form { ErrandField, Field, Form, Row }
-import ./network { JunctionId, Network }
-import ./picker { Picker, Purpose }
+import ./form { ErrandField, Field, Form, Purpose, Row }
+import ./network { Network }
+import ./picker { Picker }
 import ./ride_view
 import ./wind { Compass }
 
@@ -66,26 +66,19 @@ fn settings(edit app: App) {
   app.row = row
 
   match row {
-    :trip(:start) => choosing_key(edit app, :start)
-    :trip(:home) => choosing_key(edit app, :home)
+    :junction(purpose) => if ui.is_pressed(:enter, help: "choose") { app.open_picker(purpose) }
     :trip(field) => if adjusting_keys(edit app, field.stride) is some(steps) {
       app.form.adjust(field, steps)
     }
-    :errand(id, :junction) => choosing_key(edit app, :errand(id))
     :errand(id, field) => if adjusting_keys(edit app, field.stride) is some(steps) {
       app.form.adjust_errand(id, field, steps)
     }
-    :new_errand => choosing_key(edit app, :errand(app.form.errands.size))
   }
 
-  if row is :errand(id, _)
+  if app.form.errand_on(row) is some(id)
       and (ui.is_pressed(:char('x'), help: "remove") or ui.is_pressed(:delete)) {
     app.remove_errand(id)
   }
-}
-
-fn choosing_key(edit app: App, purpose: Purpose) {
-  if ui.is_pressed(:enter, help: "choose") { app.open_picker(purpose) }
 }
 
 // Returns by how many steps she has changed the setting, if she has.
@@ -102,15 +95,24 @@ fn adjusting_keys(edit app: App, stride: Int) -> Int? {
 
 fn row_text(form: Form, row: Row) -> (Text, Text) {
   match row {
+    :junction(purpose) => junction_row_text(form, purpose)
     :trip(field) => (field.title, field_text(form, field))
-    :errand(id, field) => (field.title, errand_text(form, form.errands[id], field))
-    :new_errand => ("Add an errand", "")
+    :errand(id, field) => (field.title, errand_text(form.errands[id], field))
   }
 }
 
-fn errand_text(form: Form, errand: Errand, field: ErrandField) -> Text {
+fn junction_row_text(form: Form, purpose: Purpose) -> (Text, Text) {
+  chosen = form.junction_for(purpose)
+  text = if chosen is some(id) { form.network.junctions[id].label() } else { "not chosen yet" }
+  match purpose {
+    :start => ("From", text)
+    :home => ("Home", text)
+    :errand(_) => if chosen is none { ("Add an errand", "") } else { ("Errand at", text) }
+  }
+}
+
+fn errand_text(errand: Errand, field: ErrandField) -> Text {
   match (field, errand.hours) {
-    (:junction, _) => junction_text(form, errand.junction)
     (:minutes, _) => clock.span_text(errand.minutes * clock.minute)
     (_, none) => "always open"
     (:hours, some(_)) => "the same every day"
@@ -122,8 +124,6 @@ fn errand_text(form: Form, errand: Errand, field: ErrandField) -> Text {
 fn field_text(form: Form, field: Field) -> Text {
   wind = form.wind
   match field {
-    :start => junction_text(form, form.start)
-    :home => junction_text(form, form.home)
     :limit => clock.span_text(form.limit * clock.minute)
     :wind_from => "{wind.from.letters} {Compass.nearest(wind.downwind()).arrow}"
     :wind_force => "{wind.force} Bft"
@@ -135,10 +135,6 @@ fn field_text(form: Form, field: Field) -> Text {
     :day => clock.weekday_of(form.leaves).title
     :leaves => clock.text(form.leaves)
   }
-}
-
-fn junction_text(form: Form, chosen: JunctionId?) -> Text {
-  if chosen is some(id) { form.network.junctions[id].label() } else { "not chosen yet" }
 }
 
 // Returns true when she presses Enter.
