@@ -25,12 +25,12 @@ pub data App {
   form: Form,
   screen: Screen = :settings,
   row: Row,
-  plan: Plan,
+  plan: Plan?,
   // This is shown until the next key.
   notice: Text = "",
 }
 
-pub fn App.new(take form: Form, take plan: Plan = :kept([])) -> App {
+pub fn App.new(take form: Form, take plan: Plan? = none) -> App {
   App { row: form.next_row(), form, plan }
 }
 
@@ -60,7 +60,7 @@ pub fn App.accept_pick(edit self) {
   id = picker.matches.get(picker.selected) else return
   match picker.purpose {
     :start => {
-      if @form.start != id { @plan = :kept([]) }
+      if @form.start != id { @plan = none }
       @form.start = id
     }
     :home => @form.home = id
@@ -73,13 +73,16 @@ pub fn App.accept_pick(edit self) {
   @screen = :settings
 }
 
+pub fn App.cancel_pick(edit self) { @screen = :settings }
+
 pub fn App.remove_errand(edit self, id: ErrandId) {
   @form.remove_errand(id)
   @row = @form.next_row()
 }
 
 pub fn App.open_settings(edit self) {
-  if @screen is :riding(planner) { @plan = :kept(planner.ride.legs) }
+  :riding(planner) = @screen else panic("only the ride screen opens the settings")
+  @plan = :kept(planner.ride.legs)
   @screen = :settings
 }
 
@@ -88,13 +91,16 @@ pub fn App.start_riding(edit self) {
   claim identical(@form, old @form) and @plan == old @plan
   claim if old @screen is :settings and @screen is :riding(planner) {
     identical(some(planner.ride.trip), @form.trip())
-      and if old @plan is :kept(legs) {
+      and (if old @plan is none { planner.ride.legs.is_empty() })
+      and if old @plan is some(:kept(legs)) {
         retraces(planner.ride, steps_to_keep(planner.ride.trip, legs))
       }
   }
 
   // Her string is followed as far as it can be, and she's told if that isn't to its end.
-  claim if old @screen is :settings and @screen is :riding(planner) and old @plan is :typed(cues) {
+  claim if old @screen is :settings
+      and @screen is :riding(planner)
+      and old @plan is some(:typed(cues)) {
     any count in 0..=cues.size {
       is_as_typed(planner.ride, cues, count) and (count == cues.size or not @notice.is_empty())
     }
@@ -108,11 +114,12 @@ pub fn App.start_riding(edit self) {
   trip = @form.trip() else return @notice.add("Choose where you start and where home is.")
   var ride = Ride.start(trip) else return @notice.add(why_there_is_no_ride(trip))
   match @plan {
-    :typed(cues) => {
+    none => {}
+    some(:typed(cues)) => {
       count = follow(edit ride, cues)
       if count < cues.size { @notice = why_it_stops(ride, cues[count]) }
     }
-    :kept(legs) => {
+    some(:kept(legs)) => {
       kept = steps_to_keep(trip, legs)
       retake(edit ride, kept)
       if ride.legs.size < kept.size { @notice = too_late }

@@ -102,18 +102,18 @@ fn errands_from(network: Network, texts: [Text]) -> Errands {
   errands
 }
 
-spec fn is_plan_asked_for(options: Options, plan: Plan) -> Bool {
+spec fn is_plan_asked_for(options: Options, plan: Plan?) -> Bool {
   if options.ride is some(text) {
-    options.from is not none and cue.parse(text) returns cues and plan == :typed(cues)
+    options.from is not none and cue.parse(text) returns cues and plan == some(:typed(cues))
   } else {
-    plan is :kept(legs) and legs.is_empty()
+    plan is none
   }
 }
 
-fn plan_from(options: Options) -> Plan {
+fn plan_from(options: Options) -> Plan? {
   claim if succeeds { is_plan_asked_for(options, result) }
 
-  text = options.ride else return :kept([])
+  text = try options.ride
   if options.from is none { fail bad_option("--ride needs --from") }
   :typed(cue.parse(text) catch e { fail bad_option("--ride \"{text}\": {e.message}") })
 }

@@ -30,7 +30,7 @@ pub fn show(edit app: App) {
     }
 
     if app.screen is :picking(_) {
-      if ui.is_pressed(:escape, help: "cancel") { app.open_settings() }
+      if ui.is_pressed(:escape, help: "cancel") { app.cancel_pick() }
     } else if ui.is_pressed(:char('q'), help: "quit") {
       ui.quit()
     }
