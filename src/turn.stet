@@ -91,7 +91,11 @@ pub fn first_offered(trip: Trip, latest: Latest, from: Stop, steps: [Step]) -> L
     result == turns.first_where(turn => steps.has(turn.leg.step))?.leg
   }
 
-  offered = steps.map(step => trip.leg(from, step)).filter(leg => latest.allows(leg.end()))
+  offered = steps.filter_map(step => {
+    leg = trip.leg(from, step)
+    if latest.allows(leg.end()) { leg } else { none }
+  })
+
   prove every turn in turns_from(trip, from) {
     if steps.has(turn.leg.step) { offered.has(turn.leg) }
   } by {
