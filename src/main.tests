@@ -3,7 +3,8 @@ import sockets { FakeSignals }
 import system { FakeDisk, FakeEnv, FakeLog, FakeStdin, FakeStdout }
 import time
 import unix { FakeTerminal }
-import ./samples { crossing, dorp_and_dijk, odd_corners, river, rivierenland }
+import ./samples { crossing, dorp_and_dijk, odd_corners, river, rivierenland, trip_to }
+import ./screens { after, riding }
 
 with Env = FakeEnv.new(),
   Fs, Disk, FileInfo, FileControl = FakeDisk.new(),
@@ -62,6 +63,24 @@ test "the terminal is put back after SIGTERM" {
 test "it says so if there's no terminal" {
   Terminal.attached = false
   expect run_main(river, from_office) == 1 and has_logged("can't use the terminal")
+}
+
+// The example in README.md
+
+const readme: Str = embed "../README.md"
+
+test "the example prints the strip that README.md shows" {
+  (_, some(rest)) =
+    readme.cut_text("tmp/main networks/rivierenland.txt ") else panic("it has a command")
+  expect run_main(rivierenland, rest.lines()[0], "ahp") == 0
+  (_, some(strip)) = Stdout.out.utf8_lossy().cut_text("┌") else panic("a strip was printed")
+  expect readme.contains("```text\n┌{strip}```")
+}
+
+test "it begins with the screen that README.md shows" {
+  expect readme.contains("--from 1 --home Wetering --minutes 75 --wind SW4 --day mon --leave 17:00")
+  screen = after("", riding(trip_to("Wetering", 75)))
+  expect readme.contains("```text\n{screen.drawn.trim_end()}\n```")
 }
 
 // The options
