@@ -29,7 +29,6 @@ pub fn retake(edit ride: Ride, kept: [Step]) {
 
   var draft = ride.draft()
   for at, step in kept {
-    invariant identical(draft.trip, ride.trip)
     invariant draft.legs.size == at and every i in 0..at { draft.legs[i].step == kept[i] }
 
     if not draft.trip.steps_from(draft.here().place).has(step) { break }

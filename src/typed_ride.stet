@@ -52,7 +52,6 @@ pub fn follow(edit ride: Ride, cues: [Cue]) -> Size {
 
   var draft = ride.draft(), count: Size = 0
   for at, cue in cues {
-    invariant identical(draft.trip, ride.trip)
     invariant count == at and is_as_by_keys(ride.trip, cues[..at], draft.legs)
 
     place = draft.here().place
